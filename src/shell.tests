@@ -1,5 +1,5 @@
 import random
-import ./lattice { center, position, shell_sites }
+import ./lattice { center, heading, position, shell_sites }
 
 fn Shell.chill_for(edit self, ticks: Int, seed: Int = 1) {
   var rng = random.new(seed)
@@ -63,4 +63,69 @@ test "new ice is within a cell's width of older ice of its crystal" {
       )
     }
   }
+}
+
+fn frozen_solid() -> Shell {
+  ice = Cell.ice(Ice { crystal: 0, sprig: Sprig { form: :glaze }, thickness: max_thickness })
+  Shell {
+    cells: List.filled_by(site_count, site => if lattice.is_on_shell(site) {
+      ice
+    } else {
+      :film(0)
+    }),
+    crystal_count: 1,
+  }
+}
+
+test "breath thins the near side, and leaves the far side as it was" {
+  var shell = frozen_solid(), rng = random.new(1)
+  from = heading(each(0.0, 75.0, 210.0))
+  shell.blow(each(Strength.all), from, edit rng)
+  for site in shell_sites {
+    is_whole = shell.cells[site] is :ice(ice) and ice.thickness == max_thickness
+    if position(site).dot(from) > 0.2 { expect not is_whole }
+    if position(site).dot(from) <= 0.0 { expect is_whole }
+  }
+}
+
+test "thick ice outlasts three sighs, but not two puffs" {
+  var sighed = frozen_solid(), puffed = frozen_solid(), rng = random.new(1)
+  for _ in 0..3 { sighed.blow(:sigh, heading(0.0), edit rng) }
+  for _ in 0..2 { puffed.blow(:puff, heading(0.0), edit rng) }
+  expect sighed.stiffness() == 1.0
+  expect puffed.cells[center + 17] is :film(_)
+}
+
+test "a snowflake melts on warm film, and takes once it has cooled" {
+  var shell = Shell.new(), rng = random.new(1)
+  shell.blow(:puff, heading(0.0), edit rng)
+  shell.catch_flake(center + 17)
+  expect shell.crystal_count == 0
+  shell.chill_for(max_warmth)
+  shell.catch_flake(center + 17)
+  expect shell.crystal_count == 1
+}
+
+test "ferns grow back over a melted patch" {
+  var shell = frozen_solid(), rng = random.new(1)
+  for _ in 0..4 { shell.blow(:puff, heading(0.0), edit rng) }
+  shell.chill_for(300)
+  expect shell.count_of(:stem) > 10 and shell.crystal_count == 1
+}
+
+test "a frozen shell takes one gust, but not three" {
+  var shell = frozen_solid(), rng = random.new(each(1..6))
+  shell.blow(:gust, heading(0.0), edit rng)
+  expect 20 < shell.crack_count() < shattering_cracks
+  shell.blow(:gust, heading(120.0), edit rng)
+  shell.blow(:gust, heading(240.0), edit rng)
+  expect shell.crack_count() >= shattering_cracks
+}
+
+test "a gust on the wet side cracks nothing" {
+  var shell = Shell.new(), rng = random.new(1)
+  shell.catch_flake(center - 17)
+  shell.chill_for(40)
+  shell.blow(:gust, heading(0.0), edit rng)
+  expect shell.stiffness() > 0.0 and shell.crack_count() == 0
 }
