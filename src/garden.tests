@@ -1,0 +1,32 @@
+import ./bubble
+
+test "a number gives the same garden each time, and another number a different one" {
+  expect Garden.new(5).twigs == Garden.new(5).twigs
+  expect Garden.new(5).twigs != Garden.new(6).twigs
+}
+
+test "the bubble has room at the start, along the way and down to each cap" (number: Number) {
+  garden = Garden.new(number)
+  var places = garden.way.map(point => point.at) + [start]
+  for post in garden.posts {
+    for rise in 8..=21 { places.push(post.cap() + vec2(0.0, F64(rise))) }
+  }
+
+  for twig in garden.twigs {
+    expect places.all(at => (twig.nearest_point(at) - at).length() > bubble.radius + 2.0)
+  }
+}
+
+test "there are twigs above and below the way to each post" (number: Number) {
+  twigs = Garden.new(number).twigs
+  for goal in Goal.all {
+    before = twigs.filter(twig => goal.x - 110.0 < twig.to.x < goal.x)
+    expect before.any(twig => twig.to.y < 30.0) and before.any(twig => twig.to.y > 60.0)
+  }
+}
+
+test "the nearest point of a twig is along it, or at an end" {
+  twig = Twig { from: vec2(0.0, 0.0), to: vec2(4.0, 0.0), order: 0 }
+  expect twig.nearest_point(vec2(1.0, 9.0)) == vec2(1.0, 0.0)
+  expect twig.nearest_point(vec2(7.0, 1.0)) == twig.to
+}
