@@ -21,6 +21,8 @@ pub data Post { goal: Goal, top: F64 }
 
 pub fn Post.cap(self) -> Point { vec2(@goal.x, @top) }
 
+pub fn Post.is_under(self, point: Point) -> Bool { (point.x - @goal.x).abs() <= post_half_width }
+
 pub fn Post.nearest_point(self, to: Point) -> Point {
   vec2(to.x.clamp(@goal.x - post_half_width, @goal.x + post_half_width), min(to.y, @top))
 }

@@ -1,0 +1,155 @@
+// One bubble's journey through a garden, from the wand to its landing or its end.
+import random { Rng }
+import vectors { vec2 }
+import ./bubble { Bubble, Sense, radius, tick_seconds }
+import ./contact { Verdict }
+import ./garden { Garden, Goal, snow_depth, start }
+import ./lattice { Point, heading }
+import ./shell { Strength }
+import ./snow { Flake }
+
+// The player stands at one of these places around the bubble, counted counterclockwise from its
+// right.
+pub const station_count = 12
+pub type Station = Int where 0 <= it < station_count
+
+// Breath comes back by one in each tick.
+pub const full_breath = 100
+pub type Breath = Int where 0 <= it <= full_breath
+
+pub table breath_cost(strength: Strength) -> Breath {
+  :sigh => 9
+  :puff => 22
+  :gust => 45
+}
+
+// The ticks between two breaths, which keep a held key from spending them all at once.
+pub const pause_ticks = 4
+
+pub const down: Point = vec2(0.0, -1.0)
+
+pub type Obstacle = twig | post_side | post_cap
+pub type Loss = burst(Obstacle, Verdict) | shattered | sank
+pub type Outcome = flying | landed(Goal) | lost(Loss)
+
+pub type Flight {
+  pub readonly garden: Garden,
+  pub readonly goal: Goal,
+  pub readonly bubble: Bubble,
+  pub readonly flakes: List<Flake>,
+  pub readonly outcome: Outcome = :flying,
+  pub readonly ticks: Size = 0,
+  pub readonly station: Station = 8,
+  // The way that the player last stepped. Their breath drags the shell round the same way.
+  pub readonly sense: Sense = :clockwise,
+  pub readonly breath: Breath = full_breath,
+  pub readonly last_breath: LastBreath? = none,
+  rng: Rng,
+}
+  // **Only on ice.** A bubble that has landed rests on cells that bore it.
+  claim if @outcome is :landed(_) { contact.judge(@bubble.touches(down)) is :holds }
+
+pub data LastBreath { strength: Strength, station: Station, tick: Size }
+
+// `weather` decides where the snow falls and how the ferns grow.
+pub fn Flight.new(take garden: Garden, goal: Goal, weather: Int) -> Flight {
+  var rng = random.new(weather)
+  flakes = snow.first_flakes(edit rng)
+  Flight { garden, goal, bubble: Bubble { position: start }, flakes, rng }
+}
+
+// The unit vector from the bubble to a station.
+pub fn bearing(station: Station) -> Point { heading(F64(station) * 360.0 / F64(station_count)) }
+
+pub fn Flight.seconds(self) -> F64 { F64(@ticks) * tick_seconds }
+
+// Takes one step around the bubble.
+pub fn Flight.circle(edit self, sense: Sense) {
+  if @outcome is not :flying { return }
+  @sense = sense
+  @station = (@station + if sense is :clockwise { -1 } else { 1 }).floor_mod(station_count)
+}
+
+pub fn Flight.can_blow(self, strength: Strength) -> Bool {
+  is_pausing = @last_breath is some(last) and @ticks - last.tick < pause_ticks
+  @outcome is :flying and @breath >= breath_cost(strength) and not is_pausing
+}
+
+pub fn Flight.blow(edit self, strength: Strength) {
+  claim if old @outcome is not :flying { identical(self, old self) }
+
+  if not @can_blow(strength) { return }
+  @breath -= breath_cost(strength)
+  @last_breath = LastBreath { strength, station: @station, tick: @ticks }
+  @bubble.blow(strength, bearing(@station), @sense, edit @rng)
+  if @bubble.shell.crack_count() >= shell.shattering_cracks { @outcome = :lost(:shattered) }
+}
+
+// Moves on by one tick. Once the flight is over, only the snow does.
+pub fn Flight.advance(edit self) {
+  claim if old @outcome is not :flying {
+    @outcome == old @outcome and identical(@bubble, old @bubble)
+  }
+
+  @ticks += 1
+  seconds = @seconds()
+  for edit flake in @flakes { flake.fall(@garden.wind(flake.position, seconds), edit @rng) }
+  if @outcome is not :flying { return }
+
+  @breath = min(@breath + 1, full_breath)
+  @bubble.drift(@garden.wind(@bubble.position, seconds) + eddy(@bubble.position), edit @rng)
+  for edit flake in @flakes {
+    if not flake.touches(@bubble) { continue }
+    @bubble.shell.catch_flake(@bubble.site_at(flake.position - @bubble.position))
+    flake.start_again(edit @rng)
+  }
+
+  @outcome = meet_obstacles(edit @bubble, @garden)
+}
+
+// Over the hedges and past the garden's ends, the air turns back.
+fn eddy(at: Point) -> Point {
+  margin = radius + 3.0
+  inside = vec2(at.x.clamp(margin, garden.length - margin), min(at.y, garden.height - margin))
+  (inside - at).scale(5.0)
+}
+
+fn meet_obstacles(edit bubble: Bubble, garden: Garden) -> Outcome {
+  claim if result is :landed(_) { contact.judge(bubble.touches(down)) is :holds }
+
+  if cap_under(bubble, garden) is some(goal) {
+    verdict = contact.judge(bubble.touches(down))
+    return if verdict is :holds { :landed(goal) } else { :lost(:burst(:post_cap, verdict)) }
+  }
+
+  if bubble.position.y - radius <= snow_depth { return :lost(:sank) }
+  (obstacle, point) = nearest_obstacle(bubble.position, garden)
+  offset = point - bubble.position
+  if offset.length() >= radius { return :flying }
+
+  toward = offset.normalize() else panic("no tick is long enough to reach the bubble's center")
+  verdict = contact.judge(bubble.touches(toward))
+  if verdict is not :holds { return :lost(:burst(obstacle, verdict)) }
+  glance_off(edit bubble, point, toward)
+  :flying
+}
+
+// The post that the bubble has come down on, with its center over the cap.
+fn cap_under(bubble: Bubble, garden: Garden) -> Goal? {
+  garden.posts.first_where(
+    post => post.is_under(bubble.position) and bubble.position.y - radius <= post.top
+  )?.goal
+}
+
+fn nearest_obstacle(at: Point, garden: Garden) -> (Obstacle, Point) {
+  points = garden.posts.map(post => (Obstacle.post_side, post.nearest_point(at)))
+    + garden.twigs.map(twig => (Obstacle.twig, twig.nearest_point(at)))
+  points.min_by(((_, point)) => (point - at).length_squared()) else panic("a garden has posts")
+}
+
+const rebound_speed: F64 = 2.0
+
+fn glance_off(edit bubble: Bubble, point: Point, toward: Point) {
+  bubble.position = point - toward.scale(radius)
+  bubble.velocity -= toward.scale(max(bubble.velocity.dot(toward) + rebound_speed, 0.0))
+}

@@ -1,0 +1,128 @@
+import ./garden { Twig }
+
+fn new_flight(weather: Int = 1) -> Flight { Flight.new(Garden.new(1), :near, weather) }
+
+fn Flight.wait(edit self, ticks: Int) {
+  for _ in 0..ticks { @advance() }
+}
+
+// A snowless flight whose bubble is at rest just above the near post's cap.
+fn above_cap(is_frozen: Bool) -> Flight {
+  var flight = Flight { ..new_flight(), flakes: [] }, rng = random.new(1)
+  flight.bubble.position = flight.garden.post(:near).cap() + vec2(0.0, radius + 0.3)
+  if is_frozen {
+    flight.bubble.shell.catch_flake(flight.bubble.site_at(down.scale(radius)))
+    for _ in 0..300 { flight.bubble.shell.chill(edit rng) }
+  }
+
+  flight
+}
+
+test "frost begins within two seconds" (weather: Int) {
+  var flight = new_flight(weather)
+  flight.wait(40)
+  expect flight.bubble.shell.crystal_count >= 1
+}
+
+test "a bubble that's left alone sinks into the snow" {
+  var flight = new_flight()
+  flight.wait(400)
+  expect flight.outcome == :lost(:sank)
+}
+
+test "it lands on ice, and bursts on film" {
+  var frozen = above_cap(is_frozen: true), wet = above_cap(is_frozen: false)
+  frozen.wait(30)
+  wet.wait(30)
+  expect frozen.outcome == :landed(:near)
+  expect wet.outcome == :lost(:burst(:post_cap, :wet))
+}
+
+test "ice on top doesn't help" {
+  var flight = above_cap(is_frozen: false), rng = random.new(1)
+  flight.bubble.shell.catch_flake(flight.bubble.site_at(vec2(0.0, radius)))
+  for _ in 0..100 { flight.bubble.shell.chill(edit rng) }
+  var turned = copy flight
+  turned.bubble.turn = 180.0
+  flight.wait(30)
+  turned.wait(30)
+  expect flight.outcome == :lost(:burst(:post_cap, :wet))
+  expect turned.outcome == :landed(:near)
+}
+
+test "ice breaks if it falls, slides or spins too fast" {
+  var flight = above_cap(is_frozen: true)
+  match each(0..3) {
+    0 => flight.bubble.velocity = vec2(0.0, -7.0)
+    1 => flight.bubble.velocity = vec2(7.0, -2.0)
+    else => flight.bubble.spin = 90.0
+  }
+
+  flight.wait(30)
+  expect flight.outcome == :lost(:burst(:post_cap, :too_fast))
+}
+
+test "slow ice glances off a twig, and film bursts on it" {
+  is_frozen = each(true, false)
+  var flight = above_cap(is_frozen)
+  flight.bubble.position = vec2(20.0, 48.3)
+  flight.garden.twigs = [Twig { from: vec2(10.0, 40.0), to: vec2(30.0, 40.0), order: 0 }]
+  flight.wait(40)
+  expect flight.outcome == if is_frozen { :flying } else { :lost(:burst(:twig, :wet)) }
+  expect flight.bubble.position.y > 47.5
+}
+
+test "the side of a post is no place to land" {
+  var flight = above_cap(is_frozen: false)
+  flight.bubble.position = flight.garden.post(:near).cap() + vec2(-15.0, -1.0)
+  flight.bubble.velocity = vec2(4.0, 0.0)
+  flight.wait(30)
+  expect flight.outcome == :lost(:burst(:post_side, :wet))
+}
+
+test "gusts shatter a frozen shell" {
+  var flight = above_cap(is_frozen: true), rng = random.new(1)
+  flight.bubble.position = vec2(20.0, 50.0)
+  flight.garden.twigs = []
+  for _ in 0..900 { flight.bubble.shell.chill(edit rng) }
+  for _ in 0..3 {
+    flight.blow(:gust)
+    for _ in 0..4 { flight.circle(:clockwise) }
+    flight.wait(10)
+    flight.breath = full_breath
+  }
+
+  expect flight.outcome == :lost(:shattered)
+}
+
+test "breath runs out and comes back, and a held key doesn't spend it at once" {
+  var flight = new_flight()
+  flight.blow(:gust)
+  flight.blow(:gust)
+  expect flight.breath == 55
+  flight.wait(pause_ticks)
+  flight.blow(:gust)
+  flight.wait(pause_ticks)
+  expect flight.can_blow(:sigh) and not flight.can_blow(:puff)
+  flight.wait(4)
+  expect flight.can_blow(:puff)
+}
+
+test "the player circles all the way round, and the shell spins the way they stepped" {
+  var flight = new_flight()
+  sense = each(Sense.all)
+  for _ in 0..station_count { flight.circle(sense) }
+  expect flight.station == new_flight().station
+  flight.blow(:puff)
+  expect flight.bubble.spin * sense.sign > 0.0
+}
+
+test "blowing without a rest can't send the bubble out of the garden" {
+  var flight = Flight { ..new_flight(), station: each(0, 9, 10), flakes: [] }
+  flight.garden.twigs = []
+  for _ in 0..400 {
+    flight.blow(:gust)
+    flight.advance()
+    expect flight.bubble.position.x > -radius and flight.bubble.position.y < garden.height + radius
+  }
+}

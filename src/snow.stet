@@ -1,0 +1,52 @@
+// The snowflakes that fall through the garden.
+import random { Rng }
+import vectors { vec2 }
+import ./bubble { Bubble, radius, tick_seconds }
+import ./garden
+import ./lattice { Point }
+
+// About one touches the bubble every three seconds.
+const flake_count = 100
+
+// `depth` is how far in front of the bubble's center it falls. That lets a flake settle on the face
+// of the shell, and not only on its rim.
+pub data Flake { position: Point, depth: F64, fall_speed: F64 }
+
+// The first flake is on its way to the bubble, so the frost never keeps the player waiting.
+pub fn first_flakes(edit rng: Rng) -> List<Flake> {
+  var flakes: List<Flake> = [
+    Flake {
+      position: garden.start + vec2(0.0, radius + 3.0),
+      depth: 0.9 * radius,
+      fall_speed: 11.0,
+    },
+  ]
+  while flakes.size < flake_count {
+    flake = new_flake(garden.height * rng.float(), edit rng)
+    if (flake.position - garden.start).length() > radius { flakes.push(flake) }
+  }
+
+  flakes
+}
+
+fn new_flake(y: F64, edit rng: Rng) -> Flake {
+  Flake {
+    position: vec2(garden.length * rng.float(), y),
+    depth: radius * rng.float(),
+    fall_speed: 7.0 + 4.0 * rng.float(),
+  }
+}
+
+// Moves on by one tick. A flake that reaches the ground starts again from the sky.
+pub fn Flake.fall(edit self, wind: Point, edit rng: Rng) {
+  @position += (wind - vec2(0.0, @fall_speed)).scale(tick_seconds)
+  if @position.y < garden.snow_depth { @start_again(edit rng) }
+}
+
+pub fn Flake.start_again(edit self, edit rng: Rng) {
+  self = new_flake(garden.height + 1.0, edit rng)
+}
+
+pub fn Flake.touches(self, bubble: Bubble) -> Bool {
+  (@position - bubble.position).length_squared() + @depth * @depth <= radius * radius
+}
