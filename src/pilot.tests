@@ -1,0 +1,73 @@
+// A player for the tests. It sees only what the screen shows, and presses one key at a time, no
+// faster than a person could.
+import vectors { vec2 }
+import ./bubble { Sense, radius }
+import ./flight { Flight, Station, bearing, down, station_count }
+import ./garden { Garden, Goal }
+import ./lattice { Point, heading }
+import ./shell { Strength }
+
+pub type Move = step(Sense) | blow(Strength) | wait
+
+pub const ticks_per_move = 4
+
+pub fn next_move(flight: Flight) -> Move {
+  needed = wanted_velocity(flight) - flight.bubble.velocity
+  if needed.length() < 2.0 { return :wait }
+
+  from = bearing(flight.station)
+  if from.dot(needed.normalize_or_zero()) > -0.93 {
+    return :step(if needed.cross(from) > 0.0 { :counterclockwise } else { :clockwise })
+  }
+
+  :blow(if needed.length() > 6.0 { :puff } else { :sigh })
+}
+
+fn wanted_velocity(flight: Flight) -> Point {
+  at = flight.bubble.position
+  cap = flight.garden.post(flight.goal).cap()
+  if cap.x - at.x > 14.0 {
+    ahead =
+      flight.garden.way.first_where(point => point.at.x > at.x + 7.0) else panic("the way ends")
+    return (ahead.at - at).normalize_or_zero().scale(6.5)
+  }
+
+  // Come down only on a frozen underside. Otherwise go up, and let the shell turn and freeze.
+  across = ((cap.x - at.x) * 0.5).clamp(-4.0, 4.0)
+  gap = at.y - radius - cap.y
+  if gap > 7.0 { return vec2(across, min(flight.bubble.velocity.y, -2.5)) }
+  is_ready = (cap.x - at.x).abs() < 5.0
+    and [-105.0, -90.0, -75.0].all(
+      degrees => flight.bubble.touches(heading(degrees)).all(touch => touch.cell is :ice(_))
+    )
+  if is_ready { vec2(across, -2.5) } else { vec2(across, 7.0) }
+}
+
+// Plays until the flight is over, or for three minutes.
+pub fn fly(edit flight: Flight) {
+  while flight.outcome is :flying and flight.seconds() < 180.0 {
+    match next_move(flight) {
+      :step(sense) => flight.circle(sense)
+      :blow(strength) => flight.blow(strength)
+      :wait => {}
+    }
+
+    for _ in 0..ticks_per_move { flight.advance() }
+  }
+}
+
+// Returns a flight that has landed on its goal. Like anyone, the pilot may need a few bubbles.
+pub fn land(number: garden.Number, goal: Goal) -> Flight? {
+  for weather in 1..=3 {
+    var flight = Flight.new(Garden.new(number), goal, number * 10 + weather)
+    fly(edit flight)
+    if flight.outcome == :landed(goal) { return flight }
+  }
+
+  none
+}
+
+test "every post can be landed on, with at most three bubbles" {
+  set_time_limit(120s)
+  expect land(each(1, 2, 3, 4, 5, 6, 7, 8, 999_999), each(Goal.all)) is not none
+}
