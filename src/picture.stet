@@ -1,0 +1,130 @@
+// A drawing for the terminal, in two layers. Paint is soft color, with two pixels to a character.
+// Ink is fine lines over it, with eight braille dots to a character. Whatever the player has to see
+// is in ink, so the game still works where there's too little color for paint.
+import vectors { vec2 }
+import extra/tui { Frame, Style }
+import ./lattice { Point }
+import ./tint { Tint }
+
+type Mark = blank | dots(u8) | glyph(Char)
+data Ink { mark: Mark = :blank, tint: Tint = tint.white }
+
+pub type Picture {
+  columns: Size,
+  rows: Size,
+  pub readonly has_paint: Bool,
+  // The corners of the part of the world that it shows.
+  pub readonly low: Point,
+  pub readonly high: Point,
+  // The distance between two dots, in the world's units. Dots are about as far apart across as
+  // down.
+  pub readonly dot_size: F64,
+  paint: List<Tint>,
+  ink: List<Ink>,
+}
+
+// Shows `height` units of the world from top to bottom, and as many across as fit.
+pub fn Picture.new(
+  columns: Size,
+  rows: Size,
+  center: Point,
+  height: F64,
+  has_paint: Bool,
+) -> Picture {
+  dot_size = height / F64(max(rows, 1) * 4)
+  half = vec2(F64(columns), F64(rows * 2)).scale(dot_size)
+  Picture {
+    columns,
+    rows,
+    has_paint,
+    low: center - half,
+    high: center + half,
+    dot_size,
+    paint: List.filled(columns * rows * 2, tint.night),
+    ink: List.filled(columns * rows, Ink {}),
+  }
+}
+
+// Counts dots from the top left. A point off the picture gives one that's just off it.
+fn Picture.dot_at(self, point: Point) -> (Int, Int) {
+  (
+    ((point.x - @low.x) / @dot_size).floor().to_int_clamped(-1, @columns * 2),
+    ((@high.y - point.y) / @dot_size).floor().to_int_clamped(-1, @rows * 4),
+  )
+}
+
+fn Picture.character_at(self, x: Int, y: Int) -> Size? {
+  if 0 <= x < @columns * 2 and 0 <= y < @rows * 4 { y / 4 * @columns + x / 2 } else { none }
+}
+
+// Repaints each pixel in a box, given its center and its color so far.
+pub fn Picture.shade(edit self, low: Point, high: Point, shader: fn(Point, Tint) -> Tint) {
+  (left, top) = @dot_at(vec2(low.x, high.y))
+  (right, bottom) = @dot_at(vec2(high.x, low.y))
+  for y in max(top, 0) / 2..min((bottom + 2) / 2, @rows * 2) {
+    for x in max(left, 0) / 2..min((right + 2) / 2, @columns) {
+      point = vec2(@low.x + F64(x * 2 + 1) * @dot_size, @high.y - F64(y * 2 + 1) * @dot_size)
+      @paint[y * @columns + x] = shader(point, @paint[y * @columns + x])
+    }
+  }
+}
+
+// How much of a pixel a shape covers, when the pixel's center is this far inside its edge.
+pub fn Picture.coverage(self, depth: F64) -> F64 {
+  (depth / (@dot_size * 2.0) + 0.5).clamp(0.0, 1.0)
+}
+
+const braille_bits: [[u8; 2]; 4] = [[1, 8], [2, 16], [4, 32], [64, 128]]
+
+// A character has one color of ink, which is the last that was drawn in it.
+pub fn Picture.dot(edit self, point: Point, color: Tint) {
+  (x, y) = @dot_at(point)
+  edit ink = @ink[@character_at(x, y) else return]
+  bit = braille_bits[y % 4][x % 2]
+  ink = Ink { mark: :dots(if ink.mark is :dots(others) { others | bit } else { bit }), tint: color }
+}
+
+pub fn Picture.line(edit self, from: Point, to: Point, color: Tint) {
+  if max(from.x, to.x) < @low.x or min(from.x, to.x) > @high.x { return }
+  dots =
+    ((to - from).max_abs_component() / @dot_size).ceil().to_int() else panic("a line is finite")
+  steps = max(dots, 1)
+  for step in 0..=steps { @dot(from.mix(to, F64(step) / F64(steps)), color) }
+}
+
+pub fn Picture.glyph(edit self, point: Point, glyph: Char, color: Tint) {
+  (x, y) = @dot_at(point)
+  @ink[@character_at(x, y) else return] = Ink { mark: :glyph(glyph), tint: color }
+}
+
+// Rubs out the ink within a circle.
+pub fn Picture.erase(edit self, center: Point, radius: F64) {
+  for index, edit ink in @ink {
+    offset = vec2(F64(index % @columns * 2 + 1), -F64(index / @columns * 4 + 2)).scale(@dot_size)
+    if (vec2(@low.x, @high.y) + offset - center).length() < radius { ink = Ink {} }
+  }
+}
+
+pub fn Picture.put_on(self, edit frame: Frame, left: Int, top: Int) {
+  for row in 0..@rows {
+    for column in 0..@columns {
+      (glyph, style) = @character(column, row)
+      frame.put(left + column, top + row, "{glyph}", style)
+    }
+  }
+}
+
+fn Picture.character(self, column: Size, row: Size) -> (Char, Style) {
+  upper = @paint[row * 2 * @columns + column]
+  lower = @paint[(row * 2 + 1) * @columns + column]
+  background: tui.Color = if @has_paint { tint.to_terminal(upper.mix(lower, 0.5)) } else { :usual }
+  ink = @ink[row * @columns + column]
+  style = Style { color: tint.to_terminal(ink.tint), background }
+  match ink.mark {
+    :glyph(glyph) => (glyph, Style { ..style, bold: true })
+    :dots(bits) => (Char.of(0x2800 + u32(bits)) else panic("braille has every pattern"), style)
+    // A space is much cheaper to send than a block with two colors.
+    :blank if not @has_paint or (upper - lower).length() < 7.0 => (' ', Style { background })
+    :blank => ('▀', Style { color: tint.to_terminal(upper), background: tint.to_terminal(lower) })
+  }
+}

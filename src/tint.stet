@@ -1,0 +1,38 @@
+// Colors that can be mixed, as red, green and blue from 0 to 255.
+import colors
+import vectors { vec3 }
+import extra/tui
+import ./lattice { heading }
+
+pub type Tint = vectors.Vec3<F64>
+
+pub fn hex(code: u32) -> Tint {
+  vec3(F64(code >> 16), F64((code >> 8) & 255), F64(code & 255))
+}
+
+pub const white = hex(0xffffff)
+pub const night = hex(0x0d1226)
+pub const amber = hex(0xffc062)
+pub const mint = hex(0x7df0b0)
+pub const coral = hex(0xff7066)
+pub const mist = hex(0x93a2c8)
+pub const frost = hex(0xe4f1ff)
+
+// A color by its lightness from 0 to 1, its strength, and its hue in degrees.
+pub fn of_hue(lightness: F64, chroma: F64, hue: F64) -> Tint {
+  direction = heading(hue).scale(chroma)
+  color = colors.oklab(lightness, direction.x, direction.y)
+  vec3(F64(color.red()), F64(color.green()), F64(color.blue()))
+}
+
+// Each crystal is a golden angle round the color wheel from the last, so no two have the same hue.
+pub fn crystal_hue(crystal: Size) -> F64 { 225.0 + 137.508 * F64(crystal) }
+
+fn channel(level: F64) -> u8 { u8(level.round().to_int_clamped(0, 255)) }
+
+pub fn to_terminal(tint: Tint) -> tui.Color {
+  :rgb(channel(tint.x), channel(tint.y), channel(tint.z))
+}
+
+expect to_terminal(hex(0x102030)) == :rgb(16, 32, 48)
+expect to_terminal(of_hue(1.0, 0.0, 0.0)) == :rgb(255, 255, 255)
