@@ -70,8 +70,8 @@ pub fn Picture.shade(edit self, low: Point, high: Point, shader: fn(Point, Tint)
 }
 
 // How much of a pixel a shape covers, when the pixel's center is this far inside its edge.
-pub fn Picture.coverage(self, depth: F64) -> F64 {
-  (depth / (@dot_size * 2.0) + 0.5).clamp(0.0, 1.0)
+pub fn coverage(depth: F64, dot_size: F64) -> F64 {
+  (depth / (dot_size * 2.0) + 0.5).clamp(0.0, 1.0)
 }
 
 const braille_bits: [[u8; 2]; 4] = [[1, 8], [2, 16], [4, 32], [64, 128]]
