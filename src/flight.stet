@@ -39,6 +39,8 @@ pub type Flight {
   pub readonly flakes: List<Flake>,
   pub readonly outcome: Outcome = :flying,
   pub readonly ticks: Size = 0,
+  // This stops counting when the flight ends.
+  pub readonly ticks_aloft: Size = 0,
   pub readonly station: Station = 8,
   // The way that the player last stepped. Their breath drags the shell round the same way.
   pub readonly sense: Sense = :clockwise,
@@ -62,6 +64,8 @@ pub fn Flight.new(take garden: Garden, goal: Goal, weather: Int) -> Flight {
 pub fn bearing(station: Station) -> Point { heading(F64(station) * 360.0 / F64(station_count)) }
 
 pub fn Flight.seconds(self) -> F64 { F64(@ticks) * tick_seconds }
+
+pub fn Flight.seconds_since_end(self) -> F64 { F64(@ticks - @ticks_aloft) * tick_seconds }
 
 // Takes one step around the bubble.
 pub fn Flight.circle(edit self, sense: Sense) {
@@ -96,6 +100,7 @@ pub fn Flight.advance(edit self) {
   for edit flake in @flakes { flake.fall(@garden.wind(flake.position, seconds), edit @rng) }
   if @outcome is not :flying { return }
 
+  @ticks_aloft += 1
   @breath = min(@breath + 1, full_breath)
   @bubble.drift(@garden.wind(@bubble.position, seconds) + eddy(@bubble.position), edit @rng)
   for edit flake in @flakes {
