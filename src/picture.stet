@@ -11,7 +11,7 @@ data Ink { mark: Mark = :blank, tint: Tint = tint.white }
 
 pub type Picture {
   columns: Size,
-  rows: Size,
+  pub readonly rows: Size,
   pub readonly has_paint: Bool,
   // The corners of the part of the world that it shows.
   pub readonly low: Point,

@@ -1,0 +1,43 @@
+// The column beside the garden, which is filled from the top down.
+import extra/tui { Frame, Style }
+import ./picture { Picture }
+import ./tint { Tint }
+
+pub type Panel { pub readonly frame: Frame, pub readonly has_paint: Bool, row: Size = 0 }
+
+pub fn Panel.new(columns: Size, rows: Size, has_paint: Bool) -> Panel {
+  var panel = Panel { frame: Frame.new((columns, rows)), has_paint }
+  for row in 0..rows {
+    panel.frame.put(0, row, " ".repeat(columns), panel.style(tint.frost))
+  }
+
+  panel
+}
+
+pub fn Panel.style(self, color: Tint) -> Style {
+  Style {
+    color: tint.to_terminal(color),
+    background: if @has_paint { tint.to_terminal(tint.night) } else { :usual },
+  }
+}
+
+pub fn Panel.skip(edit self) { @row += 1 }
+
+pub fn Panel.say(edit self, text: Str, color: Tint = tint.frost, is_bold: Bool = false) {
+  style = Style { ..@style(color), bold: is_bold }
+  for runs in tui.wrap([tui.Run { text, style }], max(@frame.columns - 2, 1)) {
+    @frame.put_row(1, @row, runs)
+    @row += 1
+  }
+}
+
+// One row in several colors.
+pub fn Panel.row_of(edit self, parts: [(Text, Tint)]) {
+  @frame.put_row(1, @row, parts.map(((text, color)) => tui.Run { text, style: @style(color) }))
+  @row += 1
+}
+
+pub fn Panel.show(edit self, picture: Picture) {
+  picture.put_on(edit @frame, 0, @row)
+  @row += picture.rows
+}

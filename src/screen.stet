@@ -1,0 +1,89 @@
+// Lays out the screen: the garden, a panel beside it, and a row of keys below.
+import extra/tui { Frame }
+import ./app { App }
+import ./bubble { tick_seconds }
+import ./garden { Goal }
+import ./panel { Panel }
+import ./scene
+import ./tint
+import ./words
+
+pub fn draw(edit frame: Frame, app: App, has_paint: Bool) {
+  rows = max(frame.rows - 1, 0)
+  panel_columns = min(max(frame.columns / 3, 30), frame.columns / 2)
+  scene_columns = frame.columns - panel_columns
+
+  var picture = scene.new_picture(scene_columns, rows, app.camera_x, has_paint)
+  scene.draw_garden(edit picture, app.flight, F64(app.ticks) * tick_seconds)
+  if app.stage is not :choosing { scene.draw_flight(edit picture, app.flight) }
+  picture.put_on(edit frame, 0, 0)
+
+  var side = Panel.new(panel_columns, rows, has_paint)
+  fill_panel(edit side, app)
+  frame.put_frame(scene_columns, 0, side.frame)
+
+  var footer = Panel.new(frame.columns, 1, has_paint)
+  footer.row_of(keys(app).flat_map(((key, action)) => key_hint(key, action)))
+  frame.put_frame(0, rows, footer.frame)
+}
+
+fn fill_panel(edit side: Panel, app: App) {
+  match (app.stage, app.flight.outcome) {
+    (:choosing, _) => welcome(edit side, app)
+    (:paused, _) => instructions(edit side, "Paused")
+    (:playing, :flying) => side.say("To the {app.flight.goal.name} post")
+    (:playing, :landed(goal)) => side.say("Landed on the {goal.name} post!", tint.mint, true)
+    (:playing, :lost(loss)) => {
+      (what, advice) = words.explain(loss)
+      side.skip()
+      side.say(what, tint.coral, true)
+      side.skip()
+      side.say(advice)
+    }
+  }
+}
+
+fn welcome(edit side: Panel, app: App) {
+  instructions(edit side, words.title)
+  side.say("Garden {app.flight.garden.number}. Which post?", tint.frost, true)
+  side.row_of(Goal.all.map(goal => if goal == app.flight.goal {
+    ("[{goal.name}] ", tint.amber)
+  } else {
+    (" {goal.name}  ", tint.mist)
+  }))
+}
+
+fn instructions(edit side: Panel, heading: Str) {
+  side.skip()
+  side.say(heading, tint.amber, true)
+  side.skip()
+  for paragraph in words.how_to_play {
+    side.say(paragraph, tint.mist)
+    side.skip()
+  }
+}
+
+fn key_hint(key: Str, action: Str) -> List<(Text, tint.Tint)> {
+  [("{key}", tint.amber), (" {action}   ", tint.mist)]
+}
+
+fn keys(app: App) -> List<(Str, Str)> {
+  match (app.stage, app.flight.outcome) {
+    (:choosing, _) => [
+      ("← →", "choose"),
+      ("enter", "blow a bubble"),
+      ("n", "new garden"),
+      ("q", "quit"),
+    ]
+    (:paused, _) => [("p", "resume"), ("r", "start over"), ("q", "quit")]
+    (:playing, :flying) => [
+      ("← →", "circle"),
+      ("↓", "sigh"),
+      ("space", "puff"),
+      ("↑", "gust"),
+      ("p", "pause"),
+      ("q", "quit"),
+    ]
+    (:playing, _) => [("enter", "another bubble"), ("n", "new garden"), ("q", "quit")]
+  }
+}

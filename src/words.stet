@@ -1,0 +1,22 @@
+// What the game tells the player.
+import ./flight { Loss }
+
+pub const title = "Land the Frozen Bubble"
+
+pub const how_to_play = [
+  "Circle the bubble and puff it to your post.",
+  "Snowflakes start its frost, and your breath melts the near side.",
+  "It spins the way that you last stepped. Turn ice to the bottom, and come down gently.",
+  "Gusts crack ice.",
+]
+
+// What went wrong, and what to try next time.
+pub table explain(loss: Loss) -> (Str, Str) {
+  :burst(:post_cap, :wet)      => ("It landed on wet film.", "Your breath melts the underside. Let it spin until there's ice below.")
+  :burst(:post_cap, :too_fast) => ("It landed too hard.", "Brake with a sigh from below, and let the spin die down.")
+  :burst(_, :crack_gives)      => ("A crack gave way.", "Cracked ice needs a gentler touch. Melt it, and it freezes whole.")
+  :burst(:post_side, _)        => ("It burst on the post's side.", "Come down on the cap from above.")
+  :burst(_, _)                 => ("It burst on a twig.", "Only slow ice glances off a twig.")
+  :shattered                   => ("Your gust shattered it.", "Gusts crack ice. Save them for the wet side.")
+  :sank                        => ("It sank into the snow.", "Keep it up with puffs from below.")
+}
