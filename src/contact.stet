@@ -2,11 +2,15 @@
 import ./shell { Cell }
 
 // Speeds are in millimeters a second. These are the fastest that each kind of ice can bear.
-pub const sound_ice_limit = 50
-pub const cracked_ice_limit = 30
+const sound_ice_limit = 50
+const cracked_ice_limit = 30
 
 // A cell that touches, and its own speed, which includes the shell's spin.
 pub data Touch { cell: Cell, speed: Size }
+
+pub fn Touch.limit(self) -> Size {
+  if @cell.is_cracked() { cracked_ice_limit } else { sound_ice_limit }
+}
 
 pub type Verdict = holds | wet | too_fast | crack_gives
 
@@ -23,9 +27,6 @@ pub fn judge(touches: [Touch]) -> Verdict {
 
   if touches.any(touch => touch.cell is :film(_)) { return :wet }
   if touches.any(touch => touch.speed > sound_ice_limit) { return :too_fast }
-  if touches.any(touch => touch.cell.is_cracked() and touch.speed > cracked_ice_limit) {
-    return :crack_gives
-  }
-
+  if touches.any(touch => touch.speed > touch.limit()) { return :crack_gives }
   :holds
 }

@@ -1,5 +1,6 @@
 // The column beside the garden, which is filled from the top down.
 import extra/tui { Frame, Style }
+import ./lattice { Point }
 import ./picture { Picture }
 import ./tint { Tint }
 
@@ -35,6 +36,12 @@ pub fn Panel.say(edit self, text: Str, color: Tint = tint.frost, is_bold: Bool =
 pub fn Panel.row_of(edit self, parts: [(Text, Tint)]) {
   @frame.put_row(1, @row, parts.map(((text, color)) => tui.Run { text, style: @style(color) }))
   @row += 1
+}
+
+// The largest blank picture that shows a square of the world, and leaves `rows_below` for text.
+pub fn Panel.square_picture(self, center: Point, side: F64, rows_below: Size) -> Picture {
+  rows = max(min(@frame.columns / 2, @frame.rows - @row - rows_below), 0)
+  Picture.new(@frame.columns, rows, center, side, @has_paint)
 }
 
 pub fn Panel.show(edit self, picture: Picture) {

@@ -3,6 +3,7 @@ import extra/tui { Frame }
 import ./app { App }
 import ./bubble { tick_seconds }
 import ./garden { Goal }
+import ./instruments
 import ./panel { Panel }
 import ./scene
 import ./tint
@@ -31,13 +32,12 @@ fn fill_panel(edit side: Panel, app: App) {
   match (app.stage, app.flight.outcome) {
     (:choosing, _) => welcome(edit side, app)
     (:paused, _) => instructions(edit side, "Paused")
-    (:playing, :flying) => side.say("To the {app.flight.goal.name} post")
+    (:playing, :flying) => instruments.show(edit side, app.flight)
     (:playing, :landed(goal)) => side.say("Landed on the {goal.name} post!", tint.mint, true)
     (:playing, :lost(loss)) => {
       (what, advice) = words.explain(loss)
-      side.skip()
+      instruments.close_up(edit side, app.flight, 5)
       side.say(what, tint.coral, true)
-      side.skip()
       side.say(advice)
     }
   }
