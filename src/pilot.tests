@@ -1,4 +1,4 @@
-// A player for the tests. It sees only what the screen shows, and presses one key at a time, no
+// A player for the tests. It follows the gaps between the twigs, and presses one key at a time, no
 // faster than a person could.
 import vectors { vec2 }
 import ./bubble { Sense, radius }
@@ -11,8 +11,8 @@ pub type Move = step(Sense) | blow(Strength) | wait
 
 pub const ticks_per_move = 4
 
-pub fn next_move(flight: Flight) -> Move {
-  needed = wanted_velocity(flight) - flight.bubble.velocity
+pub fn next_move(flight: Flight, goal: Goal) -> Move {
+  needed = wanted_velocity(flight, goal) - flight.bubble.velocity
   if needed.length() < 2.0 { return :wait }
 
   from = bearing(flight.station)
@@ -23,9 +23,9 @@ pub fn next_move(flight: Flight) -> Move {
   :blow(if needed.length() > 6.0 { :puff } else { :sigh })
 }
 
-fn wanted_velocity(flight: Flight) -> Point {
+fn wanted_velocity(flight: Flight, goal: Goal) -> Point {
   at = flight.bubble.position
-  cap = flight.garden.post(flight.goal).cap()
+  cap = flight.garden.post(goal).cap()
   if cap.x - at.x > 14.0 {
     ahead =
       flight.garden.way.first_where(point => point.at.x > at.x + 7.0) else panic("the way ends")
@@ -44,9 +44,9 @@ fn wanted_velocity(flight: Flight) -> Point {
 }
 
 // Plays until the flight is over, or for three minutes.
-pub fn fly(edit flight: Flight) {
+pub fn fly(edit flight: Flight, goal: Goal) {
   while flight.outcome is :flying and flight.seconds() < 180.0 {
-    match next_move(flight) {
+    match next_move(flight, goal) {
       :step(sense) => flight.circle(sense)
       :blow(strength) => flight.blow(strength)
       :wait => {}
@@ -60,7 +60,7 @@ pub fn fly(edit flight: Flight) {
 pub fn land(number: garden.Number, goal: Goal) -> Flight? {
   for weather in 1..=3 {
     var flight = Flight.new(Garden.new(number), goal, number * 10 + weather)
-    fly(edit flight)
+    fly(edit flight, goal)
     if flight.outcome == :landed(goal) { return flight }
   }
 

@@ -67,7 +67,8 @@ fn ink_rim(edit picture: Picture, bubble: Bubble, axes: Point, seconds: F64) {
   }
 }
 
-fn ink_ferns(edit picture: Picture, bubble: Bubble, axes: Point) {
+// `axes` has the shell's half width and half height.
+pub fn ink_ferns(edit picture: Picture, bubble: Bubble, axes: Point) {
   // On a small bubble, branches would run together.
   shows_branches = radius / picture.dot_size >= 19.0
   for site in lattice.shell_sites {

@@ -4,6 +4,7 @@ import ./app { App }
 import ./bubble { tick_seconds }
 import ./garden { Goal }
 import ./instruments
+import ./medallion { Medallion }
 import ./panel { Panel }
 import ./scene
 import ./tint
@@ -33,7 +34,7 @@ fn fill_panel(edit side: Panel, app: App) {
     (:choosing, _) => welcome(edit side, app)
     (:paused, _) => instructions(edit side, "Paused")
     (:playing, :flying) => instruments.show(edit side, app.flight)
-    (:playing, :landed(goal)) => side.say("Landed on the {goal.name} post!", tint.mint, true)
+    (:playing, :landed(_)) => award(edit side, app)
     (:playing, :lost(loss)) => {
       (what, advice) = words.explain(loss)
       instruments.close_up(edit side, app.flight, 5)
@@ -41,6 +42,16 @@ fn fill_panel(edit side: Panel, app: App) {
       side.say(advice)
     }
   }
+}
+
+fn award(edit side: Panel, app: App) {
+  won = Medallion.of(app.flight) else panic("a landing wins a medallion")
+  var picture = side.square_picture(won.bubble.position, 2.1 * medallion.outer_radius, 7)
+  won.draw(edit picture, app.flight.seconds_since_end())
+  side.show(picture)
+  side.say("Landed on the {won.post.name} post!", tint.mint, true)
+  side.say("A {won.metal.name} medallion", tint.hex(won.metal.color))
+  side.say(won.caption(), tint.mist)
 }
 
 fn welcome(edit side: Panel, app: App) {

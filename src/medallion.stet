@@ -1,0 +1,96 @@
+// The prize for a landing: the bubble's frost, set in enamel, with a color for each crystal.
+import vectors { vec2 }
+import ./bubble { Bubble, radius }
+import ./flight { Flight }
+import ./garden { Goal }
+import ./lattice { Point }
+import ./picture { Picture, coverage }
+import ./portrait
+import ./shell { Cell }
+import ./tint { Tint, hex }
+
+pub table Metal | color: u32 {
+  pewter        | 0x8f969c
+  bronze        | 0xcd8548
+  silver        | 0xd5dde8
+  gold          | 0xf2c14e
+}
+
+table prize(goal: Goal) -> Metal {
+  :near   => :bronze
+  :middle => :silver
+  :far    => :gold
+}
+
+pub type Medallion {
+  pub readonly bubble: Bubble,
+  pub readonly metal: Metal,
+  pub readonly garden: garden.Number,
+  pub readonly post: Goal,
+  pub readonly time: Duration,
+}
+
+// This is the only way to get a medallion.
+pub fn Medallion.of(flight: Flight) -> Medallion? {
+  // **A landing, and nothing else.** The medallion has the frost that the bubble landed with.
+  claim (result is not none) == (flight.outcome is :landed(_))
+  claim if result is some(won) { won.bubble.shell.cells == flight.bubble.shell.cells }
+
+  :landed(post) = flight.outcome else return none
+  Medallion {
+    bubble: flight.bubble,
+    metal: if post == flight.goal { prize(post) } else { :pewter },
+    garden: flight.garden.number,
+    post,
+    time: bubble.tick * flight.ticks_aloft,
+  }
+}
+
+// A melted crystal isn't counted.
+pub fn Medallion.crystal_count(self) -> Size {
+  Set.of(@bubble.shell.cells.filter_map(cell => cell.crystal())).size
+}
+
+pub fn Medallion.caption(self) -> Text {
+  frost = (@bubble.shell.stiffness() * 100.0).to_fixed(0)
+  "{@crystal_count().with_noun("crystal", "crystals")}, {frost}% frost, {@time.seconds()} s"
+}
+
+pub const bare_enamel = hex(0x131a3a)
+
+// Older ice is deeper in color, and its hue has drifted, so a crystal shows how it grew.
+pub fn enamel(cell: Cell) -> Tint {
+  :ice(ice) = cell else return bare_enamel
+  age = F64(ice.thickness) / F64(shell.max_thickness)
+  tint.of_hue(0.68 - 0.22 * age, 0.13, tint.crystal_hue(ice.crystal) + 30.0 * age)
+}
+
+pub const outer_radius = 1.2 * radius
+
+// Draws it around the bubble's position. `seconds` moves the light on its rim.
+pub fn Medallion.draw(self, edit picture: Picture, seconds: F64) {
+  dot_size = picture.dot_size
+  picture.shade(picture.low, picture.high, (point, behind) => {
+    offset = point - @bubble.position
+    behind
+      .mix(@rim_tint(offset, seconds), coverage(outer_radius - offset.length(), dot_size))
+      .mix(
+        enamel(@bubble.shell.cells[@bubble.site_at(offset)]),
+        coverage(radius - offset.length(), dot_size),
+      )
+  })
+
+  portrait.ink_ferns(edit picture, @bubble, vec2(radius, radius))
+  if picture.has_paint { return }
+  for degrees in 0..360 {
+    picture.dot(
+      @bubble.position + lattice.heading(F64(degrees)).scale(1.1 * radius),
+      hex(@metal.color),
+    )
+  }
+}
+
+fn Medallion.rim_tint(self, offset: Point, seconds: F64) -> Tint {
+  shine = (2.0 * offset.y.atan2(offset.x) + seconds).sin()
+  hex(@metal.color).scale(0.8 + 0.2 * shine).mix(tint.white, 0.5 * max(shine, 0.0).powi(6))
+}
