@@ -1,6 +1,6 @@
 // The habit of a crystal: which way it likes to grow, and how fast. This only proposes shapes.
 // Whether a cell may freeze at all is up to the shell.
-import ./lattice { Direction }
+import ./lattice { Direction, Site }
 
 // A snowflake leaves a heart, which sends out six stems, which send out branches. Glaze is the
 // clear ice that slowly fills the gaps.
@@ -12,6 +12,11 @@ pub data Sprig {
   heading: Direction = :east,
   // For a stem, how far it has come. For a branch, how far it still has to go.
   run: Size = 0,
+}
+
+// The cell that a sprig at `site` grew from. A heart has none.
+pub fn Sprig.parent_of(self, site: Site) -> Site {
+  lattice.neighbor(site, @heading.turned(3)) else panic("a sprig grew from a neighbor")
 }
 
 // A way to freeze a cell, and the chance of that in one tick.

@@ -80,15 +80,27 @@ pub fn neighbor(site: Site, direction: Direction) -> Site? {
   site_of(column(site) + direction.columns, row(site) + direction.rows)
 }
 
-const positions: List<Point> = List.filled_by(site_count, site => work_out_position(site))
+const positions: List<Point> = List.filled_by(site_count, site => bulged(flat_position(site)))
 
-fn work_out_position(site: Site) -> Point {
-  flat = vec2(F64(column(site)) + F64(row(site)) / 2.0, F64(row(site)) * row_height)
+fn flat_position(site: Site) -> Point {
+  vec2(F64(column(site)) + F64(row(site)) / 2.0, F64(row(site)) * row_height)
+}
+
+fn bulged(flat: Point) -> Point {
   flat.normalize_or_zero().scale((flat.length() / radius * bulge).sin() / bulge.sin())
 }
 
 // Where a cell is on a shell of radius 1 that hasn't turned, with y upward.
 pub fn position(site: Site) -> Point { positions[site] }
+
+pub fn corners(site: Site) -> List<Point> {
+  List.filled_by(
+    6,
+    corner => bulged(
+      flat_position(site) + heading(30.0 + 60.0 * F64(corner)).scale(0.5 / row_height)
+    ),
+  )
+}
 
 // Returns the cell at a point. For a point outside the shell, it's the rim's cell on that side.
 pub fn site_at(point: Point) -> Site {

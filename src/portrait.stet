@@ -74,7 +74,7 @@ pub fn ink_ferns(edit picture: Picture, bubble: Bubble, axes: Point) {
   for site in lattice.shell_sites {
     :ice(ice) = bubble.shell.cells[site] else continue
     if not (ice.sprig.form is :stem or (ice.sprig.form is :branch and shows_branches)) { continue }
-    parent = lattice.neighbor(site, ice.sprig.heading.turned(3)) else panic("a vein has a parent")
+    parent = ice.sprig.parent_of(site)
     picture.line(place(bubble, axes, parent), place(bubble, axes, site), vein_tint(ice))
   }
 

@@ -34,5 +34,10 @@ pub fn to_terminal(tint: Tint) -> tui.Color {
   :rgb(channel(tint.x), channel(tint.y), channel(tint.z))
 }
 
+pub fn to_color(tint: Tint) -> colors.Color {
+  colors.rgb(channel(tint.x), channel(tint.y), channel(tint.z))
+}
+
+expect "{to_color(hex(0x102030))}" == "#102030"
 expect to_terminal(hex(0x102030)) == :rgb(16, 32, 48)
 expect to_terminal(of_hue(1.0, 0.0, 0.0)) == :rgb(255, 255, 255)
