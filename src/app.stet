@@ -1,7 +1,8 @@
-// The game around the flights: choosing a post, pausing and trying again.
+// The game around the flights: choosing a post, pausing, winning medallions and trying again.
 import random { Rng }
 import ./flight { Flight }
 import ./garden { Garden, Goal }
+import ./medallion { Medallion }
 
 pub type Stage = choosing | playing | paused
 
@@ -11,6 +12,11 @@ pub type App {
   pub flight: Flight,
   pub readonly camera_x: F64 = 0.0,
   pub readonly ticks: Size = 0,
+  // Medallions wait here, oldest first, until they're safely on the disk.
+  pub readonly unsaved: List<Medallion> = [],
+  pub readonly saved_paths: List<Text> = [],
+  // Why the last save failed.
+  pub save_problem: Text? = none,
   rng: Rng,
 }
 
@@ -48,9 +54,31 @@ pub fn App.pause(edit self) { @stage = :paused }
 pub fn App.resume(edit self) { @stage = :playing }
 
 pub fn App.advance(edit self) {
+  // Each landing wins one medallion, at the moment that it happens.
+  claim if (old @flight).outcome is :flying and @flight.outcome is :landed(_) {
+    @unsaved.size == old @unsaved.size + 1
+      and @unsaved[old @unsaved.size].bubble.shell.cells == @flight.bubble.shell.cells
+  } else {
+    @unsaved.size == old @unsaved.size
+  }
+
   @ticks += 1
-  if @stage is :playing { @flight.advance() }
+  was_flying = @flight.outcome is :flying
+  if @stage is :playing {
+    @flight.advance()
+    if was_flying and Medallion.of(@flight) is some(won) { @unsaved.push(won) }
+  }
+
   @camera_x += (@camera_target() - @camera_x) * 0.1
+}
+
+// The oldest unsaved medallion is now in this file.
+pub fn App.mark_saved(edit self, path: Str) {
+  require not @unsaved.is_empty()
+
+  @unsaved.remove(0)
+  @saved_paths.push(path)
+  @save_problem = none
 }
 
 // In flight, the camera looks a little way ahead, toward the chosen post.

@@ -1,27 +1,51 @@
-// frozen-bubble [--garden N]
+// frozen-bubble [--garden N] [--medallions FOLDER]
 //
-// Plays the game on the terminal until the player quits.
+// Plays the game on the terminal until the player quits, and saves the medallions that they win.
 import cli
 import io
 import screen_io { ScreenIo }
+import system
 import terminal
 import extra/term_ui as ui
 import ./app { App }
+import ./cabinet
 import ./garden
 import ./view
 
 // Puff a freezing soap bubble through a winter garden, and land it on a fence post.
 data Options {
   garden: garden.Number?,  // start in garden N, and not a random one
+  medallions: cli.File?,   // save medallions in FOLDER, and not in ./medallions
 }
 
-Options is cli.Cli { garden as "--garden N" }
+Options is cli.Cli { garden as "--garden N", medallions as "--medallions FOLDER" }
 
 // How long the program has to finish after a signal such as SIGTERM.
 const time_to_stop = 5s
 
+// A full disk shouldn't end the game or lose a medallion, so a failed save is tried again.
+const retry_interval = 2s
+
+fn save_medallions(edit app: App, folder: Path) {
+  while app.unsaved.first() is some(won) {
+    path = cabinet.save(folder, won) catch e {
+      app.save_problem = "{e}"
+      return
+    }
+
+    app.mark_saved("{path.display()}")
+  }
+}
+
+fn autosave(edit app: App, folder: Path) {
+  if app.unsaved.is_empty() { return }
+  if ui.every("save", if app.save_problem is none { 1ms } else { retry_interval }) {
+    save_medallions(edit app, folder)
+  }
+}
+
 // Takes over the terminal, runs the view until it ends, and then puts the terminal back.
-fn run_on_screen(edit app: App) -> ui.Ending {
+fn run_on_screen(edit app: App, folder: Path) -> ui.Ending {
   (ending, received) = terminal.full_screen(time_to_stop, screen => with ScreenIo = screen.io() {
     has_paint = ScreenIo.palette() is :ansi256 | :true_color
     ui.run(
@@ -29,6 +53,7 @@ fn run_on_screen(edit app: App) -> ui.Ending {
       ui.Options { uses_mouse: false },
       (edit draft, edit provider) => with ui.View = edit provider {
         view.show(edit draft, has_paint)
+        autosave(edit draft, folder)
       },
     )
   })
@@ -38,10 +63,8 @@ fn run_on_screen(edit app: App) -> ui.Ending {
   ending
 }
 
-fn main() -> u8 {
-  options = cli.read<Options>("frozen-bubble") catch e { return cli.report(e) }
-  var app = App.new(options.garden, Random.below(Int.max_value()))
-  ending = run_on_screen(edit app) catch e {
+fn play(edit app: App, folder: Path) -> u8 {
+  ending = run_on_screen(edit app, folder) catch e {
     return io.report(1, "frozen-bubble: can't use the terminal: {e}")
   }
 
@@ -49,4 +72,18 @@ fn main() -> u8 {
     :quit => 0
     :interrupted => 130  // as a shell reports Ctrl-C
   }
+}
+
+fn main() -> u8 {
+  options = cli.read<Options>("frozen-bubble") catch e { return cli.report(e) }
+  folder: Path = options.medallions?.path() else "medallions"
+  var app = App.new(options.garden, Random.below(Int.max_value()))
+  exit_code = play(edit app, folder)
+
+  // However the game ended, there's one last try for each medallion.
+  save_medallions(edit app, folder)
+  for path in app.saved_paths { Console.print("Saved {path}") }
+  problem = app.save_problem else return exit_code
+  lost = app.unsaved.size.with_noun("medallion", "medallions")
+  io.report(1, "frozen-bubble: couldn't save {system.unquoted_line("{lost}: {problem}")}")
 }

@@ -1,9 +1,15 @@
 // These tests run the real main on a fake terminal. Time is simulated, so waiting takes no time.
 import sockets { FakeSignals }
-import system { FakeEnv, FakeLog, FakeStdin, FakeStdout }
+import system { FakeDisk, FakeEnv, FakeLog, FakeStdin, FakeStdout }
+import tasks
 import unix { FakeTerminal }
+import ./bubble
+import ./engraving
+import ./medallion { Medallion }
+import ./pilot
 
 with Env = FakeEnv.new(),
+  Fs, Disk = FakeDisk.new(),
   Log = FakeLog.new(),
   Signals = FakeSignals.new(),
   Stdin = FakeStdin { input: [], stays_open: true },
@@ -35,4 +41,94 @@ test "the terminal is put back after SIGTERM" {
 test "it says so if there's no terminal" {
   Terminal.attached = false
   expect main() == 1 and Log.lines.any(line => line.contains("can't use the terminal"))
+}
+
+test "a garden's number is checked" {
+  Env.arguments = ["--garden", each("0", "1000000", "rose")]
+  expect main() == 2
+}
+
+// Rehearses a flight, and types its keys between the ticks of the game that main is about to start.
+// Returns the medallion that it should win, and the time of the landing.
+fn type_a_landing(options: List<Text> = []) -> (Medallion, Duration) {
+  run_as_written()
+  Env.arguments = options + ["--garden", "2"]
+  Random.below.answer_next(5)
+  var app = App.new(2, 5), time = bubble.tick / 2
+  Stdin.after(time, "\r")
+  app.launch()
+  while app.flight.outcome is :flying {
+    move = pilot.next_move(app.flight, :near)
+    if move is not :wait { Stdin.after(time, key_for(move)) }
+    pilot.make(move, edit app.flight)
+    for _ in 0..pilot.ticks_per_move { app.advance() }
+    time += bubble.tick * pilot.ticks_per_move
+  }
+
+  expect app.unsaved.size == 1
+  (app.unsaved[0], time)
+}
+
+table key_for(move: pilot.Move) -> Str {
+  :step(:clockwise)        => "a"
+  :step(:counterclockwise) => "d"
+  :blow(:sigh)             => "s"
+  :blow(:puff)             => " "
+  :blow(:gust)             => "w"
+  :wait                    => ""
+}
+
+test "a landing saves its medallion once, beside the earlier ones" {
+  set_time_limit(120s)
+  Fs.write_file("prizes/medallion-001.svg", "earlier")
+  (won, landing) = type_a_landing(["--medallions", "prizes"])
+  Stdin.after(landing + 1s, "\r")
+  Stdin.after(landing + 2s, "q")
+  expect main() == 0
+  expect io.list_names("prizes") == ["medallion-001.svg", "medallion-002.svg"]
+  expect io.read_text("prizes/medallion-001.svg") == "earlier"
+  expect io.read_text("prizes/medallion-002.svg") == engraving.svg(won)
+  expect Stdout.out.contains("A bronze medallion") and Stdout.out.contains("Saved as")
+  expect Stdout.out.ends_with("Saved prizes/medallion-002.svg\n")
+}
+
+test "a full disk is reported, on the screen and at the end" {
+  set_time_limit(120s)
+  Fs.free_bytes = 0
+  (_, landing) = type_a_landing()
+  Stdin.after(landing + 1s, "q")
+  expect main() == 1 and Stdout.out.contains("Not saved yet")
+  expect Log.lines.any(line => line.contains("couldn't save 1 medallion"))
+  expect io.list_names("medallions").is_empty()
+}
+
+test "a medallion that couldn't be saved is kept until it can be" {
+  Fs.free_bytes = 0
+  var app = App.new(2, 5)
+  app.launch()
+  while app.flight.outcome is :flying {
+    pilot.make(pilot.next_move(app.flight, :near), edit app.flight)
+    for _ in 0..pilot.ticks_per_move { app.advance() }
+  }
+
+  save_medallions(edit app, "medallions")
+  app.change_garden()
+  expect app.unsaved.size == 1 and app.save_problem is not none
+  Fs.free_bytes = 1_000_000
+  save_medallions(edit app, "medallions")
+  expect app.save_problem is none and io.list_names("medallions") == ["medallion-001.svg"]
+}
+
+test "games that save at the same time each get a file of their own" {
+  won = Medallion.of(pilot.land(2, :near) else panic("the pilot lands")) else panic("it has landed")
+  _ = tasks.map([1, 2, 3], _ => cabinet.save("medallions", won))
+  expect io.list_names("medallions").size == 3
+}
+
+test "a lost bubble saves nothing" {
+  set_time_limit(120s)
+  run_as_written()
+  Stdin.after(100ms, "\r")
+  Stdin.after(20s, "q")
+  expect main() == 0 and Stdout.out.contains("It sank") and not io.exists("medallions")
 }

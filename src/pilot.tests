@@ -43,15 +43,18 @@ fn wanted_velocity(flight: Flight, goal: Goal) -> Point {
   if is_ready { vec2(across, -2.5) } else { vec2(across, 7.0) }
 }
 
+pub fn make(move: Move, edit flight: Flight) {
+  match move {
+    :step(sense) => flight.circle(sense)
+    :blow(strength) => flight.blow(strength)
+    :wait => {}
+  }
+}
+
 // Plays until the flight is over, or for three minutes.
 pub fn fly(edit flight: Flight, goal: Goal) {
   while flight.outcome is :flying and flight.seconds() < 180.0 {
-    match next_move(flight, goal) {
-      :step(sense) => flight.circle(sense)
-      :blow(strength) => flight.blow(strength)
-      :wait => {}
-    }
-
+    make(next_move(flight, goal), edit flight)
     for _ in 0..ticks_per_move { flight.advance() }
   }
 }

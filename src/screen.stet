@@ -52,6 +52,11 @@ fn award(edit side: Panel, app: App) {
   side.say("Landed on the {won.post.name} post!", tint.mint, true)
   side.say("A {won.metal.name} medallion", tint.hex(won.metal.color))
   side.say(won.caption(), tint.mist)
+  if app.save_problem is some(problem) {
+    side.say("Not saved yet: {problem}", tint.coral)
+  } else if app.unsaved.is_empty() and app.saved_paths.last() is some(path) {
+    side.say("Saved as {path}", tint.mist)
+  }
 }
 
 fn welcome(edit side: Panel, app: App) {
