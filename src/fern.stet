@@ -25,10 +25,10 @@ pub data Offer { sprig: Sprig, chance: F64 }
 // What's known of the wet cell that a fern might grow into.
 pub data Gap { frozen_neighbors: Size, is_on_rim: Bool }
 
-const stem_chance: F64 = 0.11
-const branch_chance: F64 = 0.07
-const sprout_chance: F64 = 0.012
-const glaze_chance: F64 = 0.006
+const stem_chance: F64 = 0.08
+const branch_chance: F64 = 0.05
+const sprout_chance: F64 = 0.007
+const glaze_chance: F64 = 0.003
 
 // Frost creeps fastest along the rim, which is the part that has to bear a landing.
 const rim_glaze_chance: F64 = 0.07
@@ -60,7 +60,7 @@ fn vein(parent: Sprig, direction: Direction, gap: Gap) -> Offer? {
   match parent.form {
     :heart => stem(direction, 1)
     :stem if is_ahead => stem(direction, parent.run + 1)
-    :stem if is_beside and parent.run % 2 == 0 => branch(direction, branch_length(parent.run), gap)
+    :stem if is_beside and parent.run % 3 == 0 => branch(direction, branch_length(parent.run), gap)
     :branch if is_ahead and parent.run > 0 => branch(direction, parent.run - 1, gap)
     :stem | :branch | :glaze => none
   }
@@ -77,4 +77,4 @@ fn branch(heading: Direction, run: Size, gap: Gap) -> Offer? {
 }
 
 // Branches lengthen away from the heart, as the room between two stems widens.
-fn branch_length(stem_run: Size) -> Size { min(stem_run / 2, longest_branch) }
+fn branch_length(stem_run: Size) -> Size { min(stem_run * 2 / 3, longest_branch) }

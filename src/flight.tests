@@ -18,9 +18,10 @@ fn above_cap(is_frozen: Bool) -> Flight {
   flight
 }
 
-test "frost begins within two seconds" (weather: Int) {
+test "frost begins at once, even if the player puffs straight away" (weather: Int) {
   var flight = new_flight(weather)
-  flight.wait(40)
+  flight.blow(:puff)
+  flight.wait(1)
   expect flight.bubble.shell.crystal_count >= 1
 }
 

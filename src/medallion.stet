@@ -62,7 +62,7 @@ pub const bare_enamel = hex(0x131a3a)
 pub fn enamel(cell: Cell) -> Tint {
   :ice(ice) = cell else return bare_enamel
   age = F64(ice.thickness) / F64(shell.max_thickness)
-  tint.of_hue(0.68 - 0.22 * age, 0.13, tint.crystal_hue(ice.crystal) + 30.0 * age)
+  tint.of_hue(0.72 - 0.24 * age, 0.13, tint.crystal_hue(ice.crystal) + 20.0 * (age - 1.0))
 }
 
 pub const outer_radius = 1.2 * radius

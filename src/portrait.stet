@@ -1,6 +1,7 @@
 // Draws the bubble, at any size: its shimmering film, its ferns and its cracks.
 import vectors { vec2 }
 import ./bubble { Bubble, radius }
+import ./fern { Form }
 import ./lattice { Point, Site, heading }
 import ./picture { Picture, coverage }
 import ./shell { Cell, Ice }
@@ -36,7 +37,7 @@ fn skin(cell: Cell, offset: Point, behind: Tint, seconds: F64) -> Tint {
   body = match cell {
     :ice(ice) => {
       thickness = F64(ice.thickness) / F64(shell.max_thickness)
-      behind.mix(tint.of_hue(0.55, 0.07, tint.crystal_hue(ice.crystal)), 0.55 + 0.4 * thickness)
+      behind.mix(tint.of_hue(0.58, 0.08, tint.crystal_hue(ice.crystal)), 0.55 + 0.4 * thickness)
     }
     :film(warmth) => behind
       .mix(shimmer(offset, seconds, 0.6), 0.1 + 0.4 * offset.length().powi(4))
@@ -69,17 +70,20 @@ fn ink_rim(edit picture: Picture, bubble: Bubble, axes: Point, seconds: F64) {
 
 // `axes` has the shell's half width and half height.
 pub fn ink_ferns(edit picture: Picture, bubble: Bubble, axes: Point) {
-  // On a small bubble, branches would run together.
-  shows_branches = radius / picture.dot_size >= 19.0
-  for site in lattice.shell_sites {
-    :ice(ice) = bubble.shell.cells[site] else continue
-    if not (ice.sprig.form is :stem or (ice.sprig.form is :branch and shows_branches)) { continue }
-    parent = ice.sprig.parent_of(site)
-    picture.line(place(bubble, axes, parent), place(bubble, axes, site), vein_tint(ice))
-  }
-
+  // On a small bubble, branches would run together. Stems go over them, in a brighter ink.
+  if radius / picture.dot_size >= 19.0 { ink_veins(edit picture, bubble, axes, :branch, 0.84) }
+  ink_veins(edit picture, bubble, axes, :stem, 0.98)
   for site in lattice.shell_sites {
     if bubble.shell.cells[site].is_cracked() { picture.dot(place(bubble, axes, site), tint.amber) }
+  }
+}
+
+fn ink_veins(edit picture: Picture, bubble: Bubble, axes: Point, form: Form, lightness: F64) {
+  for site in lattice.shell_sites {
+    :ice(ice) = bubble.shell.cells[site] else continue
+    if ice.sprig.form != form { continue }
+    from = place(bubble, axes, ice.sprig.parent_of(site))
+    picture.line(from, place(bubble, axes, site), vein_tint(ice, lightness))
   }
 }
 
@@ -87,7 +91,9 @@ fn place(bubble: Bubble, axes: Point, site: Site) -> Point {
   bubble.position + bubble.from_shell(lattice.position(site)).times(axes)
 }
 
-fn vein_tint(ice: Ice) -> Tint { tint.of_hue(0.95, 0.04, tint.crystal_hue(ice.crystal)) }
+fn vein_tint(ice: Ice, lightness: F64) -> Tint {
+  tint.of_hue(lightness, 0.04, tint.crystal_hue(ice.crystal))
+}
 
 // Flings the shell's cells outward, `seconds` after it broke.
 pub fn draw_shards(edit picture: Picture, bubble: Bubble, seconds: F64) {
@@ -97,7 +103,7 @@ pub fn draw_shards(edit picture: Picture, bubble: Bubble, seconds: F64) {
     outward = bubble.from_shell(lattice.position(site)).scale(radius)
     spread = 1.0 + (1.0 - (-3.0 * seconds).exp()) * F64(index % 7 + 1) * 0.2
     color = if bubble.shell.cells[site] is :ice(ice) {
-      vein_tint(ice)
+      vein_tint(ice, 0.95)
     } else {
       shimmer(outward, seconds, 0.78)
     }

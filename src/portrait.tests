@@ -15,7 +15,7 @@ test "ferns are drawn where they grew, and turn with the shell" {
   var bubble = Bubble { position: vec2(50.0, 50.0) }, rng = random.new(1)
   (bare_top, bare_bottom) = ink_by_half(bubble)
   bubble.shell.catch_flake(bubble.site_at(vec2(0.0, 6.0)))
-  for _ in 0..60 { bubble.shell.chill(edit rng) }
+  for _ in 0..90 { bubble.shell.chill(edit rng) }
 
   (top, bottom) = ink_by_half(bubble)
   expect top > bare_top + 20 and bottom == bare_bottom

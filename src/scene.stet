@@ -18,6 +18,7 @@ pub fn new_picture(columns: Size, rows: Size, camera_x: F64, has_paint: Bool) ->
 // `seconds` moves whatever is only for show.
 pub fn draw_garden(edit picture: Picture, flight: Flight, seconds: F64) {
   paint_backdrop(edit picture)
+  paint_rails(edit picture)
   for post in flight.garden.posts { draw_post(edit picture, post) }
   draw_ground(edit picture)
   for twig in flight.garden.twigs { draw_twig(edit picture, twig) }
@@ -65,13 +66,13 @@ pub fn draw_player(edit picture: Picture, flight: Flight, distance: F64) {
 // The sky, the sun and two rows of far trees, which slide by more slowly than the garden.
 fn paint_backdrop(edit picture: Picture) {
   (low, high, dot_size) = (picture.low, picture.high, picture.dot_size)
-  sun = vec2(low.x * 0.94 + (high.x - low.x) * 0.8, 37.0)
+  sun = vec2(low.x + (high.x - low.x) * 0.8, 28.5)
   picture.shade(low, high, (point, _) => {
     from_sun = (point - sun).length()
     glow = max(1.0 - from_sun / 24.0, 0.0)
     sky_at(point.y)
-      .mix(hex(0xf2a878), 0.5 * glow * glow)
-      .mix(hex(0xffe2b0), coverage(3.5 - from_sun, dot_size))
+      .mix(hex(0xf2a878), 0.6 * glow * glow)
+      .mix(hex(0xffe2b0), coverage(5.0 - from_sun, dot_size))
       .mix(hex(0x4a4670), coverage(hill_top(point.x - low.x * 0.8) - point.y, dot_size))
       .mix(hex(0x252c50), coverage(fir_top(point.x - low.x * 0.55) - point.y, dot_size))
   })
@@ -91,6 +92,16 @@ fn fir_top(x: F64) -> F64 {
   tree = (x / 9.0).floor()
   from_trunk = (x / 9.0 - tree - 0.5).abs() * 9.0
   max(24.0 + 4.0 * (tree * 2.4).sin() - from_trunk * 2.4, 14.0)
+}
+
+// The fence's rails run behind the bubble's path, so they're dim.
+fn paint_rails(edit picture: Picture) {
+  (left, right, dot_size) = (picture.low.x, picture.high.x, picture.dot_size)
+  for y in [9.5, 15.0] {
+    picture.shade(vec2(left, y - 3.0), vec2(right, y + 3.0), (point, behind) => {
+      behind.mix(hex(0x4b3b4a), coverage(0.9 - (point.y - y).abs(), dot_size))
+    })
+  }
 }
 
 fn draw_post(edit picture: Picture, post: Post) {
@@ -127,7 +138,7 @@ fn draw_ground(edit picture: Picture) {
 }
 
 fn draw_twig(edit picture: Picture, twig: Twig) {
-  if twig.to.y < snow_depth { return }
+  if max(twig.from.y, twig.to.y) < snow_depth { return }
   color = hex(0xc9a07c).mix(tint.frost, 0.3 * F64(twig.order))
   picture.line(twig.from, twig.to, color)
   if twig.order == 0 {

@@ -5,22 +5,18 @@ import ./bubble { Bubble, radius, tick_seconds }
 import ./garden
 import ./lattice { Point }
 
-// About one touches the bubble every three seconds.
-const flake_count = 100
+// About one touches the bubble every two seconds.
+const flake_count = 150
 
 // `depth` is how far in front of the bubble's center it falls. That lets a flake settle on the face
 // of the shell, and not only on its rim.
 pub data Flake { position: Point, depth: F64, fall_speed: F64 }
 
-// The first flake is on its way to the bubble, so the frost never keeps the player waiting.
+// The first flake is already touching the bubble, on the side away from the player, so the frost
+// never keeps them waiting.
 pub fn first_flakes(edit rng: Rng) -> List<Flake> {
-  var flakes: List<Flake> = [
-    Flake {
-      position: garden.start + vec2(0.0, radius + 3.0),
-      depth: 0.9 * radius,
-      fall_speed: 11.0,
-    },
-  ]
+  offset = lattice.heading(20.0 + 100.0 * rng.float()).scale(radius * (0.2 + 0.3 * rng.float()))
+  var flakes: List<Flake> = [Flake { position: garden.start + offset, depth: 0.0, fall_speed: 7.0 }]
   while flakes.size < flake_count {
     flake = new_flake(garden.height * rng.float(), edit rng)
     if (flake.position - garden.start).length() > radius { flakes.push(flake) }

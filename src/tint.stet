@@ -25,8 +25,12 @@ pub fn of_hue(lightness: F64, chroma: F64, hue: F64) -> Tint {
   vec3(F64(color.red()), F64(color.green()), F64(color.blue()))
 }
 
-// Each crystal is a golden angle round the color wheel from the last, so no two have the same hue.
-pub fn crystal_hue(crystal: Size) -> F64 { 225.0 + 137.508 * F64(crystal) }
+// Hues run from sea green through blue to orchid. Stepping by the golden ratio keeps each crystal's
+// far from those just before it.
+pub fn crystal_hue(crystal: Size) -> F64 {
+  steps = 0.42 + 0.618034 * F64(crystal)
+  160.0 + 180.0 * (steps - steps.floor())
+}
 
 fn channel(level: F64) -> u8 { u8(level.round().to_int_clamped(0, 255)) }
 
