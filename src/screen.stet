@@ -32,7 +32,10 @@ pub fn draw(edit frame: Frame, app: App, has_paint: Bool) {
 fn fill_panel(edit side: Panel, app: App) {
   match (app.stage, app.flight.outcome) {
     (:choosing, _) => welcome(edit side, app)
-    (:paused, _) => instructions(edit side, "Paused")
+    (:paused, _) => {
+      headline(edit side, "Paused")
+      instructions(edit side)
+    }
     (:playing, :flying) => instruments.show(edit side, app.flight)
     (:playing, :landed(_)) => award(edit side, app)
     (:playing, :lost(loss)) => {
@@ -60,19 +63,25 @@ fn award(edit side: Panel, app: App) {
 }
 
 fn welcome(edit side: Panel, app: App) {
-  instructions(edit side, words.title)
+  headline(edit side, words.title)
   side.say("Garden {app.flight.garden.number}. Which post?", tint.frost, true)
   side.row_of(Goal.all.map(goal => if goal == app.flight.goal {
     ("[{goal.name}] ", tint.amber)
   } else {
     (" {goal.name}  ", tint.mist)
   }))
+
+  side.skip()
+  instructions(edit side)
 }
 
-fn instructions(edit side: Panel, heading: Str) {
+fn headline(edit side: Panel, text: Str) {
   side.skip()
-  side.say(heading, tint.amber, true)
+  side.say(text, tint.amber, true)
   side.skip()
+}
+
+fn instructions(edit side: Panel) {
   for paragraph in words.how_to_play {
     side.say(paragraph, tint.mist)
     side.skip()

@@ -38,6 +38,10 @@ test "the first screen explains the game, and offers the posts" {
   expect game.screen.contains("[far]") and not game.screen.contains("Garden 1.")
 }
 
+test "the choice of posts fits on a small terminal" {
+  expect Game.new((50, 12)).screen.contains("[near]")
+}
+
 test "each breath has its key" {
   var game = Game.new()
   (key, strength) =
