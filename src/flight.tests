@@ -127,3 +127,38 @@ test "blowing without a rest can't send the bubble out of the garden" {
     expect flight.bubble.position.x > -radius and flight.bubble.position.y < garden.height + radius
   }
 }
+
+type Action = circle(Sense) | blow(Strength) | wait(Pause)
+type Pause = Int where 1 <= it <= 12
+
+// Checks the frost's rules from outside, in the garden's own frame, while keys are mashed among the
+// twigs or over a post.
+test "no play freezes by breath, warms the far side or cracks without a gust" (
+  actions: List<Action>,
+  weather: Int,
+  is_over_post: Bool,
+) {
+  set_time_limit(120s)
+  var flight = new_flight(weather)
+  flight.wait(30)
+  flight.bubble.position = if is_over_post { vec2(115.0, 40.0) } else { vec2(55.0, 45.0) }
+  for action in actions {
+    before = flight.bubble
+    match action {
+      :circle(sense) => flight.circle(sense)
+      :wait(ticks) => flight.wait(ticks)
+      :blow(strength) => {
+        flight.blow(strength)
+        for site in lattice.shell_sites {
+          (was, now) = (before.shell.cells[site], flight.bubble.shell.cells[site])
+          is_far = lattice.position(site)
+              .rotate(heading(before.turn - 30.0 * F64(flight.station))).x
+            <= 0.0
+          expect now is :film(_) or was is :ice(_)
+          if is_far and not now.is_cracked() { expect now == was }
+          if now.is_cracked() and not was.is_cracked() { expect strength == :gust }
+        }
+      }
+    }
+  }
+}
