@@ -12,3 +12,16 @@
 5. The bubble survives a landing exactly when every cell that touches is frozen and slow enough.
 6. A landing, and nothing else, saves a medallion. It shows the frost that I landed with, and never replaces an earlier one.
 7. Every post that I can choose can be reached and landed on.
+
+## Other rules
+- The bubble is a disc seen from the side. Snowflakes can settle anywhere on its face, but only its rim touches things.
+- A snowflake starts a crystal only on cold film. Film that was just breathed on stays too warm to freeze for up to two seconds.
+- Ice thickens for ten seconds, and thicker ice takes more breath to melt.
+- The more of the shell is frozen, the faster it sinks, the less it wobbles, the further a puff pushes it and the further its cracks run.
+- Cracked ice stays cracked until it melts. With 75 cracked cells, the shell shatters.
+- Breath refills in five seconds. A key does nothing if there's too little breath for it, or within a fifth of a second of the last breath.
+- A twig or a post's side is judged as a landing is: slow ice glances off, and anything else bursts. The snow on the ground always ends the flight.
+- A touch counts as a landing when the bubble's center is over the cap.
+- The air turns the bubble back at the top and the ends of the garden.
+- A garden's number, from 1 to 999,999, fixes its twigs, posts and breeze. The snow is different for each bubble.
+- A medallion is saved as medallion-NNN.svg, under the first free number. A save that fails is tried again every two seconds and at the end. If it still fails, the program says so and exits with 1.
