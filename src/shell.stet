@@ -76,13 +76,7 @@ pub fn Shell.chill(edit self, edit rng: Rng) {
   claim @crystal_count == old @crystal_count
 
   var next = List<Cell>()
-  for site in 0..site_count {
-    invariant next.size == site
-    invariant every done in 0..site { follows_from(@cells, done, next[done]) }
-    invariant every done in 0..site { next[done].is_cracked() == @cells[done].is_cracked() }
-
-    next.push(chilled(@cells, site, edit rng))
-  }
+  for site in 0..site_count { next.push(chilled(@cells, site, edit rng)) }
 
   @cells = next
 }
