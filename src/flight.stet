@@ -82,6 +82,9 @@ pub fn Flight.can_blow(self, strength: Strength) -> Bool {
 pub fn Flight.blow(edit self, strength: Strength) {
   claim if old @outcome is not :flying { identical(self, old self) }
 
+  // Only `advance` lands the bubble, so that's the one place to watch for a medallion.
+  claim if old @outcome is :flying { @outcome is :flying | :lost(:shattered) }
+
   if not @can_blow(strength) { return }
   @breath -= breath_cost(strength)
   @last_breath = LastBreath { strength, station: @station, tick: @ticks }
