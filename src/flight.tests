@@ -1,9 +1,10 @@
 import ./garden { Twig }
+import ./referee
 
 fn new_flight(weather: Int = 1) -> Flight { Flight.new(Garden.new(1), :near, weather) }
 
 fn Flight.wait(edit self, ticks: Int) {
-  for _ in 0..ticks { @advance() }
+  for _ in 0..ticks { referee.advance(edit self) }
 }
 
 // A snowless flight whose bubble is at rest just above the near post's cap.
@@ -23,6 +24,35 @@ test "frost begins at once, even if the player puffs straight away" (weather: In
   flight.blow(:puff)
   flight.wait(1)
   expect flight.bubble.shell.crystal_count >= 1
+}
+
+test "a snowflake starts a crystal where it touches, however the shell has turned" {
+  var flight = new_flight()
+  flight.bubble.turn = each(0.0, 90.0, -137.0, 1000.0)
+  offset = heading(each(10.0, 130.0, 250.0)).scale(each(3.0, 7.9))
+  flight.flakes = [Flake { position: start + offset, depth: 0.0, fall_speed: 0.0 }]
+  flight.wait(1)
+  frozen = lattice.shell_sites.filter(site => flight.bubble.shell.cells[site] is :ice(_))
+  expect frozen.size == 1 and (referee.place(flight, frozen[0]) - offset).length() < 0.4
+}
+
+test "a snowflake that falls past the bubble, beside it or in front, starts nothing" {
+  var flight = new_flight()
+  (across, depth) = each((8.5, 0.0), (-8.5, 0.0), (5.0, 6.9))
+  flight.flakes = [Flake { position: start + vec2(across, 5.0), depth, fall_speed: 11.0 }]
+  flight.wait(20)
+  expect flight.flakes[0].position.y < flight.bubble.position.y - 4.0
+  expect flight.bubble.shell.stiffness() == 0.0
+}
+
+test "with no snow, a minute aloft freezes nothing" {
+  var flight = Flight { ..new_flight(), flakes: [] }
+  for _ in 0..60 {
+    flight.bubble.position = start
+    flight.wait(20)
+  }
+
+  expect flight.outcome == :flying and flight.bubble.shell.stiffness() == 0.0
 }
 
 test "a bubble that's left alone sinks into the snow" {

@@ -5,6 +5,7 @@ import ./bubble { Sense, radius }
 import ./flight { Flight, Station, bearing, down, station_count }
 import ./garden { Garden, Goal }
 import ./lattice { Point, heading }
+import ./referee
 import ./shell { Strength }
 
 pub type Move = step(Sense) | blow(Strength) | wait
@@ -73,4 +74,16 @@ pub fn land(number: garden.Number, goal: Goal) -> Flight? {
 test "every post can be landed on, with at most three bubbles" {
   set_time_limit(120s)
   expect land(each(1, 2, 3, 4, 5, 6, 7, 8, 999_999), each(Goal.all)) is not none
+}
+
+test "a whole flight keeps the rules, in every tick" {
+  set_time_limit(120s)
+  (number, goal) = each((1, Goal.near), (2, Goal.far))
+  var flight = Flight.new(Garden.new(number), goal, number * 10 + 1)
+  while flight.outcome is :flying {
+    make(next_move(flight, goal), edit flight)
+    for _ in 0..ticks_per_move { referee.advance(edit flight) }
+  }
+
+  expect flight.outcome == :landed(goal) and flight.bubble.shell.crystal_count > 3
 }
