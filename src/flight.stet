@@ -4,8 +4,8 @@ import vectors { vec2 }
 import ./bubble { Bubble, Sense, radius, tick_seconds }
 import ./contact { Verdict }
 import ./garden { Garden, Goal, snow_depth, start }
-import ./lattice { Point, heading }
-import ./shell { Strength }
+import ./lattice { Point, heading, site_count }
+import ./shell { Strength, coldness, follows_from }
 import ./snow { Flake }
 
 // The player stands at one of these places around the bubble, counted counterclockwise from its
@@ -51,10 +51,21 @@ pub type Flight {
   // **Only on ice.** A bubble that has landed rests on cells that bore it.
   claim if @outcome is :landed(_) { contact.judge(@bubble.touches(down)) is :holds }
 
+  // Only time freezes a cell, or starts a crystal.
+  claim every method except [advance] {
+    @bubble.shell.crystal_count == (old @bubble).shell.crystal_count
+      and every site in 0..site_count {
+        @bubble.shell.cells[site] is :film(_)
+          or @bubble.shell.cells[site].crystal() == (old @bubble).shell.cells[site].crystal()
+      }
+  }
+
 pub data LastBreath { strength: Strength, station: Station, tick: Size }
 
 // `weather` decides where the snow falls and how the ferns grow.
 pub fn Flight.new(take garden: Garden, goal: Goal, weather: Int) -> Flight {
+  claim every site in 0..site_count { result.bubble.shell.cells[site] is :film(_) }
+
   var rng = random.new(weather)
   flakes = snow.first_flakes(edit rng)
   Flight { garden, goal, bubble: Bubble { position: start }, flakes, rng }
@@ -98,6 +109,25 @@ pub fn Flight.advance(edit self) {
     @outcome == old @outcome and identical(@bubble, old @bubble)
   }
 
+  // **No ice from nowhere.** Ice stays in its crystal. New ice joins a neighbor's, or starts a new
+  // one at a cell that a snowflake touched.
+  claim every site in 0..site_count {
+    follows_from((old @bubble).shell.cells, site, @bubble.shell.cells[site])
+      or ((old @bubble).shell.cells[site] is :film(_)
+        and @bubble.shell.cells[site] is :ice(ice)
+        and ice.crystal >= (old @bubble).shell.crystal_count
+        and any Flake.touched_site(_, _) returned touched { touched == some(site) })
+  }
+
+  // Those snowflakes are the flight's own, where they've just fallen to.
+  claim before Flake.fall(flake, _, _) {
+    any own in old @flakes { identical(own, flake) }
+  }
+
+  claim before Flake.touched_site(flake, _) {
+    any Flake.fall(fallen, _, _) returned _ { identical(fallen, flake) }
+  }
+
   @ticks += 1
   seconds = @seconds()
   for edit flake in @flakes { flake.fall(@garden.wind(flake.position, seconds), edit @rng) }
@@ -106,13 +136,26 @@ pub fn Flight.advance(edit self) {
   @ticks_aloft += 1
   @breath = min(@breath + 1, full_breath)
   @bubble.drift(@garden.wind(@bubble.position, seconds) + eddy(@bubble.position), edit @rng)
-  for edit flake in @flakes {
-    if not flake.touches(@bubble) { continue }
-    @bubble.shell.catch_flake(@bubble.site_at(flake.position - @bubble.position))
-    flake.start_again(edit @rng)
+  catch_snow(edit @bubble, edit @flakes, edit @rng)
+  @outcome = meet_obstacles(edit @bubble, @garden)
+}
+
+// Each flake that touches the bubble is used up.
+fn catch_snow(edit bubble: Bubble, edit flakes: List<Flake>, edit rng: Rng) {
+  claim every site in 0..site_count {
+    bubble.shell.cells[site] == (old bubble).shell.cells[site]
+      or ((old bubble).shell.cells[site] == :film(0)
+        and bubble.shell.cells[site] is :ice(ice)
+        and not ice.is_cracked
+        and ice.crystal >= (old bubble).shell.crystal_count
+        and any flake in old flakes { flake.touched_site(old bubble) == some(site) })
   }
 
-  @outcome = meet_obstacles(edit @bubble, @garden)
+  for edit flake in flakes {
+    site = flake.touched_site(bubble) else continue
+    bubble.shell.catch_flake(site)
+    flake.start_again(edit rng)
+  }
 }
 
 // Over the hedges and past the garden's ends, the air turns back.

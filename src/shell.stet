@@ -62,7 +62,7 @@ pub fn Shell.catch_flake(edit self, touched: Site) {
 }
 
 // **No ice from nowhere.** Ice stays in its crystal, and new ice joins a neighbor's.
-spec fn follows_from(before: Cells, site: Site, after: Cell) -> Bool {
+pub spec fn follows_from(before: Cells, site: Site, after: Cell) -> Bool {
   if before[site] is :ice(ice) { return after.crystal() == some(ice.crystal) }
   :ice(ice) = after else return true
   parent = lattice.neighbor(site, ice.sprig.heading.turned(3)) else return false
@@ -133,7 +133,7 @@ pub table Strength | heat: F64 {
 fn facing(site: Site, from: Point) -> F64 { lattice.position(site).dot(from) }
 
 // Ice is colder the thicker it is, and film is colder the less warmth it has.
-spec fn coldness(cell: Cell) -> Int {
+pub spec fn coldness(cell: Cell) -> Int {
   match cell {
     :ice(ice) => ice.thickness
     :film(warmth) => -warmth

@@ -3,7 +3,7 @@ import random { Rng }
 import vectors { vec2 }
 import ./bubble { Bubble, radius, tick_seconds }
 import ./garden
-import ./lattice { Point }
+import ./lattice { Point, Site }
 
 // About one touches the bubble every two seconds.
 const flake_count = 150
@@ -43,6 +43,17 @@ pub fn Flake.start_again(edit self, edit rng: Rng) {
   self = new_flake(garden.height + 1.0, edit rng)
 }
 
-pub fn Flake.touches(self, bubble: Bubble) -> Bool {
-  (@position - bubble.position).length_squared() + @depth * @depth <= radius * radius
+// The cell that the flake touches, or none if it misses the bubble.
+pub fn Flake.touched_site(self, bubble: Bubble) -> Site? {
+  // The bubble is a globe, 8 cm in radius.
+  spec across = @position.x - bubble.position.x
+  spec up = @position.y - bubble.position.y
+  claim (result is not none) == (across * across + up * up + @depth * @depth <= 64.0)
+
+  offset = @position - bubble.position
+  if offset.length_squared() + @depth * @depth <= radius * radius {
+    bubble.site_at(offset)
+  } else {
+    none
+  }
 }

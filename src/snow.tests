@@ -12,7 +12,7 @@ test "a flake touches the bubble's globe, and not the air a hair outside it" {
           fall_speed: 7.0,
         }
 
-        expect flake.touches(bubble) == (distance < 8.0)
+        expect (flake.touched_site(bubble) is not none) == (distance < 8.0)
       }
     }
   }
@@ -22,7 +22,8 @@ test "only the first flake begins on the bubble" (weather: Int) {
   var rng = random.new(weather)
   flakes = first_flakes(edit rng)
   bubble = Bubble { position: garden.start }
-  expect flakes[0].touches(bubble) and not flakes[1..].any(flake => flake.touches(bubble))
+  expect flakes[0].touched_site(bubble) is not none
+  expect flakes[1..].all(flake => flake.touched_site(bubble) is none)
 }
 
 test "a flake falls with the wind, and starts again from the sky once it's down" {
