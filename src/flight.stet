@@ -60,6 +60,14 @@ pub type Flight {
       }
   }
 
+  // Only breath warms a cell, or cracks it.
+  claim every method except [blow] {
+    every site in 0..site_count {
+      coldness(@bubble.shell.cells[site]) >= coldness((old @bubble).shell.cells[site])
+        and @bubble.shell.cells[site].is_cracked() == (old @bubble).shell.cells[site].is_cracked()
+    }
+  }
+
 pub data LastBreath { strength: Strength, station: Station, tick: Size }
 
 // `weather` decides where the snow falls and how the ferns grow.
@@ -95,6 +103,19 @@ pub fn Flight.blow(edit self, strength: Strength) {
 
   // Only `advance` lands the bubble, so that's the one place to watch for a medallion.
   claim if old @outcome is :flying { @outcome is :flying | :lost(:shattered) }
+
+  // **The side that faces the player.** No other cell gets any warmer.
+  claim every site in 0..site_count {
+    lattice.position(site).dot((old @bubble).to_shell(bearing(old @station))) > 0.0
+      or coldness(@bubble.shell.cells[site]) == coldness((old @bubble).shell.cells[site])
+  }
+
+  // **Only a gust cracks.**
+  claim every site in 0..site_count {
+    if @bubble.shell.cells[site].is_cracked() {
+      strength is :gust or (old @bubble).shell.cells[site].is_cracked()
+    }
+  }
 
   if not @can_blow(strength) { return }
   @breath -= breath_cost(strength)

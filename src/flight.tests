@@ -111,6 +111,16 @@ test "the side of a post is no place to land" {
   expect flight.outcome == :lost(:burst(:post_side, :wet))
 }
 
+test "from every station, each breath warms the side that faces the player" {
+  var flight = Flight { ..above_cap(is_frozen: true), station: each(0..station_count) }
+  flight.bubble.turn = 50.0
+  for strength in Strength.all {
+    var blown = copy flight
+    referee.blow(edit blown, strength)
+    expect blown.bubble.shell != flight.bubble.shell
+  }
+}
+
 test "gusts shatter a frozen shell" {
   var flight = above_cap(is_frozen: true), rng = random.new(1)
   flight.bubble.position = vec2(20.0, 50.0)
@@ -161,8 +171,7 @@ test "blowing without a rest can't send the bubble out of the garden" {
 type Action = circle(Sense) | blow(Strength) | wait(Pause)
 type Pause = Int where 1 <= it <= 12
 
-// Checks the frost's rules from outside, in the garden's own frame, while keys are mashed among the
-// twigs or over a post.
+// The referee watches while keys are mashed among the twigs or over a post.
 test "no play freezes by breath, warms the far side or cracks without a gust" (
   actions: List<Action>,
   weather: Int,
@@ -173,22 +182,10 @@ test "no play freezes by breath, warms the far side or cracks without a gust" (
   flight.wait(30)
   flight.bubble.position = if is_over_post { vec2(115.0, 40.0) } else { vec2(55.0, 45.0) }
   for action in actions {
-    before = flight.bubble
     match action {
       :circle(sense) => flight.circle(sense)
       :wait(ticks) => flight.wait(ticks)
-      :blow(strength) => {
-        flight.blow(strength)
-        for site in lattice.shell_sites {
-          (was, now) = (before.shell.cells[site], flight.bubble.shell.cells[site])
-          is_far = lattice.position(site)
-              .rotate(heading(before.turn - 30.0 * F64(flight.station))).x
-            <= 0.0
-          expect now is :film(_) or was is :ice(_)
-          if is_far and not now.is_cracked() { expect now == was }
-          if now.is_cracked() and not was.is_cracked() { expect strength == :gust }
-        }
-      }
+      :blow(strength) => referee.blow(edit flight, strength)
     }
   }
 }

@@ -81,7 +81,11 @@ test "a whole flight keeps the rules, in every tick" {
   (number, goal) = each((1, Goal.near), (2, Goal.far))
   var flight = Flight.new(Garden.new(number), goal, number * 10 + 1)
   while flight.outcome is :flying {
-    make(next_move(flight, goal), edit flight)
+    match next_move(flight, goal) {
+      :blow(strength) => referee.blow(edit flight, strength)
+      other => make(other, edit flight)
+    }
+
     for _ in 0..ticks_per_move { referee.advance(edit flight) }
   }
 

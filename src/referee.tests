@@ -5,6 +5,7 @@ import vectors { vec2, vec3 }
 import ./flight { Flight }
 import ./garden
 import ./lattice { Point, Site, shell_sites }
+import ./shell { Cell, Strength }
 
 // In centimeters. No two neighbors are further apart than a cell's width.
 const radius: F64 = 8.0
@@ -27,6 +28,39 @@ pub fn advance(edit flight: Flight) {
   }
 
   check_frost(before, flight)
+}
+
+// Breathes on the bubble, and checks rules 1, 3 and 4.
+pub fn blow(edit flight: Flight, strength: Strength) {
+  before = flight
+  flight.blow(strength)
+  if not before.can_blow(strength) {
+    expect flight.bubble == before.bubble and flight.breath == before.breath
+    return
+  }
+
+  player = (30.0 * F64(before.station)).to_radians()
+  for site in shell_sites {
+    (was, now) = (before.bubble.shell.cells[site], flight.bubble.shell.cells[site])
+    nearness = place(before, site).dot(vec2(player.cos(), player.sin()))
+    if nearness <= 0.0 {
+      expect now == was or (now.is_cracked() and warmth(now) == warmth(was))
+    }
+
+    if nearness > 3.0 {
+      expect warmth(now) > warmth(was) or now == :film(shell.max_warmth)
+    }
+
+    expect now is :film(_) or now.crystal() == was.crystal()
+    if now.is_cracked() and not was.is_cracked() { expect strength == :gust }
+  }
+}
+
+fn warmth(cell: Cell) -> Int {
+  match cell {
+    :film(degree) => degree
+    :ice(ice) => -ice.thickness
+  }
 }
 
 // Rules 1 and 2: new ice is beside old ice of its crystal, or starts one under a snowflake.

@@ -73,6 +73,7 @@ pub spec fn follows_from(before: Cells, site: Site, after: Cell) -> Bool {
 pub fn Shell.chill(edit self, edit rng: Rng) {
   claim every site in 0..site_count { follows_from(old @cells, site, @cells[site]) }
   claim every site in 0..site_count { @cells[site].is_cracked() == (old @cells)[site].is_cracked() }
+  claim every site in 0..site_count { coldness(@cells[site]) >= coldness((old @cells)[site]) }
   claim @crystal_count == old @crystal_count
 
   var next = List<Cell>()
@@ -84,6 +85,7 @@ pub fn Shell.chill(edit self, edit rng: Rng) {
 fn chilled(cells: Cells, site: Site, edit rng: Rng) -> Cell {
   claim follows_from(cells, site, result)
   claim result.is_cracked() == cells[site].is_cracked()
+  claim coldness(result) >= coldness(cells[site])
 
   match cells[site] {
     :ice(ice) => :ice(Ice { ..ice, thickness: min(ice.thickness + 1, max_thickness) })
@@ -152,6 +154,14 @@ pub fn Shell.blow(edit self, strength: Strength, from: Point, edit rng: Rng) {
     @cells[site] is :film(_) or @cells[site].crystal() == (old @cells)[site].crystal()
   }
 
+  // Breath chills nothing, and a crack stays until its ice melts.
+  claim every site in 0..site_count {
+    coldness(@cells[site]) <= coldness((old @cells)[site])
+      and if (old @cells)[site].is_cracked() {
+        @cells[site].is_cracked() or @cells[site] is :film(_)
+      }
+  }
+
   // **Only a gust cracks.**
   claim every site in 0..site_count {
     if @cells[site].is_cracked() { strength is :gust or (old @cells)[site].is_cracked() }
@@ -190,6 +200,7 @@ fn Shell.crack(edit self, sites: [Site]) {
   claim every site in 0..site_count {
     coldness(@cells[site]) == coldness((old @cells)[site])
       and @cells[site].crystal() == (old @cells)[site].crystal()
+      and if (old @cells)[site].is_cracked() { @cells[site].is_cracked() }
   }
 
   for site in sites {
