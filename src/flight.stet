@@ -195,14 +195,19 @@ fn meet_obstacles(edit bubble: Bubble, garden: Garden) -> Outcome {
   }
 
   if bubble.position.y - radius <= snow_depth { return :lost(:sank) }
-  (obstacle, point) = nearest_obstacle(bubble.position, garden)
-  offset = point - bubble.position
-  if offset.length() >= radius { return :flying }
 
-  toward = offset.normalize() else panic("no tick is long enough to reach the bubble's center")
-  verdict = contact.judge(bubble.touches(toward))
-  if verdict is not :holds { return :lost(:burst(obstacle, verdict)) }
-  glance_off(edit bubble, point, toward)
+  // It may touch several things at once, and has to bear them all.
+  touched = obstacles_in_reach(bubble.position, garden)
+  for (obstacle, point) in touched {
+    verdict = contact.judge(bubble.touches(direction_to(point, bubble)))
+    if verdict is not :holds { return :lost(:burst(obstacle, verdict)) }
+  }
+
+  if touched.min_by(((_, point)) => (point - bubble.position).length_squared())
+      is some((_, nearest)) {
+    glance_off(edit bubble, nearest)
+  }
+
   :flying
 }
 
@@ -213,15 +218,22 @@ fn cap_under(bubble: Bubble, garden: Garden) -> Goal? {
   )?.goal
 }
 
-fn nearest_obstacle(at: Point, garden: Garden) -> (Obstacle, Point) {
+// The twigs and posts that a bubble here touches, each with its nearest point.
+fn obstacles_in_reach(at: Point, garden: Garden) -> List<(Obstacle, Point)> {
   points = garden.posts.map(post => (Obstacle.post_side, post.nearest_point(at)))
     + garden.twigs.map(twig => (Obstacle.twig, twig.nearest_point(at)))
-  points.min_by(((_, point)) => (point - at).length_squared()) else panic("a garden has posts")
+  points.filter(((_, point)) => (point - at).length() < radius)
+}
+
+fn direction_to(point: Point, bubble: Bubble) -> Point {
+  (point - bubble.position).normalize()
+    else panic("no tick is long enough to reach the bubble's center")
 }
 
 const rebound_speed: F64 = 2.0
 
-fn glance_off(edit bubble: Bubble, point: Point, toward: Point) {
+fn glance_off(edit bubble: Bubble, point: Point) {
+  toward = direction_to(point, bubble)
   bubble.position = point - toward.scale(radius)
   bubble.velocity -= toward.scale(max(bubble.velocity.dot(toward) + rebound_speed, 0.0))
 }

@@ -103,6 +103,67 @@ test "slow ice glances off a twig, and film bursts on it" {
   expect flight.bubble.position.y > 47.5
 }
 
+// A snowless flight in a garden with no twigs. Its bubble is at rest, and has turned. The quarter
+// of its rim that faces `degrees` is ice, and the rest is film, or else the other way round.
+fn with_patch(degrees: F64, is_ice: Bool) -> Flight {
+  var flight = Flight { ..new_flight(), flakes: [] }
+  flight.garden.twigs = []
+  flight.bubble.turn = 70.0
+  for site in lattice.rim_sites {
+    is_in_patch = referee.place(flight, site).normalize_or_zero().dot(heading(degrees)) > 0.7
+    if is_in_patch == is_ice { flight.bubble.shell.catch_flake(site) }
+  }
+
+  flight
+}
+
+// A short twig that points at the bubble from `degrees`, and ends this far from its center.
+fn twig_at(degrees: F64, distance: F64) -> Twig {
+  Twig {
+    from: start + heading(degrees).scale(distance + 4.0),
+    to: start + heading(degrees).scale(distance),
+    order: 0,
+  }
+}
+
+test "a twig is judged by the cells that touch it, on whichever side" {
+  (degrees, is_ice) = (F64(each(0..8) * 45), each(true, false))
+  var flight = with_patch(degrees, is_ice)
+  flight.garden.twigs = [twig_at(degrees, 7.9)]
+  flight.wait(1)
+  expect flight.outcome == if is_ice { :flying } else { :lost(:burst(:twig, :wet)) }
+  if is_ice {
+    expect (flight.garden.twigs[0].to - flight.bubble.position).length() > 7.999
+    expect flight.bubble.velocity.dot(heading(degrees)) < -1.0
+  }
+}
+
+test "a post's side is judged by the cells that touch it" {
+  (degrees, is_ice) = (each(0.0, 180.0), each(true, false))
+  var flight = with_patch(degrees, is_ice)
+  flight.bubble.position =
+    flight.garden.post(:near).cap() - vec2(0.0, 1.0) - heading(degrees).scale(13.9)
+  flight.wait(1)
+  expect flight.outcome == if is_ice { :flying } else { :lost(:burst(:post_side, :wet)) }
+}
+
+test "a twig breaks ice that's too fast, and spares film that it just misses" {
+  var fast = with_patch(0.0, is_ice: true), missed = with_patch(0.0, is_ice: false)
+  fast.garden.twigs = [twig_at(0.0, 8.1)]
+  fast.bubble.velocity = vec2(6.0, 0.0)
+  missed.garden.twigs = [twig_at(0.0, 8.02)]
+  fast.wait(1)
+  missed.wait(1)
+  expect fast.outcome == :lost(:burst(:twig, :too_fast)) and missed.outcome == :flying
+}
+
+test "film bursts on one twig, even as ice glances off a nearer one" {
+  var flight = with_patch(-120.0, is_ice: true)
+  flight.garden.twigs = [twig_at(-120.0, 7.9), twig_at(-60.0, 7.95)]
+  flight.wait(3)
+  expect flight.outcome == :lost(:burst(:twig, :wet))
+}
+
 test "the side of a post is no place to land" {
   var flight = above_cap(is_frozen: false)
   flight.bubble.position = flight.garden.post(:near).cap() + vec2(-15.0, -1.0)
