@@ -3,7 +3,7 @@ import random { Rng }
 import vectors { vec2 }
 import ./bubble { Bubble, Sense, radius, tick_seconds }
 import ./contact { Verdict }
-import ./garden { Garden, Goal, snow_depth, start }
+import ./garden { Garden, Goal, Post, snow_depth, start }
 import ./lattice { Point, heading, site_count }
 import ./shell { Strength, coldness, follows_from }
 import ./snow { Flake }
@@ -48,8 +48,16 @@ pub type Flight {
   pub readonly last_breath: LastBreath? = none,
   rng: Rng,
 }
-  // **Only on ice.** A bubble that has landed rests on cells that bore it.
-  claim if @outcome is :landed(_) { contact.judge(@bubble.touches(down)) is :holds }
+  // **Only on ice.** A bubble that has landed rests on that post's cap, on cells that bore it.
+  claim if @outcome is :landed(goal) {
+    contact.judge(@bubble.touches(down)) is :holds
+      and any post in @garden.posts { post.goal == goal and is_on_cap(@bubble, post) }
+  }
+
+  // One that burst on a cap had cells there that couldn't, and the player is told why.
+  claim if @outcome is :lost(:burst(:post_cap, why)) {
+    why is not :holds and why == contact.judge(@bubble.touches(down))
+  }
 
   // Only time freezes a cell, or starts a crystal.
   claim every method except [advance] {
@@ -149,6 +157,13 @@ pub fn Flight.advance(edit self) {
     any Flake.fall(fallen, _, _) returned _ { identical(fallen, flake) }
   }
 
+  // Every tick aloft ends as `meet_obstacles` says.
+  claim if old @outcome is :flying {
+    any meet_obstacles(met, among) returned outcome {
+      outcome == @outcome and identical(met, @bubble) and identical(among, old @garden)
+    }
+  }
+
   @ticks += 1
   seconds = @seconds()
   for edit flake in @flakes { flake.fall(@garden.wind(flake.position, seconds), edit @rng) }
@@ -186,8 +201,55 @@ fn eddy(at: Point) -> Point {
   (inside - at).scale(5.0)
 }
 
+// The bubble's center is over the cap, which is 12 cm wide, and its underside has reached it.
+spec fn is_on_cap(bubble: Bubble, post: Post) -> Bool {
+  (bubble.position.x - post.goal.x).abs() <= 6.0 and bubble.position.y - 8.0 <= post.top
+}
+
 fn meet_obstacles(edit bubble: Bubble, garden: Garden) -> Outcome {
-  claim if result is :landed(_) { contact.judge(bubble.touches(down)) is :holds }
+  // **Survival.** On a cap, it lands exactly when the cells underneath hold, and otherwise bursts.
+  claim if any post in garden.posts { is_on_cap(old bubble, post) } {
+    verdict = contact.judge((old bubble).touches(down))
+    if verdict is :holds {
+      result is :landed(_)
+    } else {
+      result == :lost(:burst(:post_cap, verdict))
+    }
+  } else {
+    result is :flying | :lost(:sank) | :lost(:burst(:twig | :post_side, _))
+  }
+
+  claim if result is :landed(goal) {
+    any post in garden.posts { post.goal == goal and is_on_cap(bubble, post) }
+  }
+
+  // It flies on only above the snow, and if each twig and post that it touches meets cells that
+  // hold.
+  claim if result is :flying {
+    not ((old bubble).position.y - 8.0 <= snow_depth)
+      and every twig in garden.twigs {
+        verdict_at(old bubble, twig.nearest_point((old bubble).position)) is none | some(:holds)
+      }
+      and every post in garden.posts {
+        verdict_at(old bubble, post.nearest_point((old bubble).position)) is none | some(:holds)
+      }
+  }
+
+  // **No unfair loss.** Whatever it's lost on, it does touch, with cells that don't hold.
+  claim match result {
+    :lost(:burst(:twig, why)) => why is not :holds and any twig in garden.twigs {
+      verdict_at(bubble, twig.nearest_point(bubble.position)) == some(why)
+    }
+    :lost(:burst(:post_side, why)) => why is not :holds and any post in garden.posts {
+      verdict_at(bubble, post.nearest_point(bubble.position)) == some(why)
+    }
+    :lost(:sank) => bubble.position.y - 8.0 <= snow_depth
+    else => true
+  }
+
+  // Only a glance moves it, and nothing here changes its frost.
+  claim identical(bubble, old bubble)
+    or (result is :flying and identical(bubble.shell, (old bubble).shell))
 
   if cap_under(bubble, garden) is some(goal) {
     verdict = contact.judge(bubble.touches(down))
@@ -197,18 +259,29 @@ fn meet_obstacles(edit bubble: Bubble, garden: Garden) -> Outcome {
   if bubble.position.y - radius <= snow_depth { return :lost(:sank) }
 
   // It may touch several things at once, and has to bear them all.
-  touched = obstacles_in_reach(bubble.position, garden)
-  for (obstacle, point) in touched {
-    verdict = contact.judge(bubble.touches(direction_to(point, bubble)))
+  points = nearest_points(bubble.position, garden)
+  for (obstacle, point) in points {
+    verdict = verdict_at(bubble, point) else continue
     if verdict is not :holds { return :lost(:burst(obstacle, verdict)) }
   }
 
-  if touched.min_by(((_, point)) => (point - bubble.position).length_squared())
-      is some((_, nearest)) {
-    glance_off(edit bubble, nearest)
+  (_, nearest) = points.min_by(((_, point)) => (point - bubble.position).length_squared())
+    else panic("a garden has posts")
+  if (nearest - bubble.position).length() < radius { glance_off(edit bubble, nearest) }
+  :flying
+}
+
+// How the cells that face `point` bear it, or none if the bubble doesn't reach that far.
+fn verdict_at(bubble: Bubble, point: Point) -> Verdict? {
+  claim if (point - bubble.position).length() < 8.0 {
+    (point - bubble.position).normalize() is some(toward)
+      and result == some(contact.judge(bubble.touches(toward)))
+  } else {
+    result is none
   }
 
-  :flying
+  if not ((point - bubble.position).length() < radius) { return none }
+  contact.judge(bubble.touches(direction_to(point, bubble)))
 }
 
 // The post that the bubble has come down on, with its center over the cap.
@@ -218,11 +291,10 @@ fn cap_under(bubble: Bubble, garden: Garden) -> Goal? {
   )?.goal
 }
 
-// The twigs and posts that a bubble here touches, each with its nearest point.
-fn obstacles_in_reach(at: Point, garden: Garden) -> List<(Obstacle, Point)> {
-  points = garden.posts.map(post => (Obstacle.post_side, post.nearest_point(at)))
+// The nearest point of each post and twig.
+fn nearest_points(at: Point, garden: Garden) -> List<(Obstacle, Point)> {
+  garden.posts.map(post => (Obstacle.post_side, post.nearest_point(at)))
     + garden.twigs.map(twig => (Obstacle.twig, twig.nearest_point(at)))
-  points.filter(((_, point)) => (point - at).length() < radius)
 }
 
 fn direction_to(point: Point, bubble: Bubble) -> Point {
