@@ -69,3 +69,39 @@ test "spin adds to a touching cell's speed, or cancels it" {
   expect rolling.touches(down).all(touch => touch.speed < 10)
   expect skidding.touches(down).all(touch => 77 <= touch.speed <= 80)
 }
+
+type Degrees = Int where -720 <= it <= 720
+type Pace = Int where -200 <= it <= 200
+
+// Where a cell will be in a moment, from where the bubble's center is now.
+fn place_after(bubble: Bubble, site: Site, seconds: F64) -> Point {
+  at = lattice.position(site)
+  angle = at.y.atan2(at.x) + (bubble.turn + bubble.spin * seconds).to_radians()
+  bubble.velocity.scale(seconds) + vec2(angle.cos(), angle.sin()).scale(8.0 * at.length())
+}
+
+test "the rim touches for 12 degrees either way, each cell at the speed that it moves" (
+  turn: Degrees,
+  toward: Degrees,
+  across: Pace,
+  up: Pace,
+  spin: Pace,
+) {
+  // The extra turn keeps any cell from lying at just 12 degrees, where rounding would decide.
+  var bubble = Bubble { position: still, turn: F64(turn) + 0.123, spin: F64(spin) }
+  bubble.velocity = vec2(F64(across), F64(up)).scale(0.1)
+  for site in lattice.rim_sites { bubble.shell.catch_flake(site) }  // Now no two are alike.
+
+  side = heading(F64(toward))
+  sites = lattice.rim_sites.filter(site => {
+    at = place_after(bubble, site, 0.0)
+    side.cross(at).atan2(side.dot(at)).abs().to_degrees() < 12.0
+  })
+
+  touches = bubble.touches(side)
+  expect touches.map(touch => touch.cell) == sites.map(site => bubble.shell.cells[site])
+  for index, site in sites {
+    moved = place_after(bubble, site, 1e-6) - place_after(bubble, site, 0.0)
+    expect (F64(touches[index].speed) - moved.length() * 1e7).abs() < 0.501
+  }
+}

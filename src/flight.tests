@@ -93,6 +93,44 @@ test "ice breaks if it falls, slides or spins too fast" {
   expect flight.outcome == :lost(:burst(:post_cap, :too_fast))
 }
 
+test "cracked ice lands gently, and gives way at a speed that sound ice bears" {
+  var flight = above_cap(is_frozen: true), rng = random.new(1)
+  for _ in 0..900 { flight.bubble.shell.chill(edit rng) }
+  flight.bubble.shell.blow(:gust, heading(0.0), edit rng)
+  for _ in 0..200 { flight.bubble.shell.chill(edit rng) }
+  is_cracked = each(true, false)
+  flight.bubble.turn = List.filled_by(360, degrees => F64(degrees)).first_where(turn => {
+    touches = Bubble { ..flight.bubble, turn }.touches(down)
+    touches.all(touch => touch.cell is :ice(_))
+      and touches.any(touch => touch.cell.is_cracked()) == is_cracked
+  }) else panic("the rim has both kinds of ice")
+
+  speed = each(2.0, 4.0)
+  flight.bubble.velocity = vec2(0.0, -speed)
+  flight.wait(5)
+  gives_way = is_cracked and speed > 3.0
+  expect flight.outcome
+    == if gives_way { :lost(:burst(:post_cap, :crack_gives)) } else { :landed(:near) }
+}
+
+test "it lands on any post with its center over the cap, and glances off the corner otherwise" {
+  var flight = above_cap(is_frozen: true)
+  (goal, across) = (each(Goal.all), each(-6.2, -5.8, 5.8, 6.2))
+  flight.bubble.position = flight.garden.post(goal).cap() + vec2(across, radius + 0.05)
+  flight.bubble.velocity = vec2(0.0, -3.0)
+  flight.wait(2)
+  expect flight.outcome == if across.abs() < 6.0 { :landed(goal) } else { :flying }
+}
+
+test "the snow ends the flight, even for slow ice" {
+  var flight = above_cap(is_frozen: true)
+  flight.bubble.position = vec2(20.0, snow_depth + radius + 0.1)
+  flight.wait(1)
+  expect flight.outcome == :flying
+  flight.wait(10)
+  expect flight.outcome == :lost(:sank)
+}
+
 test "slow ice glances off a twig, and film bursts on it" {
   is_frozen = each(true, false)
   var flight = above_cap(is_frozen)

@@ -28,6 +28,30 @@ pub fn advance(edit flight: Flight) {
   }
 
   check_frost(before, flight)
+  check_landing(flight)
+}
+
+// Rule 5: every cell of the rim within 12 degrees of the bottom is frozen, and slow enough.
+pub fn would_hold(flight: Flight) -> Bool {
+  (velocity, spin) = (flight.bubble.velocity, flight.bubble.spin.to_radians())
+  lattice.rim_sites.all(site => {
+    at = place(flight, site)
+    if at.x.atan2(-at.y).abs().to_degrees() > 12.0 { return true }
+    :ice(ice) = flight.bubble.shell.cells[site] else return false
+    speed = vec2(velocity.x - spin * at.y, velocity.y + spin * at.x).length()
+    speed < if ice.is_cracked { 3.05 } else { 5.05 }  // The game rounds to whole mm/s.
+  })
+}
+
+fn check_landing(flight: Flight) {
+  at = flight.bubble.position
+  if flight.outcome is :landed(goal) {
+    expect would_hold(flight)
+    expect (at.x - goal.x).abs() <= 6.0
+      and -0.3 < at.y - radius - flight.garden.post(goal).top <= 0.0
+  }
+
+  if flight.outcome is :lost(:burst(:post_cap, _)) { expect not would_hold(flight) }
 }
 
 // Breathes on the bubble, and checks rules 1, 3 and 4.
