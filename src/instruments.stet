@@ -11,6 +11,7 @@ import ./shell { shattering_cracks }
 import ./tint { Tint }
 
 const gauge_rows = 7
+const player_distance = 0.2 * radius
 
 pub fn show(edit side: Panel, flight: Flight) {
   touches = flight.bubble.touches(down)
@@ -30,8 +31,10 @@ pub fn close_up(edit side: Panel, flight: Flight, rows_below: Size) {
   var picture = side.square_picture(flight.bubble.position, 2.5 * radius, rows_below)
   portrait.draw(edit picture, flight.bubble, F64(flight.ticks_aloft) * bubble.tick_seconds)
 
+  // The arc goes over the breath, or a player who brakes from below would blow it out of sight.
+  if flight.outcome is :flying { scene.draw_breath(edit picture, flight, player_distance) }
   if flight.outcome is :flying | :lost(:burst(:post_cap, _)) { mark_bottom(edit picture, flight) }
-  if flight.outcome is :flying { scene.draw_player(edit picture, flight, 0.2 * radius) }
+  if flight.outcome is :flying { scene.draw_player(edit picture, flight, player_distance) }
   side.show(picture)
 }
 

@@ -1,11 +1,16 @@
+import extra/tui { Frame }
 import ./garden { Garden }
 import ./pilot
+import ./referee
+import ./shell { Strength }
 
-fn text_of(flight: Flight) -> Text {
+fn frame_of(flight: Flight) -> Frame {
   var side = Panel.new(30, 23, false)
   show(edit side, flight)
-  side.frame.text()
+  side.frame
 }
+
+fn text_of(flight: Flight) -> Text { frame_of(flight).text() }
 
 test "a new bubble is wet and has far to go, and a gust uses breath" {
   var flight = Flight.new(Garden.new(1), :near, 1)
@@ -19,4 +24,49 @@ test "a new bubble is wet and has far to go, and a gust uses breath" {
 test "the gauges agree with a landing" {
   text = text_of(pilot.land(1, :near) else panic("the pilot lands"))
   expect text.contains("Bottom  ice") and text.contains("gentle") and text.contains("right below")
+}
+
+// Counts the green and the red characters in the close-up's last row, which is under the
+// bubble. It goes by how they look, and not by the names of the game's colors.
+fn green_and_red(frame: Frame) -> (Int, Int) {
+  var greens = 0, reds = 0
+  for run in frame.runs()[14] {
+    :rgb(red, green, blue) = run.style.color else continue
+    marks = run.text.char_list().count(char => char != ' ')
+    if Int(green) > Int(max(red, blue)) + 50 { greens += marks }
+    if Int(red) > Int(max(green, blue)) + 100 { reds += marks }
+  }
+
+  (greens, reds)
+}
+
+test "the arc is green and the gauges are clear whenever a landing would hold, and only then" {
+  set_time_limit(120s)
+  var flight = Flight.new(Garden.new(1), :near, 11), seen = Set<Bool>()
+  while flight.outcome is :flying {
+    if flight.ticks % pilot.ticks_per_move == 0 {
+      pilot.make(pilot.next_move(flight, :near), edit flight)
+    }
+
+    frame = frame_of(flight)
+    (greens, reds) = green_and_red(frame)
+    would_hold = referee.would_hold(flight)
+    expect if would_hold { greens >= 3 and reds == 0 } else { reds >= 3 and greens == 0 }
+    expect (frame.text().contains("gentle") and not frame.text().contains("wet")) == would_hold
+    seen.add(would_hold)
+    flight.advance()
+  }
+
+  expect flight.outcome == :landed(:near) and seen.size == 2
+}
+
+test "the arc stays in sight through any breath, from any side" {
+  var flight = Flight.new(Garden.new(1), :near, 1)
+  for _ in 0..each(0..12) { flight.circle(:clockwise) }
+  flight.blow(each(Strength.all))
+  for _ in 0..7 {
+    (greens, reds) = green_and_red(frame_of(flight))
+    expect greens == 0 and reds >= 3
+    flight.advance()
+  }
 }

@@ -37,24 +37,29 @@ pub fn draw_flight(edit picture: Picture, flight: Flight) {
   }
 
   portrait.draw(edit picture, flight.bubble, flight.seconds())
-  if flight.outcome is :flying { draw_player(edit picture, flight, 8.0) }
+  if flight.outcome is not :flying { return }
+  draw_breath(edit picture, flight, 8.0)
+  draw_player(edit picture, flight, 8.0)
 }
 
-// The player stands `distance` from the shell, with a dotted line of sight, or a cloud of breath.
-pub fn draw_player(edit picture: Picture, flight: Flight, distance: F64) {
-  center = flight.bubble.position
-  if flight.last_breath is some(last) and flight.ticks - last.tick < 6 {
-    progress = F64(flight.ticks - last.tick + 1) / 6.0
-    width = 2 + 2 * Int(last.strength)
-    for ray in -width..=width {
-      for lag in [0.0, 0.3] {
-        gap = distance * 0.7 * (1.0 - progress + lag)
-        aside = bearing(last.station).rotate(lattice.heading(F64(ray) * 7.0 * (progress + 0.2)))
-        picture.dot(center + aside.scale(radius + gap), hex(0xffe0c4))
-      }
+// The cloud of a breath that has just been blown, from `distance` away.
+pub fn draw_breath(edit picture: Picture, flight: Flight, distance: F64) {
+  last = flight.last_breath else return
+  if flight.ticks - last.tick >= 6 { return }
+  progress = F64(flight.ticks - last.tick + 1) / 6.0
+  width = 2 + 2 * Int(last.strength)
+  for ray in -width..=width {
+    for lag in [0.0, 0.3] {
+      gap = distance * 0.7 * (1.0 - progress + lag)
+      aside = bearing(last.station).rotate(lattice.heading(F64(ray) * 7.0 * (progress + 0.2)))
+      picture.dot(flight.bubble.position + aside.scale(radius + gap), hex(0xffe0c4))
     }
   }
+}
 
+// The player stands `distance` from the shell, with a dotted line of sight.
+pub fn draw_player(edit picture: Picture, flight: Flight, distance: F64) {
+  center = flight.bubble.position
   outward = bearing(flight.station)
   for share in [0.3, 0.6] {
     picture.dot(center + outward.scale(radius + distance * share), tint.amber)
