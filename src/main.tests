@@ -102,21 +102,95 @@ test "a full disk is reported, on the screen and at the end" {
   expect io.list_names("medallions").is_empty()
 }
 
-test "a medallion that couldn't be saved is kept until it can be" {
+// Runs main, and `meanwhile` beside it. Returns the exit code.
+fn main_beside(meanwhile: concurrent fn()) -> u8 { tasks.all(() => main(), meanwhile).0 }
+
+fn saved_names() -> List<Text> {
+  if io.exists("medallions") { io.list_names("medallions") } else { [] }
+}
+
+test "a medallion is saved at the landing, and not left until the end" {
+  set_time_limit(120s)
+  (_, landing) = type_a_landing()
+  Stdin.after(landing + 1s, "q")
+  expect main_beside(() => {
+    _ = tasks.sleep(landing - 500ms)
+    expect saved_names().is_empty()
+    _ = tasks.sleep(600ms)
+    expect saved_names() == ["medallion-001.svg"]
+  }) == 0
+}
+
+test "a failed save is tried again every two seconds, even once the next bubble is aloft" {
+  set_time_limit(120s)
   Fs.free_bytes = 0
-  var app = App.new(2, 5)
+  (won, landing) = type_a_landing()
+  Stdin.after(landing + 1s, "\r\r")
+  Stdin.after(landing + 7s, "q")
+  expect main_beside(() => {
+    // The tries at 0, 2 and 4 seconds fail, and the one at 6 finds room.
+    _ = tasks.sleep(landing + 4.5s)
+    Fs.free_bytes = 1_000_000
+    _ = tasks.sleep(1s)
+    expect saved_names().is_empty()
+    _ = tasks.sleep(1s)
+    expect io.read_text("medallions/medallion-001.svg") == engraving.svg(won)
+  }) == 0
+
+  expect saved_names().size == 1
+}
+
+test "however the game ends, an unsaved medallion gets a last try" {
+  set_time_limit(120s)
+  Fs.free_bytes = 0
+  (won, landing) = type_a_landing()
+  ending = each("q", "\x03", "hangup")
+  if ending == "hangup" {
+    Signals.after(landing + 1s, :hup)
+  } else {
+    Stdin.after(landing + 1s, ending)
+  }
+
+  _ = main_beside(() => {
+    _ = tasks.sleep(landing + 500ms)
+    Fs.free_bytes = 1_000_000
+  })
+
+  expect io.read_text("medallions/medallion-001.svg") == engraving.svg(won)
+  expect Stdout.out.ends_with("Saved medallions/medallion-001.svg\n")
+}
+
+fn win_a_medallion(edit app: App) {
   app.launch()
   while app.flight.outcome is :flying {
     pilot.make(pilot.next_move(app.flight, :near), edit app.flight)
     for _ in 0..pilot.ticks_per_move { app.advance() }
   }
+}
 
+test "a medallion that couldn't be saved is kept until it can be" {
+  Fs.free_bytes = 0
+  var app = App.new(2, 5)
+  win_a_medallion(edit app)
   save_medallions(edit app, "medallions")
   app.change_garden()
   expect app.unsaved.size == 1 and app.save_problem is not none
   Fs.free_bytes = 1_000_000
   save_medallions(edit app, "medallions")
   expect app.save_problem is none and io.list_names("medallions") == ["medallion-001.svg"]
+}
+
+test "medallions that have waited are saved oldest first, under the first free numbers" {
+  Fs.write_file("medallions/medallion-002.svg", "earlier")
+  var app = App.new(2, 5)
+  win_a_medallion(edit app)
+  app.choose(:near)
+  win_a_medallion(edit app)
+  pictures = app.unsaved.map(won => engraving.svg(won))
+  save_medallions(edit app, "medallions")
+  expect pictures.size == 2 and pictures[0] != pictures[1]
+  expect saved_names().map(name => io.read_text("medallions/{name}"))
+    == [pictures[0], "earlier", pictures[1]]
 }
 
 test "games that save at the same time each get a file of their own" {
