@@ -15,8 +15,9 @@ pub type App {
   // Medallions wait here, oldest first, until they're safely on the disk.
   pub readonly unsaved: List<Medallion> = [],
   pub readonly saved_paths: List<Text> = [],
-  // Why the last save failed.
+  // Why the last save failed, and the name that it tried, if it got that far.
   pub save_problem: Text? = none,
+  pub tried_name: Text? = none,
   rng: Rng,
 }
 
@@ -79,6 +80,7 @@ pub fn App.mark_saved(edit self, path: Str) {
   @unsaved.remove(0)
   @saved_paths.push(path)
   @save_problem = none
+  @tried_name = none
 }
 
 // In flight, the camera looks a little way ahead, toward the chosen post.

@@ -4,12 +4,25 @@ import ./engraving
 import ./medallion { Medallion }
 
 // Saves under the first free number, and returns the file's path.
-pub fn save(folder: Path, won: Medallion) -> Path {
+//
+// A save can fail after its file is in place. So `tried_name` is the last name that was tried for
+// this medallion, which the caller keeps until the next try.
+pub fn save(folder: Path, won: Medallion, edit tried_name: Text?) -> Path {
   // **No medallion is replaced.** `save_new` fails if anything has its name.
-  claim never uses files except [io.make_folders, io.list_names, io.save_new]
-  claim if succeeds { io.save_new returned _ }
+  claim never uses files except [files.read, io.make_folders, io.save_new, io.sync_parent]
+  claim if succeeds {
+    io.save_new returned _ or (has_contents returned true and io.sync_parent returned _)
+  }
 
   picture = engraving.svg(won)
+  if tried_name is some(name) {
+    path: Path = "{folder}/{name}"
+    if has_contents(path, picture) {
+      io.sync_parent(path)
+      return path
+    }
+  }
+
   io.make_folders(folder)
   taken = Set.of(io.list_names(folder))
   var number = 0
@@ -20,7 +33,14 @@ pub fn save(folder: Path, won: Medallion) -> Path {
 
     // Another game may have taken the name since the folder was listed.
     path: Path = "{folder}/{name}"
+    tried_name = name
     io.save_new(path, picture) catch io.Error { reason: :exists, .. } { continue }
     return path
   }
+}
+
+// A file that can't be read doesn't count, since a second copy is better than none.
+fn has_contents(path: Path, picture: Str) -> Bool {
+  contents = io.read(path) catch _ { return false }
+  contents == picture.bytes
 }

@@ -28,7 +28,7 @@ const retry_interval = 2s
 
 fn save_medallions(edit app: App, folder: Path) {
   while app.unsaved.first() is some(won) {
-    path = cabinet.save(folder, won) catch e {
+    path = cabinet.save(folder, won, edit app.tried_name) catch e {
       app.save_problem = "{e}"
       return
     }

@@ -193,9 +193,50 @@ test "medallions that have waited are saved oldest first, under the first free n
     == [pictures[0], "earlier", pictures[1]]
 }
 
+test "whichever call to the disk fails, the medallion is saved once, and outlasts a power cut" {
+  var app = App.new(2, 5), failures = 0
+  win_a_medallion(edit app)
+  picture = engraving.svg(app.unsaved[0])
+  for calls in 0..40 {
+    folder: Path = "prizes{calls}"
+    io.make_folders(folder)
+    io.save("{folder}/medallion-001.svg", "earlier")
+    var game = copy app
+    Fs.failing_calls = [calls]
+    save_medallions(edit game, folder)
+    if game.save_problem is not none { failures += 1 }
+    Fs.failing_calls = []
+    save_medallions(edit game, folder)
+    Disk.restart(0)
+    expect game.unsaved.is_empty() and game.save_problem is none
+    expect io.list_names(folder).map(name => io.read_text("{folder}/{name}"))
+      == ["earlier", picture]
+  }
+
+  // Some calls did fail, and the loop went on past the last that a save makes.
+  expect 5 < failures < 35
+}
+
+test "a retry doesn't take another game's medallion for its own" {
+  var app = App.new(2, 5)
+  win_a_medallion(edit app)
+  picture = engraving.svg(app.unsaved[0])
+  Fs.free_bytes = 0
+  save_medallions(edit app, "medallions")
+  expect app.tried_name == "medallion-001.svg"
+  Fs.free_bytes = 1_000_000
+  io.save("medallions/medallion-001.svg", "theirs")
+  save_medallions(edit app, "medallions")
+  expect saved_names().map(name => io.read_text("medallions/{name}")) == ["theirs", picture]
+}
+
 test "games that save at the same time each get a file of their own" {
   won = Medallion.of(pilot.land(2, :near) else panic("the pilot lands")) else panic("it has landed")
-  _ = tasks.map([1, 2, 3], _ => cabinet.save("medallions", won))
+  _ = tasks.map([1, 2, 3], _ => {
+    var tried_name: Text? = none
+    cabinet.save("medallions", won, edit tried_name)
+  })
+
   expect io.list_names("medallions").size == 3
 }
 
