@@ -20,6 +20,8 @@ pub type App {
   pub tried_name: Text? = none,
   rng: Rng,
 }
+  // Choosing a post, pausing and starting over neither win a medallion nor lose one.
+  claim every method except [advance, mark_saved] { identical(@unsaved, old @unsaved) }
 
 // With no number, the garden is a random one.
 pub fn App.new(number: garden.Number?, seed: Int) -> App {
@@ -63,6 +65,9 @@ pub fn App.advance(edit self) {
     @unsaved.size == old @unsaved.size
   }
 
+  // Those that are still waiting stay as they were.
+  claim identical(@unsaved[..old @unsaved.size], old @unsaved)
+
   @ticks += 1
   was_flying = @flight.outcome is :flying
   if @stage is :playing {
@@ -76,6 +81,8 @@ pub fn App.advance(edit self) {
 // The oldest unsaved medallion is now in this file.
 pub fn App.mark_saved(edit self, path: Str) {
   require not @unsaved.is_empty()
+
+  claim identical(@unsaved, (old @unsaved)[1..])
 
   @unsaved.remove(0)
   @saved_paths.push(path)

@@ -14,6 +14,13 @@ pub fn save(folder: Path, won: Medallion, edit tried_name: Text?) -> Path {
     io.save_new returned _ or (has_contents returned true and io.sync_parent returned _)
   }
 
+  // What it writes is this medallion's picture.
+  claim before io.save_new(_, contents) {
+    last engraving.svg(engraved) returned drawn
+      and identical(engraved, won)
+      and contents == drawn.bytes
+  }
+
   picture = engraving.svg(won)
   if tried_name is some(name) {
     path: Path = "{folder}/{name}"

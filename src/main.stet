@@ -9,8 +9,20 @@ import terminal
 import extra/term_ui as ui
 import ./app { App }
 import ./cabinet
+import ./flight
 import ./garden
+import ./shell
 import ./view
+
+// Only a flight's own snow starts a crystal, and only the App moves a flight on, so it sees every
+// landing.
+claim never uses shell.Shell.catch_flake except [flight.Flight.advance]
+claim never uses flight.Flight.advance except [App.advance]
+
+// The only files that the game touches are those of the medallions in the App's queue.
+claim never uses files except [cabinet.save]
+claim never uses cabinet.save except [save_medallions]
+claim never uses App.mark_saved except [save_medallions]
 
 // Puff a freezing soap bubble through a winter garden, and land it on a fence post.
 data Options {
@@ -27,6 +39,18 @@ const time_to_stop = 5s
 const retry_interval = 2s
 
 fn save_medallions(edit app: App, folder: Path) {
+  // **No medallion is lost.** One leaves the queue only when it has just been saved.
+  claim before App.mark_saved(game, _) {
+    last cabinet.save(won: saved) returned _ and identical(saved, game.unsaved[0])
+  }
+
+  claim before cabinet.save(_, won, _) {
+    any waiting in old app.unsaved { identical(waiting, won) }
+  }
+
+  // If any is left, there's a problem to report.
+  claim app.unsaved.is_empty() or app.save_problem is not none
+
   while app.unsaved.first() is some(won) {
     path = cabinet.save(folder, won, edit app.tried_name) catch e {
       app.save_problem = "{e}"

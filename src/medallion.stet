@@ -1,7 +1,8 @@
 // The prize for a landing: the bubble's frost, set in enamel, with a color for each crystal.
 import vectors { vec2 }
 import ./bubble { Bubble, radius }
-import ./flight { Flight }
+import ./contact
+import ./flight { Flight, down }
 import ./garden { Goal }
 import ./lattice { Point }
 import ./picture { Picture, coverage }
@@ -29,12 +30,14 @@ pub type Medallion {
   pub readonly post: Goal,
   pub readonly time: Duration,
 }
+  // No code can make one of a bubble whose underside wouldn't bear a landing.
+  claim contact.judge(@bubble.touches(down)) is :holds
 
 // This is the only way to get a medallion.
 pub fn Medallion.of(flight: Flight) -> Medallion? {
-  // **A landing, and nothing else.** The medallion has the frost that the bubble landed with.
+  // **A landing, and nothing else.** The medallion has the bubble just as it landed.
   claim (result is not none) == (flight.outcome is :landed(_))
-  claim if result is some(won) { won.bubble.shell.cells == flight.bubble.shell.cells }
+  claim if result is some(won) { identical(won.bubble, flight.bubble) }
 
   :landed(post) = flight.outcome else return none
   Medallion {
