@@ -1,5 +1,6 @@
 import random
 import extra/tui { Frame }
+import ./onlooker { Spot }
 
 // Counts the characters of ink in the top and bottom halves of a close picture.
 fn ink_by_half(bubble: Bubble) -> (Size, Size) {
@@ -22,4 +23,47 @@ test "ferns are drawn where they grew, and turn with the shell" {
 
   (turned_top, turned_bottom) = ink_by_half(Bubble { ..bubble, turn: 180.0 })
   expect turned_top == bare_top and turned_bottom > bare_bottom + 20
+}
+
+fn spots_of(bubble: Bubble) -> List<Spot> {
+  var picture = Picture.new(64, 32, bubble.position, 2.5 * radius, true)
+  draw(edit picture, bubble, 0.0)
+  onlooker.spots(picture, 64)
+}
+
+// A bubble at the origin, whose shell has turned, and is frozen on the half that now faces right.
+fn half_frozen() -> Bubble {
+  var bubble = Bubble { position: vec2(0.0, 0.0), turn: 110.0 }
+  for site in lattice.shell_sites {
+    if lattice.position(site).dot(heading(-110.0)) > 0.0 { bubble.shell.catch_flake(site) }
+  }
+
+  bubble
+}
+
+test "the frozen side has a white rim and frosted paint, and the wet side has neither" {
+  wet = spots_of(Bubble { position: vec2(0.0, 0.0) })
+  for index, spot in spots_of(half_frozen()) {
+    if spot.at.x < -1.0 { expect spot == wet[index] }
+    if spot.at.x > 1.0 and spot.at.length() < 7.0 {
+      expect spot.style.background != wet[index].style.background
+    }
+
+    if spot.is_ink() and spot.at.x.abs() > 1.0 {
+      expect (spot.style.color == :rgb(255, 255, 255)) == (spot.at.x > 0.0)
+    }
+  }
+}
+
+test "cracks are marked in amber, where they run" {
+  var bubble = half_frozen(), rng = random.new(1)
+  for _ in 0..200 { bubble.shell.chill(edit rng) }
+  bubble.shell.blow(:gust, heading(0.0), edit rng)
+  cracks = lattice.shell_sites
+    .filter(site => bubble.shell.cells[site].is_cracked())
+    .map(site => lattice.position(site).rotate(heading(110.0)).scale(radius))
+  marks = spots_of(bubble).filter(spot => spot.style.color == tint.to_terminal(tint.amber))
+  expect cracks.size > 20
+  expect cracks.all(crack => marks.any(mark => (mark.at - crack).length() < 0.4))
+  expect marks.all(mark => cracks.any(crack => (mark.at - crack).length() < 0.4))
 }

@@ -1,5 +1,7 @@
 import extra/tui { Frame }
 import ./garden { Garden }
+import ./onlooker { Spot }
+import ./referee
 
 fn text_of(flight: Flight, camera_x: F64) -> Text {
   var picture = new_picture(60, 20, camera_x, false), frame = Frame.new((60, 20))
@@ -18,4 +20,71 @@ test "the camera shows the player at the start, and the marker over the chosen p
 test "the camera stops at the garden's ends" {
   expect new_picture(60, 20, -50.0, true).low.x == 0.0
   expect new_picture(60, 20, 900.0, true).high.x == garden.length
+}
+
+// A line drawing in which each character is 1 cm wide and 2 cm high.
+fn spots_of(flight: Flight, columns: Size) -> List<Spot> {
+  var picture = new_picture(columns, 40, 0.0, false)
+  draw_garden(edit picture, flight, 0.0)
+  draw_flight(edit picture, flight)
+  onlooker.spots(picture, columns)
+}
+
+test "the player and their breath are drawn on the side that it warms" {
+  var flight = Flight.new(Garden.new(1), :near, 1)
+  for _ in 0..each(0..12) { flight.circle(:clockwise) }
+  flight.blow(:puff)
+  var warm_side = vec2(F64(0), 0.0)
+  for site in lattice.shell_sites {
+    if flight.bubble.shell.cells[site] != :film(0) { warm_side += referee.place(flight, site) }
+  }
+
+  drawn = spots_of(flight, 40)
+  player = drawn.filter(spot => spot.char == '@')
+  cloud = drawn.filter(spot => spot.style.color == :rgb(255, 224, 196))
+  expect player.size == 1 and not cloud.is_empty()
+  for spot in player + cloud {
+    outward = (spot.at - flight.bubble.position).normalize_or_zero()
+    expect outward.dot(warm_side.normalize_or_zero()) > 0.96
+  }
+}
+
+test "each twig, post and snowflake is drawn where the bubble would meet it" {
+  flight = Flight.new(Garden.new(each(1, 2)), :near, 1)
+  drawn = spots_of(flight, 400).filter(spot => spot.char != ' ')
+  var solid = List<Point>()
+  for twig in flight.garden.twigs {
+    solid.extend([twig.from, twig.to])
+
+    // Between its ends, a line is made of dots that are half a centimeter apart.
+    middle = twig.from.mix(twig.to, 0.5)
+    if is_in_sight(middle) { expect drawn.any(spot => covers(spot, middle, slack: 0.25)) }
+  }
+
+  for post in flight.garden.posts {
+    for around in [
+      vec2(F64(0), 20.0),
+      vec2(20.0, 20.0),
+      vec2(-20.0, 20.0),
+      vec2(20.0, -8.0),
+      vec2(-20.0, -8.0),
+    ] {
+      solid.push(post.nearest_point(post.cap() + around))
+    }
+  }
+
+  for at in solid {
+    if is_in_sight(at) { expect drawn.any(spot => covers(spot, at)) }
+  }
+
+  for flake in flight.flakes {
+    if (flake.position - flight.bubble.position).length() < 2.5 * radius { continue }
+    expect drawn.any(spot => spot.char == '*' and covers(spot, flake.position))
+  }
+}
+
+fn is_in_sight(point: Point) -> Bool { snow_depth < point.y < garden.height }
+
+fn covers(spot: Spot, point: Point, slack: F64 = 0.001) -> Bool {
+  (point.x - spot.at.x).abs() <= 0.5 + slack and (point.y - spot.at.y).abs() <= 1.0 + slack
 }
