@@ -1,5 +1,9 @@
+import ./fern { Sprig }
 import ./garden { Garden }
+import ./onlooker
 import ./pilot
+import ./referee
+import ./shell { Ice }
 
 test "there's no medallion in flight or after a loss" {
   var flight = Flight.new(Garden.new(1), :near, 1)
@@ -28,4 +32,43 @@ test "the snow that falls after a landing doesn't change the medallion" {
   for _ in 0..200 { flight.advance() }
   flight.blow(:gust)
   expect Medallion.of(flight) == first
+}
+
+test "each of the first crystals has a color of its own, which isn't that of bare enamel" {
+  thickness = each(1, 100, shell.max_thickness)
+  colors = List.filled_by(8, crystal => enamel(:ice(Ice {
+    crystal,
+    sprig: Sprig { form: :glaze },
+    thickness,
+  }))) + [enamel(:film(0))]
+
+  for index, color in colors {
+    expect colors[..index].all(other => (other - color).length() > 10.0)
+  }
+}
+
+test "the caption tells of the crystals that are left, the frost and the time aloft" {
+  flight = pilot.land(1, :middle) else panic("the pilot lands")
+  cells = flight.bubble.shell.cells
+  left = List
+    .filled_by(flight.bubble.shell.crystal_count, crystal => crystal)
+    .count(crystal => cells.any(cell => cell.crystal() == crystal))
+  frozen = F64(cells.count(cell => cell is :ice(_))) / F64(lattice.shell_sites.size)
+  expect left < flight.bubble.shell.crystal_count
+  expect Medallion.of(flight)?.caption()
+    == "{left} crystals, {(100.0 * frozen).round()}% frost, {flight.ticks_aloft / 20} s"
+}
+
+test "on the screen, each cell has its enamel where it lay at the landing" {
+  flight = pilot.land(2, :near) else panic("the pilot lands")
+  won = Medallion.of(flight) else panic("it has landed")
+  for site in lattice.shell_sites {
+    if lattice.is_on_rim(site) { continue }
+
+    // A picture of one character, which shows just the middle of this cell.
+    var picture = Picture.new(1, 1, flight.bubble.position + referee.place(flight, site), 0.1, true)
+    won.draw(edit picture, 0.0)
+    expect onlooker.spots(picture, 1)[0].style.background
+      == tint.to_terminal(enamel(flight.bubble.shell.cells[site]))
+  }
 }

@@ -71,6 +71,23 @@ pub fn land(number: garden.Number, goal: Goal) -> Flight? {
   none
 }
 
+// Returns a flight that has landed with cracks, from a gust on the way.
+pub fn land_cracked() -> Flight {
+  for weather in 1..=10 {
+    var flight = Flight.new(Garden.new(2), :near, weather)
+    while flight.outcome is :flying and flight.bubble.shell.crack_count() == 0 {
+      is_frosty = flight.bubble.shell.stiffness() > 0.5
+      make(if is_frosty { :blow(:gust) } else { next_move(flight, :near) }, edit flight)
+      for _ in 0..ticks_per_move { flight.advance() }
+    }
+
+    fly(edit flight, :near)
+    if flight.outcome is :landed(_) and flight.bubble.shell.crack_count() > 0 { return flight }
+  }
+
+  panic("the pilot survives a gust")
+}
+
 test "every post can be landed on, with at most three bubbles" {
   set_time_limit(120s)
   expect land(each(1, 2, 3, 4, 5, 6, 7, 8, 999_999), each(Goal.all)) is not none
