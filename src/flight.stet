@@ -112,6 +112,11 @@ pub fn Flight.blow(edit self, strength: Strength) {
   // Only `advance` lands the bubble, so that's the one place to watch for a medallion.
   claim if old @outcome is :flying { @outcome is :flying | :lost(:shattered) }
 
+  // A breath that's blown shatters the shell exactly when it leaves 75 cells cracked.
+  claim if (old self).can_blow(strength) {
+    (@outcome is :lost(:shattered)) == (@bubble.shell.crack_count() >= 75)
+  }
+
   // **The side that faces the player.** No other cell gets any warmer.
   claim every site in 0..site_count {
     lattice.position(site).dot((old @bubble).to_shell(bearing(old @station))) > 0.0

@@ -248,6 +248,18 @@ test "breath runs out and comes back, and a held key doesn't spend it at once" {
   expect flight.can_blow(:puff)
 }
 
+test "the next breath comes a fifth of a second after the last, and all is back in five" {
+  var flight = Flight { ..new_flight(), breath: 9 }
+  flight.blow(:sigh)
+  var rested = Flight { ..flight, breath: full_breath }
+  rested.wait(3)
+  expect not rested.can_blow(:sigh)
+  rested.wait(1)
+  expect rested.can_blow(:sigh)
+  flight.wait(99)
+  expect flight.breath == full_breath - 1
+}
+
 test "the player circles all the way round, and the shell spins the way they stepped" {
   var flight = new_flight()
   sense = each(Sense.all)
@@ -264,6 +276,17 @@ test "blowing without a rest can't send the bubble out of the garden" {
     flight.blow(:gust)
     flight.advance()
     expect flight.bubble.position.x > -radius and flight.bubble.position.y < garden.height + radius
+  }
+}
+
+test "nor can it be blown out of the far end" {
+  var flight = Flight { ..new_flight(), station: 7, flakes: [] }
+  flight.bubble.position = vec2(385.0, 60.0)
+  flight.garden.twigs = []
+  for _ in 0..400 {
+    flight.blow(:gust)
+    flight.advance()
+    expect flight.bubble.position.x < garden.length + radius
   }
 }
 

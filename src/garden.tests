@@ -30,3 +30,10 @@ test "the nearest point of a twig is along it, or at an end" {
   expect twig.nearest_point(vec2(1.0, 9.0)) == vec2(1.0, 0.0)
   expect twig.nearest_point(vec2(7.0, 1.0)) == twig.to
 }
+
+test "the nearest point of a post is on its side, its corner or its cap" {
+  post = Post { goal: :near, top: 20.0 }
+  expect post.nearest_point(vec2(100.0, 12.0)) == vec2(109.0, 12.0)
+  expect post.nearest_point(vec2(130.0, 30.0)) == vec2(121.0, 20.0)
+  expect post.nearest_point(vec2(113.0, 30.0)) == vec2(113.0, 20.0)
+}

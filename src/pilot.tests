@@ -61,8 +61,8 @@ pub fn fly(edit flight: Flight, goal: Goal) {
 }
 
 // Returns a flight that has landed on its goal. Like anyone, the pilot may need a few bubbles.
-pub fn land(number: garden.Number, goal: Goal) -> Flight? {
-  for weather in 1..=3 {
+pub fn land(number: garden.Number, goal: Goal, bubbles: Size = 3) -> Flight? {
+  for weather in 1..=bubbles {
     var flight = Flight.new(Garden.new(number), goal, number * 10 + weather)
     fly(edit flight, goal)
     if flight.outcome == :landed(goal) { return flight }
@@ -91,6 +91,15 @@ pub fn land_cracked() -> Flight {
 test "every post can be landed on, with at most three bubbles" {
   set_time_limit(120s)
   expect land(each(1, 2, 3, 4, 5, 6, 7, 8, 999_999), each(Goal.all)) is not none
+}
+
+// In a sweep of 1,000 gardens, no post took more than four.
+test "a post in any garden can be landed on, with at most eight bubbles" (
+  number: garden.Number,
+  goal: Goal,
+) {
+  set_time_limit(120s)
+  expect land(number, goal, bubbles: 8) is not none
 }
 
 test "a whole flight keeps the rules, in every tick" {

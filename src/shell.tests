@@ -129,3 +129,58 @@ test "a gust on the wet side cracks nothing" {
   shell.blow(:gust, heading(0.0), edit rng)
   expect shell.stiffness() > 0.0 and shell.crack_count() == 0
 }
+
+test "ice thickens for ten seconds" {
+  var shell = Shell.new()
+  shell.catch_flake(center)
+  shell.chill_for(198)
+  expect shell.cells[center] is :ice(ice) and ice.thickness < max_thickness
+  shell.chill_for(1)
+  expect shell.cells[center] is :ice(ice) and ice.thickness == max_thickness
+}
+
+test "film that has melted stays too warm to freeze for up to two seconds" {
+  var shell = Shell.new(), rng = random.new(1)
+  shell.catch_flake(center + 17)
+  shell.blow(:gust, heading(0.0), edit rng)
+  shell.chill_for(39)
+  shell.catch_flake(center + 17)
+  expect shell.stiffness() == 0.0
+  shell.chill_for(1)
+  expect shell.cells.all(cell => cell == :film(0))
+}
+
+// Frozen only in a band of this half width that runs from left to right.
+fn banded(half_width: F64) -> Shell {
+  var shell = frozen_solid()
+  for site in shell_sites {
+    if position(site).y.abs() > half_width { shell.cells[site] = :film(0) }
+  }
+
+  shell
+}
+
+// How far from the right edge the cracks of a gust from the right reach, in twenty tries.
+fn reach_of_cracks(shell: Shell) -> F64 {
+  var reach: F64 = 0.0
+  for seed in 1..=20 {
+    var struck = copy shell, rng = random.new(seed)
+    struck.blow(:gust, heading(0.0), edit rng)
+    expect shell_sites.any(site => struck.cells[site].is_cracked() and position(site).x > 0.8)
+    for site in shell_sites {
+      if struck.cells[site].is_cracked() { reach = max(reach, 1.0 - position(site).x) }
+    }
+  }
+
+  reach
+}
+
+test "cracks begin on the gust's side, run further in a stiffer shell, and stop at film" {
+  var parted = frozen_solid()
+  for site in shell_sites {
+    if 0.3 < position(site).x < 0.4 { parted.cells[site] = :film(0) }
+  }
+
+  expect reach_of_cracks(frozen_solid()) > reach_of_cracks(banded(0.25)) + 0.3
+  expect reach_of_cracks(parted) <= 0.6
+}
