@@ -1,8 +1,9 @@
 import extra/tui { Frame }
+import ./fern { Sprig }
 import ./garden { Garden }
 import ./pilot
 import ./referee
-import ./shell { Strength }
+import ./shell { Ice, Strength }
 
 fn frame_of(flight: Flight) -> Frame {
   var side = Panel.new(30, 23, false)
@@ -69,4 +70,25 @@ test "the arc stays in sight through any breath, from any side" {
     expect greens == 0 and reds >= 3
     flight.advance()
   }
+}
+
+test "one cracked cell shows on the gauges, with its lower limit" {
+  ice = Ice { crystal: 0, sprig: Sprig { form: :glaze } }
+  touches = [
+    Touch { cell: :ice(ice), speed: 45 },
+    Touch { cell: :ice(Ice { ..ice, is_cracked: true }), speed: 31 },
+  ]
+  var side = Panel.new(30, 2, false)
+  underside(edit side, touches)
+  speed(edit side, touches)
+  expect side.frame.text().contains("cracked ice")
+    and side.frame.text().contains("31/30 mm/s too fast")
+}
+
+test "the gauges say which way the next breath will spin it, and point back to a post behind" {
+  var flight = Flight.new(Garden.new(2), :near, 21)
+  flight.circle(:counterclockwise)
+  expect text_of(flight).contains("next ↺")
+  pilot.fly(edit flight, :middle)
+  expect text_of(flight).contains("Post    ← 1")
 }

@@ -1,5 +1,6 @@
 // A Session runs the view with no terminal.
 import ./flight
+import ./pilot
 
 type Game { app: App, session: ui.Session, screen: Text = "" }
 
@@ -80,6 +81,59 @@ test "a loss is explained, and stays until Enter" {
   expect game.screen.contains("It sank into the snow.")
   game.press("\r")
   expect game.screen.contains("[near]")
+}
+
+test "starting over keeps the garden and the post, with a new bubble and other snow" {
+  var game = Game.new()
+  game.press("d\r")
+  first = game.app.flight
+  game.wait(3)
+  game.press("pr")
+  expect game.screen.contains("[middle]") and game.screen.contains("Garden 1.")
+  expect game.app.flight.bubble == first.bubble and game.app.flight.flakes != first.flakes
+}
+
+test "after a flight, n brings another garden" {
+  var game = Game.new()
+  game.press("\r")
+  for _ in 0..400 { game.app.advance() }
+  game.press("n")
+  expect game.screen.contains("Which post?") and not game.screen.contains("Garden 1.")
+}
+
+test "the camera keeps the player in sight, all the way to the far post" {
+  set_time_limit(120s)
+  var game = Game.new()
+  game.press("a\r")
+  while game.app.flight.outcome is :flying {
+    if game.app.flight.ticks % 100 == 0 {
+      game.render()
+      expect game.screen.count("@") == 2  // One is in the close-up.
+    }
+
+    pilot.make(pilot.next_move(game.app.flight, :far), edit game.app.flight)
+    for _ in 0..pilot.ticks_per_move { game.app.advance() }
+  }
+
+  expect game.app.flight.garden.post(:far).is_under(game.app.flight.bubble.position)
+}
+
+test "a medallion is only said to be saved once it is, and under its own name" {
+  var game = Game.new()
+  for name in ["first.svg", "second.svg"] {
+    game.press("\r")
+    while game.app.flight.outcome is :flying {
+      pilot.make(pilot.next_move(game.app.flight, :near), edit game.app.flight)
+      for _ in 0..pilot.ticks_per_move { game.app.advance() }
+    }
+
+    game.render()
+    expect game.screen.contains("Landed on the near post!") and not game.screen.contains("Saved")
+    game.app.mark_saved(name)
+    game.render()
+    expect game.screen.contains("Saved as {name}")
+    game.press("\r")
+  }
 }
 
 test "every screen can be drawn at any size" {
