@@ -52,8 +52,22 @@ table thickets(goal: Goal) -> List<F64> {
 // How far above a post's cap the way passes.
 const hover_height: F64 = 21.0
 
+// No twig comes within 13.5 cm of a point of the way. The bubble needs 8.
+spec fn is_way_clear(garden: Garden) -> Bool {
+  every twig in garden.twigs {
+    every point in garden.way { (twig.nearest_point(point.at) - point.at).length() >= 13.5 }
+  }
+}
+
+spec fn is_wide(way: [Waypoint]) -> Bool {
+  every point in way { point.clearance >= 13.5 }
+}
+
 // The same number always gives the same garden.
 pub fn Garden.new(number: Number) -> Garden {
+  // **A clear way,** in every garden.
+  claim is_way_clear(result)
+
   var rng = random.new(number)
   posts = Goal.all.map(goal => Post { goal, top: between(edit rng, 19.0, 28.0) })
   var garden = Garden { number, posts, way: lay_way(posts, edit rng), twigs: [] }
@@ -83,6 +97,8 @@ fn between(edit rng: Rng, low: F64, high: F64) -> F64 { low + (high - low) * rng
 // The way is laid first and the twigs grow around it, so no garden is blocked. It rises and falls
 // from one thicket to the next, and has a point every few centimeters.
 fn lay_way(posts: [Post], edit rng: Rng) -> List<Waypoint> {
+  claim is_wide(result)
+
   var way = List<Waypoint>(), last = start, is_high = rng.chance(0.5)
   for post in posts {
     var corners = List<Point>()
@@ -120,6 +136,9 @@ fn Garden.plant(edit self, root: Point, degrees: F64, edit rng: Rng) {
 }
 
 fn Garden.grow(edit self, root: Point, degrees: F64, order: Size, joints: Size, edit rng: Rng) {
+  claim identical(@way, old @way)
+  claim if is_wide(old @way) and is_way_clear(old self) { is_way_clear(self) }
+
   var from = root, side = if rng.chance(0.5) { 1.0 } else { -1.0 }
   for joint in 0..joints {
     bent = degrees + between(edit rng, -16.0, 16.0)

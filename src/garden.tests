@@ -17,6 +17,21 @@ test "the bubble has room at the start, along the way and down to each cap" (num
   }
 }
 
+test "the way leads from the start to each post in turn, in short steps" (number: Number) {
+  garden = Garden.new(number)
+  var last = start
+  for point in garden.way {
+    expect point.at.x > last.x and (point.at - last).length() < 4.0
+    expect garden.posts.all(post => (post.nearest_point(point.at) - point.at).length() > 10.0)
+    expect snow_depth + 10.0 < point.at.y < height - 10.0
+    last = point.at
+  }
+
+  for post in garden.posts {
+    expect garden.way.any(point => (point.at - post.cap() - vec2(0.0, 21.0)).length() < 0.001)
+  }
+}
+
 test "there are twigs above and below the way to each post" (number: Number) {
   twigs = Garden.new(number).twigs
   for goal in Goal.all {
