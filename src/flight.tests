@@ -171,7 +171,7 @@ test "a twig is judged by the cells that touch it, on whichever side" {
   flight.wait(1)
   expect flight.outcome == if is_ice { :flying } else { :lost(:burst(:twig, :wet)) }
   if is_ice {
-    expect (flight.garden.twigs[0].to - flight.bubble.position).length() > 7.999
+    expect 7.999 < (flight.garden.twigs[0].to - flight.bubble.position).length() < 8.01
     expect flight.bubble.velocity.dot(heading(degrees)) < -1.0
   }
 }

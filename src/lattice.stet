@@ -75,7 +75,7 @@ fn site_of(across: Int, up: Int) -> Site? {
 
 // Returns none past the edge of the shell.
 pub fn neighbor(site: Site, direction: Direction) -> Site? {
-  claim if result is some(next) { are_neighbors(site, next) }
+  claim if result is some(next) { are_neighbors(site, next) and is_on_shell(next) }
 
   site_of(column(site) + direction.columns, row(site) + direction.rows)
 }
