@@ -59,6 +59,9 @@ pub type Flight {
     why is not :holds and why == contact.judge(@bubble.touches(down))
   }
 
+  // Only `advance` lands the bubble, so that's the one place to watch for a medallion.
+  claim every method except [advance] { (@outcome is :landed(_)) == (old @outcome is :landed(_)) }
+
   // Only time freezes a cell, or starts a crystal.
   claim every method except [advance] {
     @bubble.shell.crystal_count == (old @bubble).shell.crystal_count
@@ -108,8 +111,6 @@ pub fn Flight.can_blow(self, strength: Strength) -> Bool {
 
 pub fn Flight.blow(edit self, strength: Strength) {
   claim if old @outcome is not :flying { identical(self, old self) }
-
-  // Only `advance` lands the bubble, so that's the one place to watch for a medallion.
   claim if old @outcome is :flying { @outcome is :flying | :lost(:shattered) }
 
   // A breath that's blown shatters the shell exactly when it leaves 75 cells cracked.
@@ -183,6 +184,7 @@ pub fn Flight.advance(edit self) {
 
 // Each flake that touches the bubble is used up.
 fn catch_snow(edit bubble: Bubble, edit flakes: List<Flake>, edit rng: Rng) {
+  // The only change to the frost is a new crystal, on cold film that one of these flakes touches.
   claim every site in 0..site_count {
     bubble.shell.cells[site] == (old bubble).shell.cells[site]
       or ((old bubble).shell.cells[site] == :film(0)
