@@ -20,8 +20,8 @@
 - The more of the shell is frozen, the faster it sinks, the less it wobbles, the further a puff pushes it and the further its cracks run.
 - Cracked ice stays cracked until it melts. With 75 cracked cells, the shell shatters.
 - Breath refills in five seconds. A key does nothing if there's too little breath for it, or within a fifth of a second of the last breath.
-- A twig or a post's side is judged as a landing is: slow ice glances off, and anything else bursts. The snow on the ground always ends the flight.
+- A twig or a post's side is judged as a landing is: slow ice glances off, and anything else bursts. A bubble that touches several at once has to bear them all. The snow on the ground always ends the flight.
 - A touch counts as a landing when the bubble's center is over the cap.
 - The air turns the bubble back at the top and the ends of the garden.
 - A garden's number, from 1 to 999,999, fixes its twigs, posts and breeze. The snow is different for each bubble.
-- A medallion is saved as medallion-NNN.svg, under the first free number. A save that fails is tried again every two seconds and at the end. If it still fails, the program says so and exits with 1.
+- A medallion is saved as medallion-NNN.svg, under the first free number. A save that fails is tried again every two seconds and at the end, and keeps the file if the failed try had already made it. If it still fails, the program says so and exits with 1.

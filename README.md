@@ -24,17 +24,24 @@ Choose a post with ← and →, and press Enter. The near one wins bronze, the m
 Each breath spins the shell the way that you last stepped. Over the post, use that to bring ice round to the bottom, let the spin die down, and brake with a sigh. The arc under the close-up is green whenever a landing would hold.
 
 ## What's proved
-- A snowflake freezes no cell but the one that it's said to touch. As time passes, a cell freezes only next to ice, and joins that ice's crystal. Breath freezes nothing.
-- Each frozen cell is in one crystal that a snowflake started, and stays in it until it melts.
-- A breath leaves the far half of the shell exactly as cold as it was. Only ice can be cracked, and neither a sigh, a puff nor time cracks it.
-- A contact holds exactly when every touching cell is ice, and moves at no more than 50 mm/s, or 30 if it's cracked. A bubble that has landed passed that test.
-- Each landing wins one medallion, with the cells that the bubble landed with, and nothing else wins one. Saving it never replaces a file.
+These hold for every step of any flight. Each says where its proof stops.
+
+- **Where ice comes from.** A bubble starts with none, and breath freezes nothing. As time passes, a cell freezes only next to ice, whose crystal it joins, or as a new crystal where one of the flight's snowflakes touched. A snowflake touches exactly when it's within the bubble's 8 cm. Which cell that is, once the shell has turned, is only tested.
+- **One crystal.** Each frozen cell is in one crystal that a snowflake started, and stays in it until it melts.
+- **The near side.** Only breath warms a cell, and it leaves the half that faces away from you exactly as cold as it was. Which half that is, once the shell has turned, is only tested.
+- **Cracks.** Only ice can be cracked, only a gust cracks it, and it stays cracked until it melts. A breath shatters the shell exactly when it leaves 75 or more cells cracked.
+- **Survival.** A contact holds exactly when every touching cell is ice, and moves at no more than 50 mm/s, or 30 if it's cracked. A bubble that comes down on a cap lands if that contact holds, and bursts if it doesn't. It flies on only if its contact with every twig and post holds, and it bursts on one only if that contact doesn't. Finding a twig's or a post's nearest point, the cells that face it and their speeds is only tested.
+- **Medallions.** Each landing wins one, with the cells that the bubble landed with, and nothing else wins one. It stays in the queue until a save of it has succeeded. The game writes only medallions' pictures, and only by a call that refuses to replace a file. What the picture shows, and when it's saved, are only tested.
+- **A clear way.** In every garden, the nearest point of each twig is at least 13.5 cm from each point of a way. That the way leads to the posts is only tested.
 
 ## What's only tested
-- The geometry that feeds those rules: which cell a snowflake touches, which half faces you once the shell has turned, when the bubble touches something, and with which cells at what speed.
-- That frost does spread, that breath does melt the near side, and that gusts do crack and shatter it.
-- That the saved picture shows the medallion's cells, and that a failed save is reported and tried again.
-- That every post can be landed on. A test pilot does it in nine gardens, at five keys a second.
-- The flight itself, the keys and the screen.
+- The geometry that's named above. It's compared with plain trigonometry, and a referee with its own geometry watches each tick of two whole flights and of random play.
+- That frost does spread, that breath does melt the near side, that gusts do crack it, and how fast or how far.
+- That the medallion shows the bubble's cells, ferns and cracks, with a color for each crystal.
+- That a medallion is saved at the landing, and outlasts a power cut. A failed save is reported, and is tried again every two seconds and however the game ends. Whichever one call to the disk fails, there's then just one copy.
+- That every post can be landed on. A test pilot does it at five keys a second, in nine fixed gardens and in generated ones.
+- That the arc is green exactly when a landing would hold, and that you, the ice, the snow, the twigs and the posts are drawn where they are.
+- The flight itself, the keys and the rest of the screen.
 
-The ranges of numbers and indexes are checked at run time, where the compiler couldn't prove them.
+## What's checked at run time
+The ranges of numbers and indexes, where the compiler couldn't prove them, and that some cell touches in each contact. The proofs say nothing of a step that fails one of those checks.
