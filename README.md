@@ -31,7 +31,7 @@ These hold for every step of any flight. Each says where its proof stops.
 - **The near side.** Only breath warms a cell, and it leaves the half that faces away from you exactly as cold as it was. Which half that is, once the shell has turned, is only tested.
 - **Cracks.** Only ice can be cracked, only a gust cracks it, and it stays cracked until it melts. A breath shatters the shell exactly when it leaves 75 or more cells cracked.
 - **Survival.** A contact holds exactly when every touching cell is ice, and moves at no more than 50 mm/s, or 30 if it's cracked. A bubble that comes down on a cap lands if that contact holds, and bursts if it doesn't. It flies on only if its contact with every twig and post holds, and it bursts on one only if that contact doesn't. Finding a twig's or a post's nearest point, the cells that face it and their speeds is only tested.
-- **Medallions.** Each landing wins one, with the cells that the bubble landed with, and nothing else wins one. It stays in the queue until a save of it has succeeded. The game writes only medallions' pictures, and only by a call that refuses to replace a file. What the picture shows, and when it's saved, are only tested.
+- **Medallions.** Each landing wins one, with the cells that the bubble landed with, and nothing else wins one. The game holds on to it until a save of it has succeeded. It writes only medallions' pictures, and only by a call that refuses to replace a file. What the picture shows, and when it's saved, are only tested.
 - **A clear way.** In every garden, the nearest point of each twig is at least 13.5 cm from each point of a way. That the way leads to the posts is only tested.
 
 ## What's only tested
