@@ -118,6 +118,14 @@ test "the camera keeps the player in sight, all the way to the far post" {
   expect game.app.flight.garden.post(:far).is_under(game.app.flight.bubble.position)
 }
 
+test "a tall terminal shows the chosen post, and then the player beside the bubble" {
+  var game = Game.new((80, 60))
+  game.wait(60)
+  shows_post = game.screen.contains("▼")
+  game.press("\r")
+  expect (shows_post, game.screen.count("@")) == (true, 2)  // One is in the close-up.
+}
+
 test "a medallion is only said to be saved once it is, and under its own name" {
   var game = Game.new()
   for name in ["first.svg", "second.svg"] {
