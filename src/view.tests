@@ -1,11 +1,12 @@
 // A Session runs the view with no terminal.
 import ./flight
+import ./garden { Goal }
 import ./pilot
 
-type Game { app: App, session: ui.Session, screen: Text = "" }
+type Game { app: App, size: (Int, Int), session: ui.Session, screen: Text = "" }
 
 fn Game.new(size: (Int, Int) = (80, 24)) -> Game {
-  var game = Game { app: App.new(1, 1), session: ui.Session.new(size) }
+  var game = Game { app: App.new(1, 1), size, session: ui.Session.new(size) }
   game.render()
   game
 }
@@ -124,6 +125,58 @@ test "a tall terminal shows the chosen post, and then the player beside the bubb
   shows_post = game.screen.contains("▼")
   game.press("\r")
   expect (shows_post, game.screen.count("@")) == (true, 2)  // One is in the close-up.
+}
+
+type Columns = Int where 40 <= it <= 240
+type Rows = Int where 12 <= it <= 120
+type MoveCount = Int where 0 <= it <= 60
+
+test "a terminal of any shape shows the chosen post" (columns: Columns, rows: Rows, goal: Goal) {
+  var game = Game.new((columns, rows))
+  game.app.choose(goal)
+  for _ in 0..60 { game.app.advance() }
+  game.render()
+  expect game.screen.contains("▼")
+}
+
+fn Game.step_to(edit self, station: flight.Station) {
+  while @app.flight.station != station { @app.flight.circle(:clockwise) }
+}
+
+// The player can be seen on either side of the bubble, and so can all that's between, unless that
+// side is past the garden's end.
+fn Game.expect_both_sides_in_sight(self) {
+  for (station, across) in [(0, F64(16)), (6, F64(-16))] {
+    if not (0.0 < @app.flight.bubble.position.x + across < 400.0) { continue }
+    var game = Game { app: @app, size: @size, session: ui.Session.new(@size) }
+    game.step_to(station)
+    game.render()
+    expect game.screen.count("@") == 2  // One is in the close-up.
+  }
+}
+
+// The pilot flies part of the way. Then come two gusts, which leave the camera furthest behind.
+test "a terminal of any shape keeps the bubble and the player in sight, wherever it's blown" (
+  columns: Columns,
+  rows: Rows,
+  moves: MoveCount,
+  from: flight.Station,
+) {
+  set_time_limit(120s)
+  var game = Game.new((columns, rows))
+  game.press("a\r")
+  for _ in 0..moves {
+    pilot.make(pilot.next_move(game.app.flight, :far), edit game.app.flight)
+    for _ in 0..pilot.ticks_per_move { game.app.advance() }
+  }
+
+  for _ in 0..6 {
+    if game.app.flight.outcome is not :flying { return }
+    game.expect_both_sides_in_sight()
+    game.step_to(from)
+    game.app.flight.blow(:gust)
+    for _ in 0..flight.pause_ticks { game.app.advance() }
+  }
 }
 
 test "a medallion is only said to be saved once it is, and under its own name" {
