@@ -23,5 +23,6 @@
 - A twig or a post's side is judged as a landing is: slow ice glances off, and anything else bursts. A bubble that touches several at once has to bear them all. The snow on the ground always ends the flight.
 - A touch counts as a landing when the bubble's center is over the cap.
 - The air turns the bubble back at the top and the ends of the garden.
+- The screen always shows at least 84 cm of the garden's length. On a terminal that's tall for its width, the garden is drawn smaller, with blank rows under it.
 - A garden's number, from 1 to 999,999, fixes its twigs, posts and breeze. The snow is different for each bubble.
 - A medallion is saved as medallion-NNN.svg, under the first free number. A save that fails is tried again every two seconds and at the end, and keeps the file if the failed try had already made it. If it still fails, the program says so and exits with 1.

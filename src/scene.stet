@@ -8,6 +8,15 @@ import ./picture { Picture, coverage }
 import ./portrait
 import ./tint { Tint, hex }
 
+// The scene is at least this wide, in centimeters. The camera looks up to 16 ahead of the bubble
+// and lags by up to 10, and the player stands 16 from its center.
+const least_width = 2 * (16 + 10 + 16)
+
+// The most rows that the garden can fill and still show that much. A row is two columns high.
+pub fn most_rows(columns: Size) -> Size {
+  (F64(columns) / 2.0 * garden.height / F64(least_width)).to_int() else panic("a width is finite")
+}
+
 // Keeps the camera from showing more than it must beyond the garden's ends.
 pub fn new_picture(columns: Size, rows: Size, camera_x: F64, has_paint: Bool) -> Picture {
   half_width = min(garden.height * F64(columns) / F64(max(rows, 1) * 4), garden.length / 2.0)

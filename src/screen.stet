@@ -15,7 +15,11 @@ pub fn draw(edit frame: Frame, app: App, has_paint: Bool) {
   panel_columns = min(max(frame.columns / 3, 30), frame.columns / 2)
   scene_columns = frame.columns - panel_columns
 
-  var picture = scene.new_picture(scene_columns, rows, app.camera_x, has_paint)
+  // A terminal that's tall for its width has blank rows under the garden.
+  scene_rows = min(rows, scene.most_rows(scene_columns))
+  frame.put_frame(0, scene_rows, Panel.new(scene_columns, rows - scene_rows, has_paint).frame)
+
+  var picture = scene.new_picture(scene_columns, scene_rows, app.camera_x, has_paint)
   scene.draw_garden(edit picture, app.flight, F64(app.ticks) * tick_seconds)
   if app.stage is not :choosing { scene.draw_flight(edit picture, app.flight) }
   picture.put_on(edit frame, 0, 0)
