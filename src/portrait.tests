@@ -55,6 +55,13 @@ test "the frozen side has a white rim and frosted paint, and the wet side has ne
   }
 }
 
+test "with no paint, the white rim isn't left on the terminal's own background, which may be white" {
+  var picture = Picture.new(64, 32, vec2(0.0, 0.0), 2.5 * radius, false)
+  draw(edit picture, half_frozen(), 0.0)
+  rim = onlooker.spots(picture, 64).filter(spot => spot.style.color == :rgb(255, 255, 255))
+  expect not rim.is_empty() and rim.all(spot => spot.style.background != :usual)
+}
+
 test "cracks are marked in amber, where they run" {
   var bubble = half_frozen(), rng = random.new(1)
   for _ in 0..200 { bubble.shell.chill(edit rng) }
