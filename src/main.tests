@@ -3,6 +3,7 @@ import sockets { FakeSignals }
 import system { FakeDisk, FakeEnv, FakeLog, FakeStdin, FakeStdout }
 import tasks
 import unix { FakeTerminal }
+import extra/tui
 import ./bubble
 import ./engraving
 import ./medallion { Medallion }
@@ -246,4 +247,49 @@ test "a lost bubble saves nothing" {
   Stdin.after(100ms, "\r")
   Stdin.after(20s, "q")
   expect main() == 0 and Stdout.out.contains("It sank") and not io.exists("medallions")
+}
+
+// Plays what main has printed so far on a terminal emulator, and checks each character's colors.
+fn expect_legible(heading: Str) {
+  var screen = tui.Pane.new(80, 24, 0)
+  _ = screen.push(Stdout.out)
+  expect screen.frame(0).text().contains(heading)
+  for runs in screen.frame(0).runs() {
+    for run in runs {
+      if run.text.is_blank() { continue }
+
+      // The terminal's own colors may be anything, so they only go with each other.
+      expect (run.style.color is :usual) == (run.style.background is :usual)
+
+      // Of the 16 colors, these two are too dark to read on black.
+      if run.text.bytes.any(byte => byte.is_letter()) {
+        expect run.style.color is not :black | :blue | :numbered(0 | 4)
+      }
+    }
+  }
+}
+
+test "each screen can be seen on a light or a dark terminal, however many colors it has" {
+  set_time_limit(120s)
+  (name, value) = each(
+    ("TERM", "xterm"),
+    ("TERM", "xterm-256color"),
+    ("COLORTERM", "truecolor"),
+    ("NO_COLOR", "1"),
+  )
+
+  Env.vars["TERM"] = "xterm"
+  Env.vars[name] = value
+  (_, landing) = type_a_landing()
+  for (delay, key) in [(1s, "\r"), (2s, "\r"), (3s, "p"), (4s, "q")] {
+    Stdin.after(landing + delay, key)
+  }
+
+  _ = main_beside(() => {
+    _ = tasks.sleep(landing - 500ms)
+    for heading in ["Breath", "Landed on", "Which post?", "Breath", "Paused"] {
+      expect_legible(heading)
+      _ = tasks.sleep(1s)
+    }
+  })
 }
