@@ -6,7 +6,7 @@ Puff a soap bubble through a winter garden while ferns of frost spread over it, 
     tmp/main                                    # a random garden. Medallions go in ./medallions
     tmp/main --garden 2 --medallions prizes     # a garden by its number, and another folder
 
-It needs a UTF-8 terminal, and looks best in true color at 80 by 24 or larger. With 16 colors or none, it's a line drawing.
+It needs a UTF-8 terminal, and looks best in true color at 80 by 24 or larger. With 16 colors it's a line drawing on black, and with none it's in the terminal's own colors.
 
 ## How to play
 Choose a post with ← and →, and press Enter. The near one wins bronze, the middle one silver and the far one gold. You are the `@`, and the bubble moves away from you.

@@ -249,10 +249,10 @@ test "a lost bubble saves nothing" {
   expect main() == 0 and Stdout.out.contains("It sank") and not io.exists("medallions")
 }
 
-// Plays what main has printed so far on a terminal emulator, and checks each character's colors.
-fn expect_legible(heading: Str) {
-  var screen = tui.Pane.new(80, 24, 0)
+// Plays main's latest output on a terminal emulator, and checks each character's colors.
+fn expect_legible(edit screen: tui.Pane, heading: Str) {
   _ = screen.push(Stdout.out)
+  Stdout.out = []
   expect screen.frame(0).text().contains(heading)
   for runs in screen.frame(0).runs() {
     for run in runs {
@@ -286,9 +286,10 @@ test "each screen can be seen on a light or a dark terminal, however many colors
   }
 
   _ = main_beside(() => {
+    var screen = tui.Pane.new(80, 24, 0)
     _ = tasks.sleep(landing - 500ms)
     for heading in ["Breath", "Landed on", "Which post?", "Breath", "Paused"] {
-      expect_legible(heading)
+      expect_legible(edit screen, heading)
       _ = tasks.sleep(1s)
     }
   })

@@ -16,10 +16,7 @@ pub fn Panel.new(columns: Size, rows: Size, has_paint: Bool) -> Panel {
 }
 
 pub fn Panel.style(self, color: Tint) -> Style {
-  Style {
-    color: tint.to_terminal(color),
-    background: if @has_paint { tint.to_terminal(tint.night) } else { :usual },
-  }
+  Style { color: tint.to_terminal(color), background: tint.to_background(tint.night, @has_paint) }
 }
 
 pub fn Panel.skip(edit self) { @row += 1 }

@@ -117,7 +117,7 @@ pub fn Picture.put_on(self, edit frame: Frame, left: Int, top: Int) {
 fn Picture.character(self, column: Size, row: Size) -> (Char, Style) {
   upper = @paint[row * 2 * @columns + column]
   lower = @paint[(row * 2 + 1) * @columns + column]
-  background: tui.Color = if @has_paint { tint.to_terminal(upper.mix(lower, 0.5)) } else { :usual }
+  background = tint.to_background(upper.mix(lower, 0.5), @has_paint)
   ink = @ink[row * @columns + column]
   style = Style { color: tint.to_terminal(ink.tint), background }
   match ink.mark {

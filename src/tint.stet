@@ -15,7 +15,7 @@ pub const night = hex(0x0d1226)
 pub const amber = hex(0xffc062)
 pub const mint = hex(0x7df0b0)
 pub const coral = hex(0xff7066)
-pub const mist = hex(0x93a2c8)
+pub const mist = hex(0x9aaad8)  // With 16 colors, a darker one turns dark blue.
 pub const frost = hex(0xe4f1ff)
 
 // A color by its lightness from 0 to 1, its strength, and its hue in degrees.
@@ -36,6 +36,11 @@ fn channel(level: F64) -> u8 { u8(level.round().to_int_clamped(0, 255)) }
 
 pub fn to_terminal(tint: Tint) -> tui.Color {
   :rgb(channel(tint.x), channel(tint.y), channel(tint.z))
+}
+
+// Ink is pale, so it can't be left on the terminal's own background, which may be white.
+pub fn to_background(tint: Tint, has_paint: Bool) -> tui.Color {
+  if has_paint { to_terminal(tint) } else { :black }
 }
 
 pub fn to_color(tint: Tint) -> colors.Color {
