@@ -21,6 +21,11 @@ pub fn save(folder: Path, won: Medallion, edit tried_name: Text?) -> Path {
       and contents == drawn.bytes
   }
 
+  // A file that's already there only counts if it has that same picture.
+  claim before has_contents(_, wanted) {
+    last engraving.svg(engraved) returned drawn and identical(engraved, won) and wanted == drawn
+  }
+
   picture = engraving.svg(won)
   if tried_name is some(name) {
     path: Path = "{folder}/{name}"
@@ -48,6 +53,8 @@ pub fn save(folder: Path, won: Medallion, edit tried_name: Text?) -> Path {
 
 // A file that can't be read doesn't count, since a second copy is better than none.
 fn has_contents(path: Path, picture: Str) -> Bool {
+  claim if result { last io.read(path) returned found and found == picture.bytes }
+
   contents = io.read(path) catch _ { return false }
   contents == picture.bytes
 }
