@@ -115,7 +115,7 @@ pub fn Flight.blow(edit self, strength: Strength) {
 
   // A breath that's blown shatters the shell exactly when it leaves 75 cells cracked.
   claim if (old self).can_blow(strength) {
-    (@outcome is :lost(:shattered)) == (@bubble.shell.crack_count() >= 75)
+    (@outcome is :lost(:shattered)) == (@bubble.shell.cells.count(cell => cell.is_cracked()) >= 75)
   }
 
   // **The side that faces the player.** No other cell gets any warmer.
