@@ -269,6 +269,14 @@ test "the player circles all the way round, and the shell spins the way they ste
   expect flight.bubble.spin * sense.sign > 0.0
 }
 
+test "once the flight is over, the player can't step" {
+  var flight = above_cap(is_frozen: each(true, false))
+  flight.wait(30)
+  ended = flight
+  flight.circle(:counterclockwise)
+  expect ended.outcome != :flying and flight.station == ended.station
+}
+
 test "blowing without a rest can't send the bubble out of the garden" {
   var flight = Flight { ..new_flight(), station: each(0, 9, 10), flakes: [] }
   flight.garden.twigs = []

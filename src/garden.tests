@@ -17,6 +17,26 @@ test "the bubble has room at the start, along the way and down to each cap" (num
   }
 }
 
+// A landing is judged by the cap alone, which is only fair if the bubble can touch nothing else.
+test "no twig reaches a bubble that has come down anywhere on a cap" (number: Number) {
+  garden = Garden.new(number)
+  for post in garden.posts {
+    for across in -6..=6 {
+      at = post.cap() + vec2(F64(across), 7.5)
+      expect garden.twigs.all(twig => (twig.nearest_point(at) - at).length() > bubble.radius)
+    }
+  }
+}
+
+test "the breeze alone is never too fast for cracked ice" (
+  number: Number,
+  x: u16,
+  y: u8,
+  time: u16,
+) {
+  expect Garden.new(number).wind(vec2(F64(x), F64(y)), F64(time)).length() < 3.0
+}
+
 test "the way leads from the start to each post in turn, in short steps" (number: Number) {
   garden = Garden.new(number)
   var last = start
