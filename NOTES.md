@@ -3,6 +3,8 @@
 ## Open questions
 - "It can land only on ice" could mean the bubble's ice or the post's. Both hold here: the cells that touch have to be frozen, and the only places to land are the icy caps of the posts.
 - The spec doesn't say what a landing on a post other than the chosen one is. Survival depends only on the cells and their speed, so the bubble survives, and its medallion gets a plain pewter rim.
+- Should the game refuse to start if it can't write to the medallions' folder? Today it finds out at the first landing, and the medallion is lost if the folder still can't be written when the player quits. Checking at the start would make the folder even for a player who never lands.
+- Should the air turn the bubble back before it leaves the picture? Today hard blowing lifts its top about 6 cm out of sight, where snowflakes begin. One can begin inside it, and start a crystal without ever having been drawn. A lower ceiling would leave less room to fly.
 
 ## Rules that must always hold
 1. Ice never comes from nowhere. A cell freezes only where a snowflake touches it, or next to ice.

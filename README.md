@@ -21,7 +21,7 @@ Choose a post with ← and →, and press Enter. The near one wins bronze, the m
 | n | Another garden, between flights |
 | q | Quit |
 
-Each breath spins the shell the way that you last stepped. Over the post, use that to bring ice round to the bottom, let the spin die down, and brake with a sigh. The arc under the close-up is green whenever a landing would hold.
+Each breath spins the shell the way that you last stepped. Over the post, use that to bring ice round to the bottom, let the spin die down, and brake with a sigh. The arc under the close-up is green whenever a landing would hold. With no color, go by the Bottom and Speed gauges.
 
 ## What's proved
 These hold for every step of any flight. Each says where its proof stops.
@@ -31,16 +31,18 @@ These hold for every step of any flight. Each says where its proof stops.
 - **The near side.** Only breath warms a cell, and it leaves the half that faces away from you exactly as cold as it was. Which half that is, once the shell has turned, is only tested.
 - **Cracks.** Only ice can be cracked, only a gust cracks it, and it stays cracked until it melts. A breath shatters the shell exactly when it leaves 75 or more cells cracked.
 - **Survival.** A contact holds exactly when every touching cell is ice, and moves at no more than 50 mm/s, or 30 if it's cracked. A bubble that comes down on a cap lands if that contact holds, and bursts if it doesn't. It flies on only if its contact with every twig and post holds, and it bursts on one only if that contact doesn't. Finding a twig's or a post's nearest point, the cells that face it and their speeds is only tested.
-- **Medallions.** Each landing wins one, with the cells that the bubble landed with, and nothing else wins one. The game holds on to it until a save of it has succeeded. It writes only medallions' pictures, and only by a call that refuses to replace a file. What the picture shows, and when it's saved, are only tested.
+- **Medallions.** Each landing wins one, with the cells that the bubble landed with, and nothing else wins one. While the game runs, it holds on to a medallion until it has written its picture, or has found that very picture in the file that a failed save left. It writes only medallions' pictures, and only by a call that refuses to replace a file. What the picture shows, and when it's saved, are only tested.
 - **A clear way.** In every garden, the nearest point of each twig is at least 13.5 cm from each point of a way. That the way leads to the posts is only tested.
 
 ## What's only tested
 - The geometry that's named above. It's compared with plain trigonometry, and a referee with its own geometry watches each tick of two whole flights and of random play.
 - That frost does spread, that breath does melt the near side, that gusts do crack it, and how fast or how far.
 - That the medallion shows the bubble's cells, ferns and cracks, with a color for each crystal.
-- That a medallion is saved at the landing, and outlasts a power cut. A failed save is reported, and is tried again every two seconds and however the game ends. Whichever one call to the disk fails, there's then just one copy.
+- That a medallion is saved at the landing, and outlasts a power cut. A failed save is reported, and is tried again every two seconds and at the end, even after Ctrl-C or a signal, unless the terminal has stopped taking output. Whichever one call to the disk fails, there's then just one copy.
 - That every post can be landed on. A test pilot does it at five keys a second, in nine fixed gardens and in generated ones.
 - That the arc is green exactly when a landing would hold, and that you, the ice, the snow, the twigs and the posts are drawn where they are.
+- That the chosen post, the bubble and you stay in sight on a terminal of any shape, except past the garden's top and ends, and that each screen can be seen on a light terminal or a dark one.
+- That no twig can reach a bubble on a cap. A landing counts on that, and is judged by the cap alone.
 - The flight itself, the keys and the rest of the screen.
 
 ## What's checked at run time
