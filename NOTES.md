@@ -1,10 +1,7 @@
 # Notes
 
 ## Open questions
-- "It can land only on ice" could mean the bubble's ice or the post's. Both hold here: the cells that touch have to be frozen, and the only places to land are the icy caps of the posts.
-- The spec doesn't say what a landing on a post other than the chosen one is. Survival depends only on the cells and their speed, so the bubble survives, and its medallion gets a plain pewter rim.
 - Should the game refuse to start if it can't write to the medallions' folder? Today it finds out at the first landing, and the medallion is lost if the folder still can't be written when the player quits. Checking at the start would make the folder even for a player who never lands.
-- Should the air turn the bubble back before it leaves the picture? Today hard blowing lifts its top about 6 cm out of sight, where snowflakes begin. One can begin inside it, and start a crystal without ever having been drawn. A lower ceiling would leave less room to fly.
 
 ## Rules that must always hold
 1. Ice never comes from nowhere. A cell freezes only where a snowflake touches it, or next to ice.
@@ -23,8 +20,9 @@
 - Cracked ice stays cracked until it melts. With 75 cracked cells, the shell shatters.
 - Breath refills in five seconds. A key does nothing if there's too little breath for it, or within a fifth of a second of the last breath.
 - A twig or a post's side is judged as a landing is: slow ice glances off, and anything else bursts. A bubble that touches several at once has to bear them all. The snow on the ground always ends the flight.
-- A touch counts as a landing when the bubble's center is over the cap.
-- The air turns the bubble back at the top and the ends of the garden.
+- "Only on ice" means the bubble's own ice. The posts' caps are the only places to land, and a touch counts as a landing when the bubble's center is over one.
+- A landing on a post that I didn't choose wins pewter.
+- The air turns the bubble back at the top and the ends of the garden. Hard blowing can lift its top about 6 cm above the picture, and a snowflake that touches it there counts like any other.
 - The screen always shows at least 84 cm of the garden's length. On a terminal that's tall for its width, the garden is drawn smaller, with blank rows under it.
 - A garden's number, from 1 to 999,999, fixes its twigs, posts and breeze. The snow is different for each bubble.
 - A medallion is saved as medallion-NNN.svg, under the first free number. A save that fails is tried again every two seconds and at the end, and keeps the file if the failed try had already made it. If it still fails, the program says so and exits with 1.
