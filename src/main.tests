@@ -2,7 +2,7 @@
 import sockets { FakeSignals }
 import system { FakeDisk, FakeEnv, FakeLog, FakeStdin, FakeStdout }
 import tasks
-import unix { FakeTerminal }
+import unix { FakeTerminal, FileControl, FileInfo }
 import extra/tui
 import ./bubble
 import ./engraving
@@ -10,7 +10,7 @@ import ./medallion { Medallion }
 import ./pilot
 
 with Env = FakeEnv.new(),
-  Fs, Disk = FakeDisk.new(),
+  Fs, Disk, FileInfo, FileControl = FakeDisk.new(),
   Log = FakeLog.new(),
   Signals = FakeSignals.new(),
   Stdin = FakeStdin { input: [], stays_open: true },
@@ -249,11 +249,42 @@ test "a lost bubble saves nothing" {
   expect main() == 0 and Stdout.out.contains("It sank") and not io.exists("medallions")
 }
 
-// Plays main's latest output on a terminal emulator, and checks each character's colors.
-fn expect_legible(edit screen: tui.Pane, heading: Str) {
+// Plays main's latest output on a terminal emulator, and returns the text that it then shows.
+fn look_at(edit screen: tui.Pane) -> Text {
   _ = screen.push(Stdout.out)
   Stdout.out = []
-  expect screen.frame(0).text().contains(heading)
+  screen.frame(0).text()
+}
+
+// Runs main, and quits before the game's first tick.
+fn first_screen() -> Text {
+  run_as_written()
+  Stdin.after(20ms, "q")
+  (exit_code, text) = tasks.all(
+    () => main(),
+    () => {
+      var screen = tui.Pane.new(80, 24, 0)
+      _ = tasks.sleep(10ms)
+      look_at(edit screen)
+    },
+  )
+
+  expect exit_code == 0 and text.contains("[near]") and text.contains("q quit")
+  text
+}
+
+const warning = "Medallions can't be saved"
+
+test "a plain file in the folder's place is warned of on the first screen, and left alone" {
+  Fs.write_file("medallions", "mine")
+  text = first_screen()
+  expect text.contains(warning) and text.contains("medallions") and text.contains("isn't a folder")
+  expect io.read_text("medallions") == "mine"
+}
+
+// Checks the colors of each character that's on the screen now.
+fn expect_legible(edit screen: tui.Pane, heading: Str) {
+  expect look_at(edit screen).contains(heading)
   for runs in screen.frame(0).runs() {
     for run in runs {
       if run.text.is_blank() { continue }
