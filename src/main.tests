@@ -1,4 +1,5 @@
 // These tests run the real main on a fake terminal. Time is simulated, so waiting takes no time.
+import file_details
 import sockets { FakeSignals }
 import system { FakeDisk, FakeEnv, FakeLog, FakeStdin, FakeStdout }
 import tasks
@@ -232,7 +233,7 @@ test "a retry doesn't take another game's medallion for its own" {
 }
 
 test "games that save at the same time each get a file of their own" {
-  won = Medallion.of(pilot.land(2, :near) else panic("the pilot lands")) else panic("it has landed")
+  won = any_medallion()
   _ = tasks.map([1, 2, 3], _ => {
     var tried_name: Text? = none
     cabinet.save("medallions", won, edit tried_name)
@@ -280,6 +281,96 @@ test "a plain file in the folder's place is warned of on the first screen, and l
   text = first_screen()
   expect text.contains(warning) and text.contains("medallions") and text.contains("isn't a folder")
   expect io.read_text("medallions") == "mine"
+}
+
+data Rights { may_list: Bool, may_write: Bool, may_enter: Bool }
+
+fn Rights.mode(self) -> Int {
+  (if @may_list { 0o400 } else { 0 })
+    + (if @may_write { 0o200 } else { 0 })
+    + (if @may_enter { 0o100 } else { 0 })
+}
+
+type Thing = folder(Rights) | link_to_folder(Rights) | file | broken_link
+
+fn Thing.put_at(self, path: Path) {
+  match self {
+    :folder(rights) => {
+      io.make_folders(path)
+      file_details.chmod(path, rights.mode())
+    }
+    :link_to_folder(rights) => {
+      Thing.folder(rights).put_at("/elsewhere")
+      file_details.make_symlink("/elsewhere", path)
+    }
+    :file => {
+      io.save(path, "mine")
+      file_details.chmod(path, 0o777)
+    }
+    :broken_link => file_details.make_symlink("/nowhere", path)
+  }
+}
+
+// Compares the first screen with the rule in NOTES.md, and with what a save then does. `nearest` is
+// what has the folder's name, or if that's missing, the nearest thing above it.
+fn expect_fair_warning(folder: Str, nearest: Thing, is_missing: Bool) {
+  Env.arguments = ["--medallions", "{folder}"]
+  changes = Fs.changes_tried
+  is_warned = first_screen().contains(warning)
+  expect Fs.changes_tried == changes
+
+  can_take = nearest is :folder(rights) | :link_to_folder(rights)
+    and rights.may_write
+    and rights.may_enter
+    and (rights.may_list or is_missing)
+  expect is_warned == not can_take
+  expect is_warned == not can_save_in(system.any_path(folder))
+}
+
+fn any_medallion() -> Medallion {
+  Medallion.of(pilot.land(2, :near) else panic("the pilot lands")) else panic("it has landed")
+}
+
+fn can_save_in(folder: Path) -> Bool {
+  var tried_name: Text? = none
+  _ = cabinet.save(folder, any_medallion(), edit tried_name) catch _ { return false }
+  true
+}
+
+table Start   | text: Str {
+  here        | ""
+  dot         | "./"
+  root        | "/here/"
+  up_and_back | "../here/"
+}
+
+table Below | text: Str {
+  itself    | ""
+  child     | "/b"
+  far_below | "/b/c/d"
+}
+
+table Ending | text: Str {
+  bare       | ""
+  slash      | "/"
+  dot        | "/."
+}
+
+test "whatever is on the disk, the warning is there exactly when a medallion couldn't be saved" (
+  nearest: Thing,
+  start: Start,
+  below: Below,
+  ending: Ending,
+) {
+  set_time_limit(120s)
+  nearest.put_at("a")
+  expect_fair_warning("{start.text}a{below.text}{ending.text}", nearest, below is not :itself)
+}
+
+test "a missing folder with a bare name goes by the working folder" (rights: Rights, below: Below) {
+  set_time_limit(120s)
+  Thing.folder(rights).put_at(".")
+  expect_fair_warning("a{below.text}", :folder(rights), true)
 }
 
 // Checks the colors of each character that's on the screen now.
