@@ -1,7 +1,7 @@
 # Notes
 
 ## Open questions
-- Should the game refuse to start if it can't write to the medallions' folder? Today it finds out at the first landing, and the medallion is lost if the folder still can't be written when the player quits. Checking at the start would make the folder even for a player who never lands.
+None.
 
 ## Rules that must always hold
 1. Ice never comes from nowhere. A cell freezes only where a snowflake touches it, or next to ice.
@@ -11,6 +11,8 @@
 5. The bubble survives a landing exactly when every cell that touches is frozen and slow enough.
 6. A landing, and nothing else, saves a medallion. It shows the frost that I landed with, and never replaces an earlier one.
 7. Every post that I can choose can be reached and landed on.
+8. I'm warned before I fly exactly when the folder can't take a medallion. It can if I may list it and add files to it. One that's missing can if the nearest thing above it that exists is a folder that I may add to.
+9. Only a landing leaves anything on my disk, and no earlier medallion is ever changed or removed.
 
 ## Other rules
 - The bubble is a disc seen from the side. Snowflakes can settle anywhere on its face, but only its rim touches things.
@@ -25,4 +27,6 @@
 - The air turns the bubble back at the top and the ends of the garden. Hard blowing can lift its top about 6 cm above the picture, and a snowflake that touches it there counts like any other.
 - The screen always shows at least 84 cm of the garden's length. On a terminal that's tall for its width, the garden is drawn smaller, with blank rows under it.
 - A garden's number, from 1 to 999,999, fixes its twigs, posts and breeze. The snow is different for each bubble.
+- The warning goes just under the choice of post, with the reason and then the folder. It pushes the instructions down, and off the screen if need be.
+- A link counts as what it leads to, and a broken one isn't a folder. A path such as a/../b gets the warning while there's no a, since a save would fail.
 - A medallion is saved as medallion-NNN.svg, under the first free number. A save that fails is tried again every two seconds and at the end, and keeps the file if the failed try had already made it. If it still fails, the program says so and exits with 1.

@@ -8,6 +8,8 @@ Puff a soap bubble through a winter garden while ferns of frost spread over it, 
 
 It needs a UTF-8 terminal, and looks best in true color at 80 by 24 or larger. With 16 colors it's a line drawing on black, and with none it's in the terminal's own colors.
 
+While the folder can't take a medallion, the choosing screen says "Medallions can't be saved", and why. The warning follows a change to the folder within two seconds, and you can fly anyway. It goes by what's there and by your rights, so it can't foresee a full disk, or anything else that only a real save would show. One such case is a link inside ./medallions that leads out of it, which the game won't save through.
+
 ## How to play
 Choose a post with ← and →, and press Enter. The near one wins bronze, the middle one silver and the far one gold. You are the `@`, and the bubble moves away from you.
 
@@ -32,6 +34,7 @@ These hold for every step of any flight. Each says where its proof stops.
 - **Cracks.** Only ice can be cracked, only a gust cracks it, and it stays cracked until it melts. A breath shatters the shell exactly when it leaves 75 or more cells cracked.
 - **Survival.** A contact holds exactly when every touching cell is ice, and moves at no more than 50 mm/s, or 30 if it's cracked. A bubble that comes down on a cap lands if that contact holds, and bursts if it doesn't. It flies on only if its contact with every twig and post holds, and it bursts on one only if that contact doesn't. Finding a twig's or a post's nearest point, the cells that face it and their speeds is only tested.
 - **Medallions.** Each landing wins one, with the cells that the bubble landed with, and nothing else wins one. While the game runs, it holds on to a medallion until it has written its picture, or has found that very picture in the file that a failed save left. It writes only medallions' pictures, and only by a call that refuses to replace a file. What the picture shows, and when it's saved, are only tested.
+- **Your disk.** The game changes the disk only to save a medallion that's been won, and never removes a file. Looking at the folder for the warning changes nothing.
 - **A clear way.** In every garden, the nearest point of each twig is at least 13.5 cm from each point of a way. That the way leads to the posts is only tested.
 
 ## What's only tested
@@ -39,6 +42,7 @@ These hold for every step of any flight. Each says where its proof stops.
 - That frost does spread, that breath does melt the near side, that gusts do crack it, and how fast or how far.
 - That the medallion shows the bubble's cells, ferns and cracks, with a color for each crystal.
 - That a medallion is saved at the landing, and outlasts a power cut. A failed save is reported, and is tried again every two seconds and at the end, even after Ctrl-C or a signal, unless the terminal has stopped taking output. Whichever one call to the disk fails, there's then just one copy.
+- That you're warned exactly when the folder can't take a medallion, and how soon. The warning is compared with the rule and with a save, on generated folders, files, links and rights.
 - That every post can be landed on. A test pilot does it at five keys a second, in nine fixed gardens and in generated ones.
 - That the arc is green exactly when a landing would hold, and that you, the ice, the snow, the twigs and the posts are drawn where they are.
 - That the chosen post, the bubble and you stay in sight on a terminal of any shape, except past the garden's top and ends, and that each screen can be seen on a light terminal or a dark one.

@@ -1,10 +1,14 @@
 // The game around the flights: choosing a post, pausing, winning medallions and trying again.
 import random { Rng }
+import ./cabinet { Snag }
 import ./flight { Flight }
 import ./garden { Garden, Goal }
 import ./medallion { Medallion }
 
 pub type Stage = choosing | playing | paused
+
+// The folder can't take a medallion.
+pub data Warning { folder: Text, snag: Snag }
 
 pub type App {
   pub readonly stage: Stage = :choosing,
@@ -18,6 +22,8 @@ pub type App {
   // Why the last save failed, and the name that it tried, if it got that far.
   pub save_problem: Text? = none,
   pub tried_name: Text? = none,
+  // This is only kept up to date while the player chooses.
+  pub warning: Warning? = none,
   rng: Rng,
 }
   // Choosing a post, pausing and starting over neither win a medallion nor lose one.

@@ -7,7 +7,7 @@ import screen_io { ScreenIo }
 import system
 import terminal
 import extra/term_ui as ui
-import ./app { App }
+import ./app { App, Warning }
 import ./cabinet
 import ./flight
 import ./garden
@@ -19,8 +19,9 @@ import ./view
 claim never uses shell.Shell.catch_flake except [flight.Flight.advance]
 claim never uses flight.Flight.advance except [App.advance]
 
-// The only files that the game touches are those of the medallions in the App's queue.
-claim never uses files except [cabinet.save]
+// Apart from a look at the folder, the only files that the game touches are those of the medallions
+// in the App's queue.
+claim never uses files except [cabinet.save, cabinet.find_snag]
 claim never uses cabinet.save except [save_medallions]
 claim never uses App.mark_saved except [save_medallions]
 
@@ -37,6 +38,9 @@ const time_to_stop = 5s
 
 // A full disk shouldn't end the game or lose a medallion, so a failed save is tried again.
 const retry_interval = 2s
+
+// The warning has to follow a change to the folder within two seconds.
+const look_interval = 1s
 
 fn save_medallions(edit app: App, folder: Path) {
   // **No medallion is lost.** One leaves the queue only when it has just been saved.
@@ -68,6 +72,17 @@ fn autosave(edit app: App, folder: Path) {
   }
 }
 
+fn look_at_folder(edit app: App, folder: Path) {
+  app.warning = cabinet.find_snag(folder).map(snag => Warning { folder: folder.display(), snag })
+}
+
+// Looks as soon as the player is back at the choice of post, and then for as long as they stay.
+fn watch_folder(edit app: App, folder: Path) {
+  is_new_stage = ui.has_changed("stage", app.stage.name)
+  if app.stage is not :choosing { return }
+  if ui.every("look", look_interval) or is_new_stage { look_at_folder(edit app, folder) }
+}
+
 // Takes over the terminal, runs the view until it ends, and then puts the terminal back.
 fn run_on_screen(edit app: App, folder: Path) -> ui.Ending {
   (ending, received) = terminal.full_screen(time_to_stop, screen => with ScreenIo = screen.io() {
@@ -78,6 +93,7 @@ fn run_on_screen(edit app: App, folder: Path) -> ui.Ending {
       (edit draft, edit provider) => with ui.View = edit provider {
         view.show(edit draft, has_paint)
         autosave(edit draft, folder)
+        watch_folder(edit draft, folder)
       },
     )
   })
@@ -102,6 +118,7 @@ fn main() -> u8 {
   options = cli.read<Options>("frozen-bubble") catch e { return cli.report(e) }
   folder: Path = options.medallions?.path() else "medallions"
   var app = App.new(options.garden, Random.below(Int.max_value()))
+  look_at_folder(edit app, folder)
   exit_code = play(edit app, folder)
 
   // However the game ended, there's one last try for each medallion.

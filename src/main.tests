@@ -367,10 +367,115 @@ test "whatever is on the disk, the warning is there exactly when a medallion cou
   expect_fair_warning("{start.text}a{below.text}{ending.text}", nearest, below is not :itself)
 }
 
+test "a missing folder whose path ends in a dot can be made like any other" {
+  anyone = Thing.folder(Rights { may_list: true, may_write: true, may_enter: true })
+  expect_fair_warning("a/b/.", anyone, true)
+}
+
 test "a missing folder with a bare name goes by the working folder" (rights: Rights, below: Below) {
   set_time_limit(120s)
   Thing.folder(rights).put_at(".")
   expect_fair_warning("a{below.text}", :folder(rights), true)
+}
+
+test "the warning goes and comes back within two seconds of a change, and nothing is made" {
+  set_time_limit(120s)
+  run_as_written()
+  Fs.write_file("medallions", "mine")
+  Stdin.after(5s, "q")
+  expect main_beside(() => {
+    var screen = tui.Pane.new(80, 24, 0)
+    _ = tasks.sleep(10ms)
+    expect look_at(edit screen).contains(warning)
+    io.remove("medallions")
+    _ = tasks.sleep(2s)
+    expect not look_at(edit screen).contains(warning) and io.list_names(".").is_empty()
+    io.save("medallions", "mine")
+    _ = tasks.sleep(2s)
+    expect look_at(edit screen).contains(warning)
+  }) == 0
+}
+
+test "a player who never lands gets no warning of a missing folder, and no folder" {
+  set_time_limit(120s)
+  run_as_written()
+  Env.arguments = ["--medallions", "a/b/c"]
+  Stdin.after(1.5s, "\r")
+  Stdin.after(20s, "q")
+  expect main() == 0 and Stdout.out.contains("It sank") and not Stdout.out.contains("be saved")
+  expect io.list_names(".").is_empty()
+}
+
+test "the warning gives the reason and the folder, just under the choice of post" {
+  Thing.file.put_at("a")
+  Thing.folder(Rights { may_list: true, may_write: false, may_enter: true }).put_at("shut")
+  Thing.folder(Rights { may_list: false, may_write: true, may_enter: true }).put_at("dark")
+  (folder, reason) = each(
+    ("a", "This isn't a folder:"),
+    ("a/b/c", "Its parent isn't a folder:"),
+    ("dark", "You may not list this:"),
+    ("shut", "You may not add files to:"),
+    ("shut/b/c", "You may not create this:"),
+  )
+
+  Env.arguments = ["--medallions", folder]
+  rows = first_screen().lines().map(line => "{line}")
+  choice = rows.find_where(row => row.contains("[near]")) else panic("there's a choice")
+  for index, wanted in [warning, reason, folder] {
+    expect rows[choice + 1 + index].trim_end().ends_with(" {wanted}")
+  }
+}
+
+test "a folder's long name pushes the instructions out of sight, and not the reason" {
+  Thing.file.put_at("a")
+  Env.arguments = ["--medallions", "a{"/deeper".repeat(500)}"]
+  text = first_screen()
+  expect text.contains(warning) and text.contains("isn't a folder") and text.contains("a/deeper/")
+  expect not text.contains("Circle the bubble")
+}
+
+test "a missing folder that .. follows is warned of, since a save can't make it" {
+  Env.arguments = ["--medallions", "a/../b"]
+  expect first_screen().contains("no such") and not can_save_in(system.any_path("a/../b"))
+}
+
+test "a read-only disk is warned of, but not a system that can't be asked" {
+  is_read_only = each(true, false)
+  FileInfo.check_access.answer_next(if is_read_only { :failed(:read_only) } else { :unsupported })
+  text = first_screen()
+  expect text.contains(warning) == is_read_only and text.contains("only") == is_read_only
+}
+
+test "the warning stops nothing, and the next choosing screen goes by the folder as it is then" {
+  set_time_limit(120s)
+  Fs.write_file("medallions/medallion-001.svg", "earlier")
+  file_details.chmod("medallions", 0o555)
+  (won, landing) = type_a_landing()
+  for (delay, key) in [(3.1s, "\r"), (3.3s, "\r"), (3.4s, "p"), (3.5s, "r"), (4s, "q")] {
+    Stdin.after(landing + delay, key)
+  }
+
+  expect main_beside(() => {
+    var screen = tui.Pane.new(80, 24, 0)
+    _ = tasks.sleep(10ms)
+    expect look_at(edit screen).contains(warning)
+    _ = tasks.sleep(landing + 1s - 10ms)
+    expect look_at(edit screen).contains("Not saved yet")
+    file_details.chmod("medallions", 0o755)
+    _ = tasks.sleep(2s)
+    expect saved_names().map(name => io.read_text("medallions/{name}"))
+      == ["earlier", engraving.svg(won)]
+
+    // Not even the first frame has the old warning.
+    _ = tasks.sleep(200ms)
+    expect not Stdout.out.contains("be saved") and look_at(edit screen).contains("Which post?")
+
+    // The folder is shut again during the next flight, and the player starts over at 3.5 seconds.
+    _ = tasks.sleep(150ms)
+    file_details.chmod("medallions", 0o555)
+    _ = tasks.sleep(160ms)
+    expect look_at(edit screen).contains(warning)
+  }) == 0
 }
 
 // Checks the colors of each character that's on the screen now.

@@ -1,6 +1,6 @@
 // Lays out the screen: the garden, a panel beside it, and a row of keys below.
 import extra/tui { Frame }
-import ./app { App }
+import ./app { App, Warning }
 import ./bubble { tick_seconds }
 import ./garden { Goal }
 import ./instruments
@@ -75,8 +75,16 @@ fn welcome(edit side: Panel, app: App) {
     (" {goal.name}  ", tint.mist)
   }))
 
+  if app.warning is some(warning) { warn(edit side, warning) }
   side.skip()
   instructions(edit side)
+}
+
+// The folder comes last, so that a long name can't push the reason out of sight.
+fn warn(edit side: Panel, warning: Warning) {
+  side.say(words.cant_save, tint.coral, true)
+  side.say(words.explain_snag(warning.snag), tint.coral)
+  side.say(warning.folder)
 }
 
 fn headline(edit side: Panel, text: Str) {

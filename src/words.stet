@@ -1,4 +1,5 @@
 // What the game tells the player.
+import ./cabinet { Snag }
 import ./flight { Loss }
 
 pub const title = "Land the Frozen Bubble"
@@ -9,6 +10,20 @@ pub const how_to_play = [
   "It spins the way that you last stepped. Turn ice to the bottom, and come down gently.",
   "Gusts crack ice.",
 ]
+
+pub const cant_save = "Medallions can't be saved"
+
+// The folder's name follows this.
+pub fn explain_snag(snag: Snag) -> Text {
+  match snag {
+    :not_folder => "This isn't a folder:"
+    :parent_not_folder => "Its parent isn't a folder:"
+    :cant_list => "You may not list this:"
+    :cant_add => "You may not add files to:"
+    :cant_make => "You may not create this:"
+    :other(reason) => "Can't use this ({reason}):"
+  }
+}
 
 // What went wrong, and what to try next time.
 pub table explain(loss: Loss) -> (Str, Str) {

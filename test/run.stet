@@ -2,6 +2,7 @@
 //
 // Keep this to starting, a key or two and quitting. Test whole screens with a ui.Session.
 import exec
+import io
 import net
 import settings
 import tasks
@@ -29,6 +30,12 @@ fn main() {
   terminal = Exec.stream(child, :input) else panic("it has no terminal")
   var screen = tui.Pane.new(80, 24, 0)
   wait_for(terminal, edit screen, "[near]")
+  wait_for(terminal, edit screen, "q quit")
+
+  // Only the built program is held to the limits, which have to let it look above a missing folder.
+  if screen.frame(0).text().contains("can't be saved") { panic("it warned of a usable folder") }
+  io.save("medallions", "mine")
+  wait_for(terminal, edit screen, "isn't a folder")
   terminal.add("\r".bytes)
   wait_for(terminal, edit screen, "space puff")
   terminal.add("q".bytes)
