@@ -521,3 +521,19 @@ test "each screen can be seen on a light or a dark terminal, however many colors
     }
   })
 }
+
+test "with 16 colors, the words aren't blue and the snowflakes are white" {
+  run_as_written()
+  Env.vars["TERM"] = "xterm"
+  Stdin.after(10ms, "\r")
+  Stdin.after(30ms, "q")
+  _ = main_beside(() => {
+    var screen = tui.Pane.new(80, 24, 0)
+    _ = tasks.sleep(20ms)
+    _ = look_at(edit screen)
+    runs = screen.frame(0).runs().join([])
+    name = runs.first_where(run => run.text.contains("Breath")) else panic("there are gauges")
+    flake = runs.first_where(run => run.text.contains("*")) else panic("it's snowing")
+    expect (name.style.color, flake.style.color) == (:white, :numbered(15))
+  })
+}
