@@ -488,9 +488,9 @@ fn expect_legible(edit screen: tui.Pane, heading: Str) {
       // The terminal's own colors may be anything, so they only go with each other.
       expect (run.style.color is :usual) == (run.style.background is :usual)
 
-      // Of the 16 colors, these two are too dark to read on black.
-      if run.text.bytes.any(byte => byte.is_letter()) {
-        expect run.style.color is not :black | :blue | :numbered(0 | 4)
+      // Of the 16 colors, black and both blues are too dark to read on black.
+      if run.text.bytes.any(byte => byte.is_letter() or byte.is_digit()) {
+        expect run.style.color is not :black | :blue | :numbered(0 | 4 | 12)
       }
     }
   }
@@ -519,6 +519,22 @@ test "each screen can be seen on a light or a dark terminal, however many colors
       expect_legible(edit screen, heading)
       _ = tasks.sleep(1s)
     }
+  })
+}
+
+test "with 16 colors, the warning and a loss can be read too" {
+  set_time_limit(120s)
+  run_as_written()
+  Env.vars["TERM"] = "xterm"
+  Fs.write_file("medallions", "mine")
+  Stdin.after(100ms, "\r")
+  Stdin.after(20s, "q")
+  _ = main_beside(() => {
+    var screen = tui.Pane.new(80, 24, 0)
+    _ = tasks.sleep(10ms)
+    expect_legible(edit screen, warning)
+    _ = tasks.sleep(19.5s)
+    expect_legible(edit screen, "It sank")
   })
 }
 

@@ -1,4 +1,5 @@
 // Reads a picture back as a player sees it, a character at a time.
+import colors { ColorSupport }
 import vectors { vec2 }
 import extra/tui { Frame, Style }
 import ./lattice { Point }
@@ -9,10 +10,19 @@ pub data Spot { at: Point, char: Char, style: Style }
 
 pub fn Spot.is_ink(self) -> Bool { @char is '⠁'..='⣿' }
 
+// What a terminal with these colors makes of a frame.
+pub fn as_shown(frame: Frame, palette: ColorSupport) -> Frame {
+  var display = tui.Display.new(tui.Modes { palette })
+  var terminal = tui.Pane.new(frame.columns, frame.rows, 0)
+  _ = terminal.push(display.draw(frame).bytes)
+  terminal.frame(0)
+}
+
 // The picture has to be this many columns wide.
-pub fn spots(picture: Picture, columns: Size) -> List<Spot> {
+pub fn spots(picture: Picture, columns: Size, palette: ColorSupport = :true_color) -> List<Spot> {
   var frame = Frame.new((columns, picture.rows)), found = List<Spot>()
   picture.put_on(edit frame, 0, 0)
+  if palette is not :true_color { frame = as_shown(frame, palette) }
   size = (picture.high - picture.low).over(vec2(F64(columns), F64(picture.rows)))
   for row, runs in frame.runs() {
     var column = 0

@@ -88,3 +88,21 @@ fn is_in_sight(point: Point) -> Bool { snow_depth < point.y < garden.height }
 fn covers(spot: Spot, point: Point, slack: F64 = 0.001) -> Bool {
   (point.x - spot.at.x).abs() <= 0.5 + slack and (point.y - spot.at.y).abs() <= 1.0 + slack
 }
+
+test "with 16 colors, the snow and the caps are white in any garden" (number: garden.Number) {
+  flight = Flight.new(Garden.new(number), :near, number)
+  var picture = new_picture(400, 40, 0.0, false)
+  draw_garden(edit picture, flight, 0.0)
+  draw_flight(edit picture, flight)
+  drawn = onlooker.spots(picture, 400, :ansi16).filter(spot => spot.char != ' ')
+  for post in flight.garden.posts {
+    // No twig grows this near to a post.
+    for at in [post.cap(), vec2(post.goal.x, snow_depth)] {
+      expect drawn.any(spot => covers(spot, at) and is_white(spot))
+    }
+  }
+
+  expect drawn.all(spot => spot.char != '*' or is_white(spot))
+}
+
+fn is_white(spot: Spot) -> Bool { spot.style.color == :numbered(15) }
