@@ -16,7 +16,10 @@ pub fn Panel.new(columns: Size, rows: Size, has_paint: Bool) -> Panel {
 }
 
 pub fn Panel.style(self, color: Tint) -> Style {
-  Style { color: tint.to_terminal(color), background: tint.to_background(tint.night, @has_paint) }
+  Style {
+    color: tint.to_terminal(if @has_paint { color } else { tint.without_blue(color) }),
+    background: tint.to_background(tint.night, @has_paint),
+  }
 }
 
 pub fn Panel.skip(edit self) { @row += 1 }

@@ -40,7 +40,8 @@ pub fn draw_garden(edit picture: Picture, flight: Flight, seconds: F64) {
 }
 
 pub fn draw_flight(edit picture: Picture, flight: Flight) {
-  for flake in flight.flakes { picture.glyph(flake.position, '*', tint.frost) }
+  snow = if picture.has_paint { tint.frost } else { tint.white }
+  for flake in flight.flakes { picture.glyph(flake.position, '*', snow) }
   if flight.outcome is :lost(_) {
     return portrait.draw_shards(edit picture, flight.bubble, flight.seconds_since_end())
   }
@@ -136,7 +137,7 @@ fn draw_post(edit picture: Picture, post: Post) {
   if picture.has_paint { return }
   picture.line(low, vec2(low.x, high.y), hex(0x94694a))
   picture.line(vec2(high.x, low.y), high, hex(0x94694a))
-  picture.line(vec2(low.x, high.y), high, tint.frost)
+  picture.line(vec2(low.x, high.y), high, tint.white)
 }
 
 fn draw_ground(edit picture: Picture) {
@@ -147,7 +148,7 @@ fn draw_ground(edit picture: Picture) {
   })
 
   if not picture.has_paint {
-    picture.line(vec2(left, snow_depth), vec2(right, snow_depth), tint.frost)
+    picture.line(vec2(left, snow_depth), vec2(right, snow_depth), tint.white)
   }
 }
 

@@ -15,7 +15,7 @@ pub const night = hex(0x0d1226)
 pub const amber = hex(0xffc062)
 pub const mint = hex(0x7df0b0)
 pub const coral = hex(0xff7066)
-pub const mist = hex(0x9aaad8)  // With 16 colors, a darker one turns dark blue.
+pub const mist = hex(0x9aaad8)
 pub const frost = hex(0xe4f1ff)
 
 // A color by its lightness from 0 to 1, its strength, and its hue in degrees.
@@ -36,6 +36,13 @@ fn channel(level: F64) -> u8 { u8(level.round().to_int_clamped(0, 255)) }
 
 pub fn to_terminal(tint: Tint) -> tui.Color {
   :rgb(channel(tint.x), channel(tint.y), channel(tint.z))
+}
+
+// With 16 colors, even a pale blue is shown as plain blue, which is hard to read on black.
+pub fn without_blue(tint: Tint) -> Tint {
+  if tint.z < max(tint.x, tint.y) { return tint }
+  gray = (tint.x + tint.y + tint.z) / 3.0
+  vec3(gray, gray, gray)
 }
 
 // Ink is pale, so it can't be left on the terminal's own background, which may be white.
