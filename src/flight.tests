@@ -19,6 +19,13 @@ fn above_cap(is_frozen: Bool) -> Flight {
   flight
 }
 
+// The same, but coming down at this many millimeters a second.
+pub fn sinking(is_frozen: Bool, speed: Size) -> Flight {
+  var flight = above_cap(is_frozen)
+  flight.bubble.velocity = down.scale(F64(speed) / 10.0)
+  flight
+}
+
 test "frost begins at once, even if the player puffs straight away" (weather: Int) {
   var flight = new_flight(weather)
   flight.blow(:puff)

@@ -1,5 +1,6 @@
 import extra/tui { Frame }
 import ./fern { Sprig }
+import ./flight
 import ./garden { Garden }
 import ./pilot
 import ./referee
@@ -70,6 +71,19 @@ test "the arc stays in sight through any breath, from any side" {
     expect greens == 0 and reds >= 3
     flight.advance()
   }
+}
+
+// The characters of the close-up's last row, with the player this many steps from their start.
+fn arc_of(take sinking: Flight, steps: Size) -> Text {
+  for _ in 0..steps { sinking.circle(:counterclockwise) }
+  text_of(sinking).lines()[14]
+}
+
+test "with no color, the arc has one shape if a landing would hold, and another if it wouldn't" {
+  steps = each(0, 1)  // One step is right below the bubble.
+  too_fast = arc_of(flight.sinking(true, 60), steps)
+  expect arc_of(flight.sinking(true, 40), steps) != too_fast
+  expect arc_of(flight.sinking(false, 40), steps) == too_fast
 }
 
 test "one cracked cell shows on the gauges, with its lower limit" {
