@@ -28,15 +28,22 @@ test "the gauges agree with a landing" {
   expect text.contains("Bottom  ice") and text.contains("gentle") and text.contains("right below")
 }
 
-// Counts the green and the red characters in the close-up's last row, which is under the
-// bubble. It goes by how they look, and not by the names of the game's colors.
+// These go by how a run looks, and not by the names of the game's colors.
+fn is_green(run: tui.Run) -> Bool {
+  run.style.color is :rgb(red, green, blue) and Int(green) > Int(max(red, blue)) + 50
+}
+
+fn is_red(run: tui.Run) -> Bool {
+  run.style.color is :rgb(red, green, blue) and Int(red) > Int(max(green, blue)) + 100
+}
+
+// Counts the green and the red characters in the close-up's last row, which is under the bubble.
 fn green_and_red(frame: Frame) -> (Int, Int) {
   var greens = 0, reds = 0
   for run in frame.runs()[14] {
-    :rgb(red, green, blue) = run.style.color else continue
     marks = run.text.char_list().count(char => char != ' ')
-    if Int(green) > Int(max(red, blue)) + 50 { greens += marks }
-    if Int(red) > Int(max(green, blue)) + 100 { reds += marks }
+    if is_green(run) { greens += marks }
+    if is_red(run) { reds += marks }
   }
 
   (greens, reds)
@@ -84,6 +91,37 @@ test "with no color, the arc has one shape if a landing would hold, and another 
   too_fast = arc_of(flight.sinking(true, 60), steps)
   expect arc_of(flight.sinking(true, 40), steps) != too_fast
   expect arc_of(flight.sinking(false, 40), steps) == too_fast
+}
+
+fn is_dotted(run: tui.Run) -> Bool { run.text.char_list().any(char => char is '⠁'..='⣿') }
+
+// These are the panel's sizes on terminals from 40 by 12 to 240 by 120.
+type Columns = Int where 20 <= it <= 80
+type Rows = Int where 11 <= it <= 119
+type Speed = Int where 0 <= it <= 90
+
+test "the arc is crosses exactly when a landing wouldn't hold, at any size and through any breath" (
+  columns: Columns,
+  rows: Rows,
+  has_paint: Bool,
+  is_frozen: Bool,
+  speed: Speed,
+  station: flight.Station,
+  breath: Strength?,
+) {
+  set_time_limit(120s)
+  var sinking = flight.sinking(is_frozen, speed), side = Panel.new(columns, rows, has_paint)
+  while sinking.station != station { sinking.circle(:clockwise) }
+  if breath is some(strength) { sinking.blow(strength) }
+  show(edit side, sinking)
+
+  runs = side.frame.runs().join([])
+  crosses = runs.filter(run => run.text.contains("×"))
+  if referee.would_hold(sinking) {
+    expect crosses.is_empty() and runs.any(run => is_green(run) and is_dotted(run))
+  } else {
+    expect not crosses.is_empty() and crosses.all(is_red)
+  }
 }
 
 test "one cracked cell shows on the gauges, with its lower limit" {
