@@ -13,6 +13,7 @@ None.
 7. Every post that I can choose can be reached and landed on.
 8. I'm warned before I fly exactly when the folder can't take a medallion. It can if I may list it and add files to it. One that's missing can if the nearest thing above it that exists is a folder that I may add to.
 9. Only a landing leaves anything on my disk, and no earlier medallion is ever changed or removed.
+10. I can tell from the arc alone whether a landing would hold, with or without color.
 
 ## Other rules
 - The bubble is a disc seen from the side. Snowflakes can settle anywhere on its face, but only its rim touches things.

@@ -23,7 +23,7 @@ Choose a post with ← and →, and press Enter. The near one wins bronze, the m
 | n | Another garden, between flights |
 | q | Quit |
 
-Each breath spins the shell the way that you last stepped. Over the post, use that to bring ice round to the bottom, let the spin die down, and brake with a sigh. The arc under the close-up is green whenever a landing would hold. With no color, go by the Bottom and Speed gauges.
+Each breath spins the shell the way that you last stepped. Over the post, use that to bring ice round to the bottom, let the spin die down, and brake with a sigh. The arc under the close-up is a green line whenever a landing would hold, and red crosses (`××××`) when it wouldn't.
 
 ## What's proved
 These hold for every step of any flight. Each says where its proof stops.
@@ -44,7 +44,7 @@ These hold for every step of any flight. Each says where its proof stops.
 - That a medallion is saved at the landing, and outlasts a power cut. A failed save is reported, and is tried again every two seconds and at the end, even after Ctrl-C or a signal, unless the terminal has stopped taking output. Whichever one call to the disk fails, there's then just one copy.
 - That you're warned exactly when the folder can't take a medallion, and how soon. The warning is compared with the rule and with a save, on generated folders, files, links and rights.
 - That every post can be landed on. A test pilot does it at five keys a second, in nine fixed gardens and in generated ones.
-- That the arc is green exactly when a landing would hold, and that you, the ice, the snow, the twigs and the posts are drawn where they are.
+- That the arc is a green line exactly when a landing would hold, and otherwise red crosses, and that you, the ice, the snow, the twigs and the posts are drawn where they are.
 - That the chosen post, the bubble and you stay in sight on a terminal of any shape, except past the garden's top and ends, and that each screen can be seen on a light terminal or a dark one.
 - That no twig can reach a bubble on a cap. A landing counts on that, and is judged by the cap alone.
 - The flight itself, the keys and the rest of the screen.

@@ -38,12 +38,14 @@ pub fn close_up(edit side: Panel, flight: Flight, rows_below: Size) {
   side.show(picture)
 }
 
-// An arc under the cells that would touch a post, which is green if they'd bear it.
+// An arc under the cells that would touch a post. It's a green line if they'd bear it, and
+// otherwise red crosses, so that its shape is enough where there's no color.
 fn mark_bottom(edit picture: Picture, flight: Flight) {
-  color = if contact.judge(flight.bubble.touches(down)) is :holds { tint.mint } else { tint.coral }
+  would_hold = contact.judge(flight.bubble.touches(down)) is :holds
   for degrees in -102..=-78 {
     for distance in [1.12, 1.16] {
-      picture.dot(flight.bubble.position + heading(F64(degrees)).scale(distance * radius), color)
+      point = flight.bubble.position + heading(F64(degrees)).scale(distance * radius)
+      if would_hold { picture.dot(point, tint.mint) } else { picture.glyph(point, '×', tint.coral) }
     }
   }
 }
