@@ -1,3 +1,4 @@
+import colors { ColorSupport }
 import extra/tui { Frame }
 import ./fern { Sprig }
 import ./flight
@@ -7,7 +8,7 @@ import ./referee
 import ./shell { Ice, Strength }
 
 fn frame_of(flight: Flight) -> Frame {
-  var side = Panel.new(30, 23, false)
+  var side = Panel.new(30, 23, :ansi16)
   show(edit side, flight)
   side.frame
 }
@@ -103,14 +104,14 @@ type Speed = Int where 0 <= it <= 90
 test "the arc is crosses exactly when a landing wouldn't hold, at any size and through any breath" (
   columns: Columns,
   rows: Rows,
-  has_paint: Bool,
+  palette: ColorSupport,
   is_frozen: Bool,
   speed: Speed,
   station: flight.Station,
   breath: Strength?,
 ) {
   set_time_limit(120s)
-  var sinking = flight.sinking(is_frozen, speed), side = Panel.new(columns, rows, has_paint)
+  var sinking = flight.sinking(is_frozen, speed), side = Panel.new(columns, rows, palette)
   while sinking.station != station { sinking.circle(:clockwise) }
   if breath is some(strength) { sinking.blow(strength) }
   show(edit side, sinking)
@@ -130,7 +131,7 @@ test "one cracked cell shows on the gauges, with its lower limit" {
     Touch { cell: :ice(ice), speed: 45 },
     Touch { cell: :ice(Ice { ..ice, is_cracked: true }), speed: 31 },
   ]
-  var side = Panel.new(30, 2, false)
+  var side = Panel.new(30, 2, :ansi16)
   underside(edit side, touches)
   speed(edit side, touches)
   expect side.frame.text().contains("cracked ice")

@@ -86,12 +86,12 @@ fn watch_folder(edit app: App, folder: Path) {
 // Takes over the terminal, runs the view until it ends, and then puts the terminal back.
 fn run_on_screen(edit app: App, folder: Path) -> ui.Ending {
   (ending, received) = terminal.full_screen(time_to_stop, screen => with ScreenIo = screen.io() {
-    has_paint = ScreenIo.palette() is :ansi256 | :true_color
+    palette = ScreenIo.palette()
     ui.run(
       edit app,
       ui.Options { uses_mouse: false },
       (edit draft, edit provider) => with ui.View = edit provider {
-        view.show(edit draft, has_paint)
+        view.show(edit draft, palette)
         autosave(edit draft, folder)
         watch_folder(edit draft, folder)
       },

@@ -84,7 +84,7 @@ pub fn Medallion.draw(self, edit picture: Picture, seconds: F64) {
   })
 
   portrait.ink_ferns(edit picture, @bubble, vec2(radius, radius))
-  if picture.has_paint { return }
+  if picture.has_paint() { return }
   for degrees in 0..360 {
     picture.dot(
       @bubble.position + lattice.heading(F64(degrees)).scale(1.1 * radius),

@@ -66,7 +66,8 @@ test "on the screen, each cell has its enamel where it lay at the landing" {
     if lattice.is_on_rim(site) { continue }
 
     // A picture of one character, which shows just the middle of this cell.
-    var picture = Picture.new(1, 1, flight.bubble.position + referee.place(flight, site), 0.1, true)
+    var picture =
+      Picture.new(1, 1, flight.bubble.position + referee.place(flight, site), 0.1, :true_color)
     won.draw(edit picture, 0.0)
     expect onlooker.spots(picture, 1)[0].style.background
       == tint.to_terminal(enamel(flight.bubble.shell.cells[site]))

@@ -1,13 +1,14 @@
 // The column beside the garden, which is filled from the top down.
+import colors { ColorSupport }
 import extra/tui { Frame, Style }
 import ./lattice { Point }
 import ./picture { Picture }
 import ./tint { Tint }
 
-pub type Panel { pub readonly frame: Frame, pub readonly has_paint: Bool, row: Size = 0 }
+pub type Panel { pub readonly frame: Frame, palette: ColorSupport, row: Size = 0 }
 
-pub fn Panel.new(columns: Size, rows: Size, has_paint: Bool) -> Panel {
-  var panel = Panel { frame: Frame.new((columns, rows)), has_paint }
+pub fn Panel.new(columns: Size, rows: Size, palette: ColorSupport) -> Panel {
+  var panel = Panel { frame: Frame.new((columns, rows)), palette }
   for row in 0..rows {
     panel.frame.put(0, row, " ".repeat(columns), panel.style(tint.frost))
   }
@@ -17,8 +18,10 @@ pub fn Panel.new(columns: Size, rows: Size, has_paint: Bool) -> Panel {
 
 pub fn Panel.style(self, color: Tint) -> Style {
   Style {
-    color: tint.to_terminal(if @has_paint { color } else { tint.without_blue(color) }),
-    background: tint.to_background(tint.night, @has_paint),
+    color: tint.to_terminal(
+      if tint.has_paint(@palette) { color } else { tint.without_blue(color) }
+    ),
+    background: tint.to_background(tint.night, @palette),
   }
 }
 
@@ -41,7 +44,7 @@ pub fn Panel.row_of(edit self, parts: [(Text, Tint)]) {
 // The largest blank picture that shows a square of the world, and leaves `rows_below` for text.
 pub fn Panel.square_picture(self, center: Point, side: F64, rows_below: Size) -> Picture {
   rows = max(min(@frame.columns / 2, @frame.rows - @row - rows_below), 0)
-  Picture.new(@frame.columns, rows, center, side, @has_paint)
+  Picture.new(@frame.columns, rows, center, side, @palette)
 }
 
 pub fn Panel.show(edit self, picture: Picture) {

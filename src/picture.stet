@@ -1,6 +1,7 @@
 // A drawing for the terminal, in two layers. Paint is soft color, with two pixels to a character.
 // Ink is fine lines over it, with eight braille dots to a character. Whatever the player has to see
 // is in ink, so the game still works where there's too little color for paint.
+import colors { ColorSupport }
 import vectors { vec2 }
 import extra/tui { Frame, Style }
 import ./lattice { Point }
@@ -12,7 +13,7 @@ data Ink { mark: Mark = :blank, tint: Tint = tint.white }
 pub type Picture {
   columns: Size,
   pub readonly rows: Size,
-  pub readonly has_paint: Bool,
+  pub readonly palette: ColorSupport,
   // The corners of the part of the world that it shows.
   pub readonly low: Point,
   pub readonly high: Point,
@@ -29,14 +30,14 @@ pub fn Picture.new(
   rows: Size,
   center: Point,
   height: F64,
-  has_paint: Bool,
+  palette: ColorSupport,
 ) -> Picture {
   dot_size = height / F64(max(rows, 1) * 4)
   half = vec2(F64(columns), F64(rows * 2)).scale(dot_size)
   Picture {
     columns,
     rows,
-    has_paint,
+    palette,
     low: center - half,
     high: center + half,
     dot_size,
@@ -44,6 +45,8 @@ pub fn Picture.new(
     ink: List.filled(columns * rows, Ink {}),
   }
 }
+
+pub fn Picture.has_paint(self) -> Bool { tint.has_paint(@palette) }
 
 // Counts dots from the top left. A point off the picture gives one that's just off it.
 fn Picture.dot_at(self, point: Point) -> (Int, Int) {
@@ -117,14 +120,14 @@ pub fn Picture.put_on(self, edit frame: Frame, left: Int, top: Int) {
 fn Picture.character(self, column: Size, row: Size) -> (Char, Style) {
   upper = @paint[row * 2 * @columns + column]
   lower = @paint[(row * 2 + 1) * @columns + column]
-  background = tint.to_background(upper.mix(lower, 0.5), @has_paint)
+  background = tint.to_background(upper.mix(lower, 0.5), @palette)
   ink = @ink[row * @columns + column]
   style = Style { color: tint.to_terminal(ink.tint), background }
   match ink.mark {
     :glyph(glyph) => (glyph, Style { ..style, bold: true })
     :dots(bits) => (Char.of(0x2800 + u32(bits)) else panic("braille has every pattern"), style)
     // A space is much cheaper to send than a block with two colors.
-    :blank if not @has_paint or (upper - lower).length() < 7.0 => (' ', Style { background })
+    :blank if not @has_paint() or (upper - lower).length() < 7.0 => (' ', Style { background })
     :blank => ('▀', Style { color: tint.to_terminal(upper), background: tint.to_terminal(lower) })
   }
 }

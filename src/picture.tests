@@ -1,5 +1,7 @@
 // One unit to a dot, with the origin at the bottom left.
-fn blank(has_paint: Bool = true) -> Picture { Picture.new(4, 2, vec2(4.0, 4.0), 8.0, has_paint) }
+fn blank(palette: ColorSupport = :true_color) -> Picture {
+  Picture.new(4, 2, vec2(4.0, 4.0), 8.0, palette)
+}
 
 fn Picture.lines(self) -> List<Text> {
   var frame = Frame.new((@columns, @rows))
@@ -15,8 +17,13 @@ test "a line is drawn in braille, and clipped at the edges" {
 }
 
 test "paint has two pixels to a character, and is left out where there's no color" {
-  has_paint = each(true, false)
-  var picture = blank(has_paint)
+  (palette, has_paint) = each(
+    (ColorSupport.true_color, true),
+    (ColorSupport.ansi256, true),
+    (ColorSupport.ansi16, false),
+    (ColorSupport.no_color, false),
+  )
+  var picture = blank(palette)
   picture.shade(vec2(-9.0, 6.5), vec2(3.5, 99.0), (_, _) => tint.white)
   picture.glyph(vec2(7.0, 7.0), '*', tint.white)
   expect picture.lines() == [if has_paint { "▀▀ *" } else { "   *" }]

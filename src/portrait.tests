@@ -4,7 +4,7 @@ import ./onlooker { Spot }
 
 // Counts the characters of ink in the top and bottom halves of a close picture.
 fn ink_by_half(bubble: Bubble) -> (Size, Size) {
-  var picture = Picture.new(32, 16, bubble.position, 2.0 * radius, false)
+  var picture = Picture.new(32, 16, bubble.position, 2.0 * radius, :ansi16)
   var frame = Frame.new((32, 16))
   draw(edit picture, bubble, 0.0)
   picture.put_on(edit frame, 0, 0)
@@ -26,7 +26,7 @@ test "ferns are drawn where they grew, and turn with the shell" {
 }
 
 fn spots_of(bubble: Bubble) -> List<Spot> {
-  var picture = Picture.new(64, 32, bubble.position, 2.5 * radius, true)
+  var picture = Picture.new(64, 32, bubble.position, 2.5 * radius, :true_color)
   draw(edit picture, bubble, 0.0)
   onlooker.spots(picture, 64)
 }
@@ -56,7 +56,7 @@ test "the frozen side has a white rim and frosted paint, and the wet side has ne
 }
 
 test "with no paint, the white rim isn't left on the terminal's own background, which may be white" {
-  var picture = Picture.new(64, 32, vec2(0.0, 0.0), 2.5 * radius, false)
+  var picture = Picture.new(64, 32, vec2(0.0, 0.0), 2.5 * radius, :ansi16)
   draw(edit picture, half_frozen(), 0.0)
   rim = onlooker.spots(picture, 64).filter(spot => spot.style.color == :rgb(255, 255, 255))
   expect not rim.is_empty() and rim.all(spot => spot.style.background != :usual)

@@ -1,4 +1,5 @@
 // Draws the garden at dawn, and what's flying through it.
+import colors { ColorSupport }
 import vectors { vec2 }
 import ./bubble { radius, tick_seconds }
 import ./flight { Flight, bearing }
@@ -18,10 +19,10 @@ pub fn most_rows(columns: Size) -> Size {
 }
 
 // Keeps the camera from showing more than it must beyond the garden's ends.
-pub fn new_picture(columns: Size, rows: Size, camera_x: F64, has_paint: Bool) -> Picture {
+pub fn new_picture(columns: Size, rows: Size, camera_x: F64, palette: ColorSupport) -> Picture {
   half_width = min(garden.height * F64(columns) / F64(max(rows, 1) * 4), garden.length / 2.0)
   center = vec2(camera_x.clamp(half_width, garden.length - half_width), garden.height / 2.0)
-  Picture.new(columns, rows, center, garden.height, has_paint)
+  Picture.new(columns, rows, center, garden.height, palette)
 }
 
 // `seconds` moves whatever is only for show.
@@ -40,7 +41,7 @@ pub fn draw_garden(edit picture: Picture, flight: Flight, seconds: F64) {
 }
 
 pub fn draw_flight(edit picture: Picture, flight: Flight) {
-  snow = if picture.has_paint { tint.frost } else { tint.white }
+  snow = if picture.has_paint() { tint.frost } else { tint.white }
   for flake in flight.flakes { picture.glyph(flake.position, '*', snow) }
   if flight.outcome is :lost(_) {
     return portrait.draw_shards(edit picture, flight.bubble, flight.seconds_since_end())
@@ -134,7 +135,7 @@ fn draw_post(edit picture: Picture, post: Post) {
     behind.mix(capped, coverage(min(post_half_width - across.abs(), post.top - point.y), dot_size))
   })
 
-  if picture.has_paint { return }
+  if picture.has_paint() { return }
   picture.line(low, vec2(low.x, high.y), hex(0x94694a))
   picture.line(vec2(high.x, low.y), high, hex(0x94694a))
   picture.line(vec2(low.x, high.y), high, tint.white)
@@ -147,7 +148,7 @@ fn draw_ground(edit picture: Picture) {
     behind.mix(hex(0x9fb0dc).mix(hex(0xdfe6fa), point.y / 6.0), coverage(drift - point.y, dot_size))
   })
 
-  if not picture.has_paint {
+  if not picture.has_paint() {
     picture.line(vec2(left, snow_depth), vec2(right, snow_depth), tint.white)
   }
 }

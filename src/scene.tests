@@ -4,7 +4,7 @@ import ./onlooker { Spot }
 import ./referee
 
 fn text_of(flight: Flight, camera_x: F64) -> Text {
-  var picture = new_picture(60, 20, camera_x, false), frame = Frame.new((60, 20))
+  var picture = new_picture(60, 20, camera_x, :ansi16), frame = Frame.new((60, 20))
   draw_garden(edit picture, flight, 0.0)
   draw_flight(edit picture, flight)
   picture.put_on(edit frame, 0, 0)
@@ -18,13 +18,13 @@ test "the camera shows the player at the start, and the marker over the chosen p
 }
 
 test "the camera stops at the garden's ends" {
-  expect new_picture(60, 20, -50.0, true).low.x == 0.0
-  expect new_picture(60, 20, 900.0, true).high.x == garden.length
+  expect new_picture(60, 20, -50.0, :true_color).low.x == 0.0
+  expect new_picture(60, 20, 900.0, :true_color).high.x == garden.length
 }
 
 // A line drawing in which each character is 1 cm wide and 2 cm high.
 fn spots_of(flight: Flight, columns: Size) -> List<Spot> {
-  var picture = new_picture(columns, 40, 0.0, false)
+  var picture = new_picture(columns, 40, 0.0, :ansi16)
   draw_garden(edit picture, flight, 0.0)
   draw_flight(edit picture, flight)
   onlooker.spots(picture, columns)
@@ -91,7 +91,7 @@ fn covers(spot: Spot, point: Point, slack: F64 = 0.001) -> Bool {
 
 test "with 16 colors, the snow and the caps are white in any garden" (number: garden.Number) {
   flight = Flight.new(Garden.new(number), :near, number)
-  var picture = new_picture(400, 40, 0.0, false)
+  var picture = new_picture(400, 40, 0.0, :ansi16)
   draw_garden(edit picture, flight, 0.0)
   draw_flight(edit picture, flight)
   drawn = onlooker.spots(picture, 400, :ansi16).filter(spot => spot.char != ' ')

@@ -1,4 +1,5 @@
 // Lays out the screen: the garden, a panel beside it, and a row of keys below.
+import colors { ColorSupport }
 import extra/tui { Frame }
 import ./app { App, Warning }
 import ./bubble { tick_seconds }
@@ -10,25 +11,25 @@ import ./scene
 import ./tint
 import ./words
 
-pub fn draw(edit frame: Frame, app: App, has_paint: Bool) {
+pub fn draw(edit frame: Frame, app: App, palette: ColorSupport) {
   rows = max(frame.rows - 1, 0)
   panel_columns = min(max(frame.columns / 3, 30), frame.columns / 2)
   scene_columns = frame.columns - panel_columns
 
   // A terminal that's tall for its width has blank rows under the garden.
   scene_rows = min(rows, scene.most_rows(scene_columns))
-  frame.put_frame(0, scene_rows, Panel.new(scene_columns, rows - scene_rows, has_paint).frame)
+  frame.put_frame(0, scene_rows, Panel.new(scene_columns, rows - scene_rows, palette).frame)
 
-  var picture = scene.new_picture(scene_columns, scene_rows, app.camera_x, has_paint)
+  var picture = scene.new_picture(scene_columns, scene_rows, app.camera_x, palette)
   scene.draw_garden(edit picture, app.flight, F64(app.ticks) * tick_seconds)
   if app.stage is not :choosing { scene.draw_flight(edit picture, app.flight) }
   picture.put_on(edit frame, 0, 0)
 
-  var side = Panel.new(panel_columns, rows, has_paint)
+  var side = Panel.new(panel_columns, rows, palette)
   fill_panel(edit side, app)
   frame.put_frame(scene_columns, 0, side.frame)
 
-  var footer = Panel.new(frame.columns, 1, has_paint)
+  var footer = Panel.new(frame.columns, 1, palette)
   footer.row_of(keys(app).flat_map(((key, action)) => key_hint(key, action)))
   frame.put_frame(0, rows, footer.frame)
 }

@@ -1,5 +1,5 @@
 // Colors that can be mixed, as red, green and blue from 0 to 255.
-import colors
+import colors { ColorSupport }
 import vectors { vec3 }
 import extra/tui
 import ./lattice { heading }
@@ -38,6 +38,9 @@ pub fn to_terminal(tint: Tint) -> tui.Color {
   :rgb(channel(tint.x), channel(tint.y), channel(tint.z))
 }
 
+// With fewer colors than these, the game is a line drawing.
+pub fn has_paint(palette: ColorSupport) -> Bool { palette is :ansi256 | :true_color }
+
 // With 16 colors, even a pale blue is shown as plain blue, which is hard to read on black.
 pub fn without_blue(tint: Tint) -> Tint {
   if tint.z < max(tint.x, tint.y) { return tint }
@@ -46,8 +49,8 @@ pub fn without_blue(tint: Tint) -> Tint {
 }
 
 // Ink is pale, so it can't be left on the terminal's own background, which may be white.
-pub fn to_background(tint: Tint, has_paint: Bool) -> tui.Color {
-  if has_paint { to_terminal(tint) } else { :black }
+pub fn to_background(tint: Tint, palette: ColorSupport) -> tui.Color {
+  if has_paint(palette) { to_terminal(tint) } else { :black }
 }
 
 pub fn to_color(tint: Tint) -> colors.Color {

@@ -1,4 +1,5 @@
 // What each key does, and the beat that moves the game along.
+import colors { ColorSupport }
 import extra/term_ui as ui
 import extra/tui { Key }
 import ./app { App }
@@ -7,7 +8,7 @@ import ./screen
 
 // This runs again after every key or timer, so change the state only inside a handler, such as
 // `if ui.is_pressed(…)` or `if ui.every(…)`.
-pub fn show(edit app: App, has_paint: Bool) {
+pub fn show(edit app: App, palette: ColorSupport) {
   match (app.stage, app.flight.outcome) {
     (:choosing, _) => choosing_keys(edit app)
     (:paused, _) => paused_keys(edit app)
@@ -17,7 +18,7 @@ pub fn show(edit app: App, has_paint: Bool) {
 
   if ui.is_pressed(:char('q')) { ui.quit() }
   if ui.every("tick", bubble.tick) { app.advance() }
-  ui.canvas((edit frame) => screen.draw(edit frame, app, has_paint))
+  ui.canvas((edit frame) => screen.draw(edit frame, app, palette))
 }
 
 fn is_either_pressed(key: Key, letter: Char) -> Bool {

@@ -13,7 +13,7 @@ fn Game.new(size: (Int, Int) = (80, 24)) -> Game {
 
 fn Game.render(edit self) {
   @screen = @session
-    .render((edit provider) => with ui.View = edit provider { show(edit @app, true) })
+    .render((edit provider) => with ui.View = edit provider { show(edit @app, :true_color) })
     .text()
 }
 
