@@ -42,3 +42,39 @@ pub fn spots(picture: Picture, columns: Size, palette: ColorSupport = :true_colo
 
   found
 }
+
+// The red, green and blue of a true color, or of one of the 256 that's past the first 16.
+pub fn levels(color: tui.Color) -> (Int, Int, Int) {
+  cube = [0, 95, 135, 175, 215, 255]
+  match color {
+    :rgb(red, green, blue) => (Int(red), Int(green), Int(blue))
+    :numbered(number) if number >= 232 => {
+      gray = 8 + 10 * (Int(number) - 232)
+      (gray, gray, gray)
+    }
+    :numbered(number) if number >= 16 => {
+      index = Int(number) - 16
+      (cube[index / 36], cube[index / 6 % 6], cube[index % 6])
+    }
+    else => panic("the terminal chooses how this color looks")
+  }
+}
+
+// The contrast of a character with its background, as WCAG 2 defines it. It's from 1 to 21.
+pub fn contrast(style: Style) -> F64 {
+  (ink, paper) = (luminance(style.color), luminance(style.background))
+  (max(ink, paper) + 0.05) / (min(ink, paper) + 0.05)
+}
+
+fn luminance(color: tui.Color) -> F64 {
+  (red, green, blue) = levels(color)
+  0.2126 * linear(red) + 0.7152 * linear(green) + 0.0722 * linear(blue)
+}
+
+fn linear(level: Int) -> F64 {
+  share = F64(level) / 255.0
+  if share <= 0.04045 { share / 12.92 } else { ((share + 0.055) / 1.055).pow(2.4) }
+}
+
+// WCAG's own example of a gray that just reaches 4.5 to 1 on white.
+expect contrast(Style { color: :numbered(243), background: :numbered(231) }).to_fixed(2) == "4.54"
