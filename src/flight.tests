@@ -26,6 +26,13 @@ pub fn sinking(is_frozen: Bool, speed: Size) -> Flight {
   flight
 }
 
+// The same, but this many centimeters to the right.
+pub fn beside_cap(is_frozen: Bool, across: F64) -> Flight {
+  var flight = above_cap(is_frozen)
+  flight.bubble.position.x += across
+  flight
+}
+
 test "frost begins at once, even if the player puffs straight away" (weather: Int) {
   var flight = new_flight(weather)
   flight.blow(:puff)

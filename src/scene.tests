@@ -1,5 +1,6 @@
 import extra/tui { Frame }
-import ./garden { Garden }
+import ./flight
+import ./garden { Garden, Goal }
 import ./onlooker { Spot }
 import ./referee
 
@@ -106,3 +107,39 @@ test "with 16 colors, the snow and the caps are white in any garden" (number: ga
 }
 
 fn is_white(spot: Spot) -> Bool { spot.style.color == :numbered(15) }
+
+type Rows = Int where 11 <= it <= 60
+type Offset = Int where -40 <= it <= 40
+
+// The marker is tried at each height of its bobbing.
+fn expect_plain_marker(scene: Flight, rows: Size, camera_x: F64) {
+  for palette in [ColorSupport.true_color, ColorSupport.ansi256] {
+    for seconds in [-0.4, 0.0, 0.4] {
+      var picture = new_picture(rows * 9 / 4, rows, camera_x, palette)
+      draw_garden(edit picture, scene, seconds)
+      draw_flight(edit picture, scene)
+      for spot in onlooker.spots(picture, rows * 9 / 4, palette) {
+        if spot.char == '▼' { expect onlooker.contrast(spot.style) >= 3.0 }
+      }
+    }
+  }
+}
+
+test "the marker has a contrast of 3 to 1, wherever the sun is" (
+  number: garden.Number,
+  goal: Goal,
+  rows: Rows,
+  ahead: Offset,
+) {
+  set_time_limit(120s)
+  expect_plain_marker(Flight.new(Garden.new(number), goal, 1), rows, goal.x + F64(ahead))
+}
+
+test "the marker has a contrast of 3 to 1, even on the bubble's edge" (
+  is_frozen: Bool,
+  rows: Rows,
+  across: Offset,
+) {
+  set_time_limit(120s)
+  expect_plain_marker(flight.beside_cap(is_frozen, F64(across) / 4.0), rows, Goal.near.x)
+}
