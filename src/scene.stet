@@ -37,7 +37,7 @@ pub fn draw_garden(edit picture: Picture, flight: Flight, seconds: F64) {
   }
 
   bob = 1.5 * (seconds * 4.0).sin()
-  picture.glyph(flight.garden.post(flight.goal).cap() + vec2(0.0, 6.0 + bob), '▼', tint.amber)
+  picture.beacon(flight.garden.post(flight.goal).cap() + vec2(0.0, 6.0 + bob), '▼', tint.amber)
 }
 
 pub fn draw_flight(edit picture: Picture, flight: Flight) {

@@ -53,6 +53,25 @@ pub fn to_background(tint: Tint, palette: ColorSupport) -> tui.Color {
   if has_paint(palette) { to_terminal(tint) } else { :black }
 }
 
+// How much light a terminal's true color gives, as WCAG measures it.
+fn luminance(tint: Tint) -> F64 {
+  0.2126 * linear(tint.x) + 0.7152 * linear(tint.y) + 0.0722 * linear(tint.z)
+}
+
+fn linear(level: F64) -> F64 { colors.srgb_to_linear(F64(channel(level)) / 255.0) }
+
+// Dims the paint behind some pale ink until their contrast is 3 to 1.
+pub fn dimmed_behind(ink: Tint, paint: Tint, palette: ColorSupport) -> Tint {
+  // The nearest of 256 colors can be much lighter, so there it goes all the way.
+  if palette is not :true_color { return night }
+  for step in 0..20 {
+    dimmed = paint.mix(night, F64(step) / 20.0)
+    if (luminance(ink) + 0.05) / (luminance(dimmed) + 0.05) >= 3.0 { return dimmed }
+  }
+
+  night
+}
+
 pub fn to_color(tint: Tint) -> colors.Color {
   colors.rgb(channel(tint.x), channel(tint.y), channel(tint.z))
 }
