@@ -78,3 +78,13 @@ fn linear(level: Int) -> F64 {
 
 // WCAG's own example of a gray that just reaches 4.5 to 1 on white.
 expect contrast(Style { color: :numbered(243), background: :numbered(231) }).to_fixed(2) == "4.54"
+
+pub fn is_blue(color: tui.Color) -> Bool {
+  (red, green, blue) = levels(color)
+  blue > max(red, green)
+}
+
+pub fn is_warm(color: tui.Color) -> Bool {
+  (red, green, blue) = levels(color)
+  red > max(green, blue)
+}

@@ -22,3 +22,29 @@ test "the marker over garden 5's far post stands out from the sun's glow" {
 
   expect sightings > 60
 }
+
+// The background of each character in a box, which includes its corners.
+fn backgrounds(frame: Frame, top_left: (Int, Int), bottom_right: (Int, Int)) -> List<tui.Color> {
+  frame.runs()[top_left.1..=bottom_right.1].flat_map(runs => {
+    row = runs.flat_map(run => List.filled(run.text.char_count(), run.style.background))
+    copy row[top_left.0..=bottom_right.0]
+  })
+}
+
+test "with 256 colors, the top of the sky is blue" {
+  expect backgrounds(shown(App.new(2, 1), :ansi256), (0, 0), (49, 2)).all(onlooker.is_blue)
+}
+
+// The player starts at the bubble's lower left.
+fn warmth_of_near_side(app: App) -> Size {
+  backgrounds(shown(app, :ansi256), (50, 8), (64, 13)).count(onlooker.is_warm)
+}
+
+test "with 256 colors, a puff leaves a warm patch on the close-up's near side" {
+  var app = App.new(2, 1)
+  app.launch()
+  expect warmth_of_near_side(app) == 0
+  app.flight.blow(:puff)
+  for _ in 0..7 { app.advance() }
+  expect warmth_of_near_side(app) >= 20
+}
