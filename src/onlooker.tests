@@ -88,3 +88,8 @@ pub fn is_warm(color: tui.Color) -> Bool {
   (red, green, blue) = levels(color)
   red > max(green, blue)
 }
+
+// Ink stands out with 256 colors if its contrast is 3 to 1, or near to what it is in true color.
+pub fn stands_out(in_256: Spot, in_true_color: Spot) -> Bool {
+  contrast(in_256.style) >= min(3.0, 0.75 * contrast(in_true_color.style))
+}

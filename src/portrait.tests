@@ -1,3 +1,4 @@
+import colors { ColorSupport }
 import random
 import extra/tui { Frame }
 import ./onlooker { Spot }
@@ -73,4 +74,41 @@ test "cracks are marked in amber, where they run" {
   expect cracks.size > 20
   expect cracks.all(crack => marks.any(mark => (mark.at - crack).length() < 0.4))
   expect marks.all(mark => cracks.any(crack => (mark.at - crack).length() < 0.4))
+}
+
+type Degrees = Int where 0 <= it < 360
+type Ticks = Int where 0 <= it <= 45
+
+fn spots_in(palette: ColorSupport, bubble: Bubble, seconds: F64) -> List<Spot> {
+  var picture = Picture.new(30, 15, bubble.position, 2.5 * radius, palette)
+  draw(edit picture, bubble, seconds)
+  onlooker.spots(picture, 30, palette)
+}
+
+test "with 256 colors, film looks warm exactly where it is warm, and ice stands out" (
+  has_ice: Bool,
+  strength: shell.Strength,
+  from: Degrees,
+  ticks: Ticks,
+  seconds: u8,
+) {
+  set_time_limit(120s)
+  var bubble = if has_ice { half_frozen() } else { Bubble { position: vec2(0.0, 0.0) } }
+  var rng = random.new(1)
+  bubble.shell.blow(strength, heading(F64(from)), edit rng)
+  for _ in 0..ticks { bubble.shell.chill(edit rng) }
+
+  in_true_color = spots_in(:true_color, bubble, F64(seconds))
+  for index, spot in spots_in(:ansi256, bubble, F64(seconds)) {
+    if spot.is_ink() { expect onlooker.stands_out(spot, in_true_color[index]) }
+
+    // A character covers two pixels, and those at the edge are partly off the bubble.
+    if spot.at.length() > 7.2 { continue }
+    cells = [F64(-1) / 3.0, 1.0 / 3.0].map(
+      up => bubble.shell.cells[bubble.site_at(spot.at + vec2(0.0, up))]
+    )
+    looks_warm = onlooker.is_warm(spot.style.background)
+    if cells.all(cell => cell is :film(1..=40)) { expect looks_warm }
+    if cells.all(cell => cell is not :film(1..=40)) { expect not looks_warm }
+  }
 }

@@ -143,3 +143,31 @@ test "the marker has a contrast of 3 to 1, even on the bubble's edge" (
   set_time_limit(120s)
   expect_plain_marker(flight.beside_cap(is_frozen, F64(across) / 4.0), rows, Goal.near.x)
 }
+
+type CameraX = Int where 0 <= it <= 400
+
+fn spots_in(palette: ColorSupport, scene: Flight, rows: Size, camera_x: CameraX) -> List<Spot> {
+  var picture = new_picture(rows * 9 / 4, rows, F64(camera_x), palette)
+  draw_garden(edit picture, scene, 0.0)
+  draw_flight(edit picture, scene)
+  onlooker.spots(picture, rows * 9 / 4, palette)
+}
+
+test "with 256 colors, what's blue in the garden stays blue, and twigs and snow stand out" (
+  number: garden.Number,
+  rows: Rows,
+  camera_x: CameraX,
+) {
+  set_time_limit(120s)
+  scene = Flight.new(Garden.new(number), :near, number)
+  in_256 = spots_in(:ansi256, scene, rows, camera_x)
+  for index, spot in spots_in(:true_color, scene, rows, camera_x) {
+    if spot.char == '*' or spot.is_ink() { expect onlooker.stands_out(in_256[index], spot) }
+
+    // The marker has a dark background of its own.
+    (red, green, blue) = onlooker.levels(spot.style.background)
+    if blue > max(red, green) + 25 and spot.char != '▼' {
+      expect onlooker.is_blue(in_256[index].style.background)
+    }
+  }
+}
