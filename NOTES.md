@@ -27,6 +27,7 @@ None.
 - A landing on a post that I didn't choose wins pewter.
 - The air turns the bubble back at the top and the ends of the garden. Hard blowing can lift its top about 6 cm above the picture, and a snowflake that touches it there counts like any other.
 - The screen always shows at least 84 cm of the garden's length. On a terminal that's tall for its width, the garden is drawn smaller, with blank rows under it.
+- With 256 colors, the sky and the hills are blue, and the bubble is painted flat: ice in blue-green, cold film in gray, and film that's too warm to freeze in red.
 - With 16 colors, no word is blue, and the snow and the caps are white.
 - The ▼ over the chosen post has a contrast of at least 3 to 1 with its own background, as WCAG measures it. In true color that background is dimmed only where it has to be, and with 256 colors it's always dark.
 - A garden's number, from 1 to 999,999, fixes its twigs, posts and breeze. The snow is different for each bubble.

@@ -21,7 +21,7 @@ pub fn Panel.style(self, color: Tint) -> Style {
     color: tint.to_terminal(
       if tint.has_paint(@palette) { color } else { tint.without_blue(color) }
     ),
-    background: tint.to_background(tint.night, @palette),
+    background: tint.to_paint(tint.night, @palette),
   }
 }
 

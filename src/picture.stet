@@ -129,13 +129,16 @@ fn Picture.character(self, column: Size, row: Size) -> (Char, Style) {
   ink = @ink[row * @columns + column]
   var behind = upper.mix(lower, 0.5)
   if ink.mark is :beacon(_) { behind = tint.dimmed_behind(ink.tint, behind, @palette) }
-  background = tint.to_background(behind, @palette)
+  background = tint.to_paint(behind, @palette)
   style = Style { color: tint.to_terminal(ink.tint), background }
   match ink.mark {
     :glyph(glyph) | :beacon(glyph) => (glyph, Style { ..style, bold: true })
     :dots(bits) => (Char.of(0x2800 + u32(bits)) else panic("braille has every pattern"), style)
     // A space is much cheaper to send than a block with two colors.
     :blank if not @has_paint() or (upper - lower).length() < 7.0 => (' ', Style { background })
-    :blank => ('▀', Style { color: tint.to_terminal(upper), background: tint.to_terminal(lower) })
+    :blank => (
+      '▀',
+      Style { color: tint.to_paint(upper, @palette), background: tint.to_paint(lower, @palette) },
+    )
   }
 }

@@ -21,13 +21,19 @@ pub fn draw(edit picture: Picture, bubble: Bubble, seconds: F64) {
 
 fn paint_skin(edit picture: Picture, bubble: Bubble, axes: Point, seconds: F64) {
   reach = axes.scale(1.3)
-  dot_size = picture.dot_size
+  (dot_size, palette) = (picture.dot_size, picture.palette)
   picture.shade(bubble.position - reach, bubble.position + reach, (point, behind) => {
     offset = (point - bubble.position).over(axes)
     cover = coverage((1.0 - offset.length()) * radius, dot_size)
     if cover == 0.0 { return behind }
     cell = bubble.shell.cells[bubble.site_at(offset.scale(radius))]
-    behind.mix(skin(cell, offset, behind, seconds), cover)
+    color = if palette is :ansi256 {
+      flat_skin(cell, offset)
+    } else {
+      skin(cell, offset, behind, seconds)
+    }
+
+    behind.mix(color, cover)
   })
 }
 
@@ -45,6 +51,16 @@ fn skin(cell: Cell, offset: Point, behind: Tint, seconds: F64) -> Tint {
   }
 
   body.mix(tint.white, glint * 0.45)
+}
+
+// With 256 colors, faint tints come out as gray or as blotches. So ice is a solid blue, cold film
+// is gray and warm film is red, each dark enough for the ferns and the rim to show on.
+fn flat_skin(cell: Cell, offset: Point) -> Tint {
+  match cell {
+    :ice(_) => tint.hex(0x005f87)
+    :film(0) => tint.hex(0x262626).mix(tint.hex(0x4e4e4e), offset.length().powi(4))
+    :film(warmth) => tint.hex(0x5f0000).mix(tint.hex(0xaf0000), F64(warmth) / F64(shell.max_warmth))
+  }
 }
 
 // The bands of color that swirl on a soap film.

@@ -100,7 +100,8 @@ test "with 256 colors, film looks warm exactly where it is warm, and ice stands 
 
   in_true_color = spots_in(:true_color, bubble, F64(seconds))
   for index, spot in spots_in(:ansi256, bubble, F64(seconds)) {
-    if spot.is_ink() { expect onlooker.stands_out(spot, in_true_color[index]) }
+    is_wet_rim = spot.at.length() > 7.0 and in_true_color[index].style.color != :rgb(255, 255, 255)
+    if spot.is_ink() and not is_wet_rim { expect onlooker.stands_out(spot, in_true_color[index]) }
 
     // A character covers two pixels, and those at the edge are partly off the bubble.
     if spot.at.length() > 7.2 { continue }

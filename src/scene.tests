@@ -146,28 +146,43 @@ test "the marker has a contrast of 3 to 1, even on the bubble's edge" (
 
 type CameraX = Int where 0 <= it <= 400
 
-fn spots_in(palette: ColorSupport, scene: Flight, rows: Size, camera_x: CameraX) -> List<Spot> {
-  var picture = new_picture(rows * 9 / 4, rows, F64(camera_x), palette)
-  draw_garden(edit picture, scene, 0.0)
-  draw_flight(edit picture, scene)
-  onlooker.spots(picture, rows * 9 / 4, palette)
+// One picture as it's shown with 256 colors, and then in true color.
+fn in_both_palettes(rows: Size, camera_x: CameraX, draw: fn(edit Picture)) -> List<List<Spot>> {
+  [ColorSupport.ansi256, ColorSupport.true_color].map(palette => {
+    var picture = new_picture(rows * 9 / 4, rows, F64(camera_x), palette)
+    draw(edit picture)
+    onlooker.spots(picture, rows * 9 / 4, palette)
+  })
 }
 
-test "with 256 colors, what's blue in the garden stays blue, and twigs and snow stand out" (
+test "with 256 colors, the sky and hills are blue wherever they are in true color" (
+  rows: Rows,
+  camera_x: CameraX,
+) {
+  set_time_limit(120s)
+  both = in_both_palettes(rows, camera_x, (edit picture) => paint_backdrop(edit picture))
+  for index, spot in both[1] {
+    (red, green, blue) = onlooker.levels(spot.style.background)
+    if blue > max(red, green) + 25 { expect onlooker.is_blue(both[0][index].style.background) }
+  }
+}
+
+test "with 256 colors, twigs and snow stand out" (
   number: garden.Number,
   rows: Rows,
   camera_x: CameraX,
 ) {
   set_time_limit(120s)
   scene = Flight.new(Garden.new(number), :near, number)
-  in_256 = spots_in(:ansi256, scene, rows, camera_x)
-  for index, spot in spots_in(:true_color, scene, rows, camera_x) {
-    if spot.char == '*' or spot.is_ink() { expect onlooker.stands_out(in_256[index], spot) }
+  both = in_both_palettes(rows, camera_x, (edit picture) => {
+    draw_garden(edit picture, scene, 0.0)
+    draw_flight(edit picture, scene)
+  })
 
-    // The marker has a dark background of its own.
-    (red, green, blue) = onlooker.levels(spot.style.background)
-    if blue > max(red, green) + 25 and spot.char != '▼' {
-      expect onlooker.is_blue(in_256[index].style.background)
-    }
+  for index, spot in both[1] {
+    if spot.char != '*' and not spot.is_ink() { continue }
+
+    // Against the sun itself, they can't be made out in true color either.
+    if onlooker.contrast(spot.style) >= 1.5 { expect onlooker.stands_out(both[0][index], spot) }
   }
 }

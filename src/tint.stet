@@ -48,9 +48,22 @@ pub fn without_blue(tint: Tint) -> Tint {
   vec3(gray, gray, gray)
 }
 
-// Ink is pale, so it can't be left on the terminal's own background, which may be white.
-pub fn to_background(tint: Tint, palette: ColorSupport) -> tui.Color {
-  if has_paint(palette) { to_terminal(tint) } else { :black }
+pub fn to_paint(tint: Tint, palette: ColorSupport) -> tui.Color {
+  // Ink is pale, so it can't be left on the terminal's own background, which may be white.
+  if not has_paint(palette) { return :black }
+  to_terminal(if palette is :ansi256 { kept_blue(tint) } else { tint })
+}
+
+// The 256 colors have many grays and few dull blues or purples, so the nearest to one of those is
+// mostly a gray. This picks from the few, and errs on the dark side to let the ink stand out.
+fn kept_blue(tint: Tint) -> Tint {
+  (red, green, blue) = (tint.x, tint.y, tint.z)
+  is_bluish = blue >= max(red - 25.0, green + 16.0) and red >= green - 16.0
+  is_dull = red < 155.0 and green < 115.0 and blue < green + 64.0
+  is_nearly_black = blue < 48.0
+  if not is_bluish or not is_dull or is_nearly_black { return tint }
+  if red >= 125.0 { return hex(0x875f87) }
+  hex(if green < 48.0 { 0x00005f } else if green < 80.0 { 0x000087 } else { 0x5f5f87 })
 }
 
 // How much light a terminal's true color gives, as WCAG measures it.
