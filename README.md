@@ -34,7 +34,7 @@ These hold for every step of any flight. Each says where its proof stops.
 - **Cracks.** Only ice can be cracked, only a gust cracks it, and it stays cracked until it melts. A breath shatters the shell exactly when it leaves 75 or more cells cracked.
 - **Survival.** A contact holds exactly when every touching cell is ice, and moves at no more than 50 mm/s, or 30 if it's cracked. A bubble that comes down on a cap lands if that contact holds, and bursts if it doesn't. It flies on only if its contact with every twig and post holds, and it bursts on one only if that contact doesn't. Finding a twig's or a post's nearest point, the cells that face it and their speeds is only tested.
 - **Medallions.** Each landing wins one, with the cells that the bubble landed with, and nothing else wins one. While the game runs, it holds on to a medallion until it has written its picture, or has found that very picture in the file that a failed save left. It writes only medallions' pictures, and only by a call that refuses to replace a file. What the picture shows, and when it's saved, are only tested.
-- **Your disk.** The game changes the disk only to save a medallion that's been won, and never removes a file. Looking at the folder for the warning changes nothing.
+- **Your disk.** The game changes the disk only to save a medallion that's been won, and has no way to remove one. Looking at the folder for the warning changes nothing.
 - **A clear way.** In every garden, the nearest point of each twig is at least 13.5 cm from each point of a way. That the way leads to the posts is only tested.
 
 ## What's only tested
@@ -46,7 +46,7 @@ These hold for every step of any flight. Each says where its proof stops.
 - That every post can be landed on. A test pilot does it at five keys a second, in nine fixed gardens and in generated ones.
 - That the arc is a green line exactly when a landing would hold, and otherwise red crosses, and that you, the ice, the snow, the twigs and the posts are drawn where they are.
 - That the chosen post, the bubble and you stay in sight on a terminal of any shape, except past the garden's top and ends, and that each screen can be seen on a light terminal or a dark one.
-- That with 256 colors the sky is blue and warm film is red, and ice, twigs and snow stand out about as well as in true color. That with 16 no word is blue, and snow and caps are white. That the ▼ over your post has a contrast of 3 to 1 wherever the game chooses the exact colors.
+- That with 256 colors the sky is blue and warm film is red, and ice, twigs and snow stand out about as well as in true color. That with 16 no word is blue, and snow and caps are white. That the ▼ over your post has a contrast of at least 3 to 1, in true color and with 256.
 - That no twig can reach a bubble on a cap. A landing counts on that, and is judged by the cap alone.
 - The flight itself, the keys and the rest of the screen.
 
