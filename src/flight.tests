@@ -19,14 +19,14 @@ fn above_cap(is_frozen: Bool) -> Flight {
   flight
 }
 
-// The same, but coming down at this many millimeters a second.
+// Like `above_cap`, but coming down at this many millimeters a second.
 pub fn sinking(is_frozen: Bool, speed: Size) -> Flight {
   var flight = above_cap(is_frozen)
   flight.bubble.velocity = down.scale(F64(speed) / 10.0)
   flight
 }
 
-// The same, but this many centimeters to the right.
+// Like `above_cap`, but this many centimeters to the right.
 pub fn beside_cap(is_frozen: Bool, across: F64) -> Flight {
   var flight = above_cap(is_frozen)
   flight.bubble.position.x += across
