@@ -14,6 +14,9 @@ None.
 8. I'm warned before I fly exactly when the folder can't take a medallion. It can if I may list it and add files to it. One that's missing can if the nearest thing above it that exists is a folder that I may add to.
 9. Only a landing leaves anything on my disk, and no earlier medallion is ever changed or removed.
 10. I can tell from the arc alone whether a landing would hold, with or without color.
+11. Each medallion is in the cabinet exactly once, with the frost, metal and caption that I won it with.
+12. A best always belongs to a medallion in my cabinet, won on that post of that garden, and none that counts beats it.
+13. Looking at my medallions changes nothing on my disk, and wins nothing.
 
 ## Other rules
 - The bubble is a disc seen from the side. Snowflakes can settle anywhere on its face, but only its rim touches things.
@@ -34,3 +37,11 @@ None.
 - The warning goes just under the choice of post, with the reason and then the folder. It pushes the instructions down, and off the screen if need be.
 - A link counts as what it leads to, and a broken one isn't a folder. A path such as a/../b gets the warning while there's no a, since a save would fail.
 - A medallion is saved as medallion-NNN.svg, under the first free number. A save that fails is tried again every two seconds and at the end, and keeps the file if the failed try had already made it. If it still fails, the program says so and exits with 1.
+- Only a name that a save could give is a medallion's: medallion-007.svg and medallion-1000.svg are, and medallion-7.svg, medallion-0007.svg and medallion-000.svg aren't. Other names are neither opened nor counted.
+- Each such file is a medallion of its own, even if it's a copy of another. But a file that a failed save left isn't shown beside its medallion, which stays "Not saved yet" until a try succeeds.
+- A medallion that's saved while the cabinet is open moves to its number's place, and the cabinet stays on the one that it was showing. If the folder couldn't be listed, each try at a save made while it's open reads the folder again.
+- If a landing's file has been removed, the cabinet opens on the last medallion.
+- A pewter medallion's post is the one that it landed on.
+- A landing is compared with the bests as they were just before it, and its words don't change afterward.
+- The best goes under the warning, so a folder's long name can push it off the screen too.
+- "Drift" says "still" while the bubble has no motion at all, as at the launch.
