@@ -33,6 +33,14 @@ pub fn beside_cap(is_frozen: Bool, across: F64) -> Flight {
   flight
 }
 
+// A wet bubble whose center is this far above the near post's cap.
+pub fn over_cap(height: F64, velocity: Point = vec2(0.0, 0.0), spin: F64 = 0.0) -> Flight {
+  var flight = new_flight()
+  position = flight.garden.post(:near).cap() + vec2(0.0, height)
+  flight.bubble = Bubble { position, velocity, spin }
+  flight
+}
+
 test "frost begins at once, even if the player puffs straight away" (weather: Int) {
   var flight = new_flight(weather)
   flight.blow(:puff)

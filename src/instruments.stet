@@ -2,7 +2,7 @@
 import ./bubble { radius }
 import ./contact { Touch }
 import ./flight { Flight, down, full_breath }
-import ./lattice { heading }
+import ./lattice { Point, heading }
 import ./panel { Panel }
 import ./picture { Picture }
 import ./portrait
@@ -21,6 +21,7 @@ pub fn show(edit side: Panel, flight: Flight) {
   gauge(edit side, "Breath", bar(breath, side.frame.columns - 10), tint.amber)
   underside(edit side, touches)
   speed(edit side, touches)
+  gauge(edit side, "Drift", drift(flight.bubble.velocity), tint.frost)
   gauge(edit side, "Spin", spin(flight), tint.frost)
   frost(edit side, flight)
   gauge(edit side, "Post", way_to_post(flight), tint.frost)
@@ -81,6 +82,16 @@ fn speed(edit side: Panel, touches: [Touch]) {
   }
 
   gauge(edit side, "Speed", "{worst.speed}/{worst.limit()} mm/s {word}", color)
+}
+
+// These go counterclockwise, 45 degrees apart.
+const arrows = ["→", "↗", "↑", "↖", "←", "↙", "↓", "↘"]
+
+fn drift(velocity: Point) -> Str {
+  if velocity.length() == 0.0 { return "still" }
+  degrees = velocity.y.atan2(velocity.x).to_degrees()
+  eighths = (degrees / 45.0).round().to_int() else panic("a velocity is finite")
+  arrows[eighths.floor_mod(8)]
 }
 
 fn spin(flight: Flight) -> Text {

@@ -1,4 +1,5 @@
 import colors { ColorSupport }
+import vectors { vec2 }
 import extra/tui { Frame }
 import ./fern { Sprig }
 import ./flight
@@ -144,4 +145,32 @@ test "the gauges say which way the next breath will spin it, and point back to a
   expect text_of(flight).contains("next ↺")
   pilot.fly(edit flight, :middle)
   expect text_of(flight).contains("Post    ← 1")
+}
+
+test "the drift is the bubble's own motion, however it spins" {
+  (right, arrow) = each((F64(3), "↘"), (F64(1), "↓"))
+  drifting = flight.over_cap(20.3, vec2(right, -4.0), spin: each(0.0, 90.0, -90.0))
+  expect text_of(drifting).contains("Drift   {arrow}")
+}
+
+test "no other arrow is nearer to the motion than the drift's" (right: i8, up: i8) {
+  velocity = vec2(F64(right), F64(up))
+  if right == 0 and up == 0 { return }
+  ways: List<(Str, F64, F64)> = [
+    ("←", -1.0, 0.0),
+    ("→", 1.0, 0.0),
+    ("↑", 0.0, 1.0),
+    ("↓", 0.0, -1.0),
+    ("↖", -1.0, 1.0),
+    ("↗", 1.0, 1.0),
+    ("↙", -1.0, -1.0),
+    ("↘", 1.0, -1.0),
+  ]
+
+  nearest = ways.max_by(((_, x, y)) => vec2(x, y).normalize_or_zero().dot(velocity))
+  expect drift(velocity) == nearest?.0
+}
+
+test "a bubble with no motion has no arrow" {
+  expect text_of(flight.over_cap(20.3)).contains("Drift   still")
 }
