@@ -108,7 +108,12 @@ fn frost(edit side: Panel, flight: Flight) {
 }
 
 fn way_to_post(flight: Flight) -> Text {
-  if flight.garden.post(flight.goal).is_under(flight.bubble.position) { return "right below" }
+  post = flight.garden.post(flight.goal)
+  if post.is_under(flight.bubble.position) {
+    gap = flight.bubble.position.y - radius - post.top
+    return "right below, {gap.round().to_int() else panic("a height is finite")} cm"
+  }
+
   ahead = flight.goal.x - flight.bubble.position.x
   "{if ahead > 0.0 { "→" } else { "←" }} {ahead.abs().to_fixed(0)} cm"
 }

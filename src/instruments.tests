@@ -174,3 +174,15 @@ test "no other arrow is nearer to the motion than the drift's" (right: i8, up: i
 test "a bubble with no motion has no arrow" {
   expect text_of(flight.over_cap(20.3)).contains("Drift   still")
 }
+
+test "over the post, the gap under the bubble is given to the nearest centimeter" {
+  (height, gap) = each((F64(20.3), 12), (F64(20.6), 13), (F64(8.4), 0), (F64(7.8), 0))
+  expect text_of(flight.over_cap(height)).contains("Post    right below, {gap} cm")
+}
+
+test "at 80 by 24, all seven gauges and the arc are in sight" {
+  text = text_of(flight.over_cap(20.3, vec2(3.0, -4.0)))
+  expect text.lines()[14].contains("×")
+  expect text.lines()[15..22].map(line => line.words().first() else "")
+    == ["Breath", "Bottom", "Speed", "Drift", "Spin", "Frost", "Post"]
+}
