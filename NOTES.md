@@ -45,3 +45,4 @@ None.
 - A landing is compared with the bests as they were just before it, and its words don't change afterward.
 - The best goes under the warning, so a folder's long name can push it off the screen too.
 - "Drift" says "still" while the bubble has no motion at all, as at the launch.
+- In flight, a bubble that's drawn 10 to 15 rows high, as in the close-up at 80 by 24, shows only the fronds that have room, longest stems first. A medallion's ferns aren't thinned.

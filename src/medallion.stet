@@ -83,7 +83,7 @@ pub fn Medallion.draw(self, edit picture: Picture, seconds: F64) {
       )
   })
 
-  portrait.ink_ferns(edit picture, @bubble, vec2(radius, radius))
+  portrait.ink_ferns(edit picture, @bubble, vec2(radius, radius), lattice.shell_sites)
   if picture.has_paint() { return }
   for degrees in 0..360 {
     picture.dot(

@@ -2,6 +2,7 @@
 import vectors { vec2 }
 import ./bubble { Bubble, radius }
 import ./fern { Form }
+import ./fronds
 import ./lattice { Point, Site, heading }
 import ./picture { Picture, coverage }
 import ./shell { Cell, Ice }
@@ -16,7 +17,20 @@ pub fn draw(edit picture: Picture, bubble: Bubble, seconds: F64) {
   paint_skin(edit picture, bubble, axes, seconds)
   picture.erase(bubble.position, radius)
   ink_rim(edit picture, bubble, axes, seconds)
-  ink_ferns(edit picture, bubble, axes)
+  ink_ferns(edit picture, bubble, axes, legible_sites(bubble, radius / picture.dot_size))
+}
+
+// A bubble whose radius is fewer dots than the first of these shows no branches, and one that has
+// the second has room for them all.
+const dots_for_branches: F64 = 19.0
+const dots_for_every_vein: F64 = 32.0
+
+// Between those sizes, fronds keep this many dots apart.
+const dots_between_fronds: F64 = 4.0
+
+fn legible_sites(bubble: Bubble, dots: F64) -> List<Site> {
+  if not (dots_for_branches <= dots < dots_for_every_vein) { return lattice.shell_sites }
+  fronds.thin(bubble.shell, dots_between_fronds / dots)
 }
 
 fn paint_skin(edit picture: Picture, bubble: Bubble, axes: Point, seconds: F64) {
@@ -84,18 +98,28 @@ fn ink_rim(edit picture: Picture, bubble: Bubble, axes: Point, seconds: F64) {
   }
 }
 
-// `axes` has the shell's half width and half height.
-pub fn ink_ferns(edit picture: Picture, bubble: Bubble, axes: Point) {
+// `axes` has the shell's half width and half height. Only `sites` get veins, but every crack shows.
+pub fn ink_ferns(edit picture: Picture, bubble: Bubble, axes: Point, sites: [Site]) {
   // On a small bubble, branches would run together. Stems go over them, in a brighter ink.
-  if radius / picture.dot_size >= 19.0 { ink_veins(edit picture, bubble, axes, :branch, 0.84) }
-  ink_veins(edit picture, bubble, axes, :stem, 0.98)
+  if radius / picture.dot_size >= dots_for_branches {
+    ink_veins(edit picture, bubble, axes, sites, :branch, 0.84)
+  }
+
+  ink_veins(edit picture, bubble, axes, sites, :stem, 0.98)
   for site in lattice.shell_sites {
     if bubble.shell.cells[site].is_cracked() { picture.dot(place(bubble, axes, site), tint.amber) }
   }
 }
 
-fn ink_veins(edit picture: Picture, bubble: Bubble, axes: Point, form: Form, lightness: F64) {
-  for site in lattice.shell_sites {
+fn ink_veins(
+  edit picture: Picture,
+  bubble: Bubble,
+  axes: Point,
+  sites: [Site],
+  form: Form,
+  lightness: F64,
+) {
+  for site in sites {
     :ice(ice) = bubble.shell.cells[site] else continue
     if ice.sprig.form != form { continue }
     from = place(bubble, axes, ice.sprig.parent_of(site))

@@ -2,6 +2,7 @@ import colors { ColorSupport }
 import random
 import extra/tui { Frame }
 import ./onlooker { Spot }
+import ./pilot
 
 // Counts the characters of ink in the top and bottom halves of a close picture.
 fn ink_by_half(bubble: Bubble) -> (Size, Size) {
@@ -112,4 +113,17 @@ test "with 256 colors, film looks warm exactly where it is warm, and ice stands 
     if cells.all(cell => cell is :film(1..=40)) { expect looks_warm }
     if cells.all(cell => cell is not :film(1..=40)) { expect not looks_warm }
   }
+}
+
+// The share of the dots inside the rim that are inked, in the close-up at 80 by 24.
+fn ink_share(bubble: Bubble) -> F64 {
+  face = spots_in(:no_color, bubble, 0.0).filter(spot => (spot.at - bubble.position).length() < 7.0)
+  dots = face.filter(spot => spot.is_ink()).sum(spot => u8(Int(spot.char) - 0x2800).count_ones())
+  F64(dots) / F64(8 * face.size)
+}
+
+// Unthinned, these ferns ink about two fifths of it.
+test "past half frost, the close-up's ferns are there, and leave most of the face clear" {
+  bubble = (pilot.land(each(1, 2, 3), each(:near, :middle)) else panic("the pilot lands")).bubble
+  expect bubble.shell.stiffness() > 0.5 and 0.1 < ink_share(bubble) < 0.23
 }
