@@ -54,10 +54,36 @@ pub fn Medallion.crystal_count(self) -> Size {
   Set.of(@bubble.shell.cells.filter_map(cell => cell.crystal())).size
 }
 
-pub fn Medallion.caption(self) -> Text {
-  frost = (@bubble.shell.stiffness() * 100.0).to_fixed(0)
-  "{@crystal_count().with_noun("crystal", "crystals")}, {frost}% frost, {@time.seconds()} s"
+pub type Percent = Int where 0 <= it <= 100
+
+// All that's said of a medallion in words, in the whole numbers of its caption.
+pub data Label {
+  metal: Metal,
+  garden: garden.Number,
+  post: Goal,
+  crystals: Size,
+  frost: Percent,
+  seconds: Size,
 }
+
+pub fn Medallion.label(self) -> Label {
+  frost = (@bubble.shell.stiffness() * 100.0).round().to_int(0, 100)
+    else panic("stiffness is from 0 to 1")
+  Label {
+    metal: @metal,
+    garden: @garden,
+    post: @post,
+    crystals: @crystal_count(),
+    frost,
+    seconds: @time.seconds(),
+  }
+}
+
+pub fn Label.caption(self) -> Text {
+  "{@crystals.with_noun("crystal", "crystals")}, {@frost}% frost, {@seconds} s"
+}
+
+pub fn Medallion.caption(self) -> Text { @label().caption() }
 
 pub const bare_enamel = hex(0x131a3a)
 
