@@ -1,4 +1,5 @@
-// A medallion as an SVG picture.
+// A medallion as an SVG picture. The file is all that the game remembers of it, so reading.stet has
+// to understand whatever this writes, or has ever written.
 import markup
 import ./lattice { Point, Site }
 import ./medallion { Medallion }
@@ -6,7 +7,7 @@ import ./shell { Ice }
 import ./tint { Tint }
 
 // The enamel's radius, in a picture that's 1000 across.
-const face_radius: F64 = 400.0
+pub const face_radius: F64 = 400.0
 
 pub fn svg(won: Medallion) -> Text {
   metal = tint.hex(won.metal.color)
