@@ -1,4 +1,5 @@
 // The prize for a landing: the bubble's frost, set in enamel, with a color for each crystal.
+import colors { ColorSupport }
 import vectors { vec2 }
 import ./bubble { Bubble, radius }
 import ./contact
@@ -96,30 +97,51 @@ pub fn enamel(cell: Cell) -> Tint {
 
 pub const outer_radius = 1.2 * radius
 
+// Where there's no paint, the rim is just a line along its middle.
+const rim_line_radius = 1.1 * radius
+
+// How wide a medallion is drawn, in the bubble's units.
+pub fn diameter(palette: ColorSupport) -> F64 {
+  2.0 * if tint.has_paint(palette) { outer_radius } else { rim_line_radius }
+}
+
 // Draws it around the bubble's position. `seconds` moves the light on its rim.
 pub fn Medallion.draw(self, edit picture: Picture, seconds: F64) {
+  @metal.paint_disc(
+    edit picture,
+    @bubble.position,
+    seconds,
+    offset => enamel(@bubble.shell.cells[@bubble.site_at(offset)]),
+  )
+  portrait.ink_ferns(edit picture, @bubble, vec2(radius, radius), lattice.shell_sites)
+  @metal.ink_rim(edit picture, @bubble.position)
+}
+
+// Paints a rim of this metal, and inside it the enamel for each offset from the center.
+pub fn Metal.paint_disc(
+  self,
+  edit picture: Picture,
+  center: Point,
+  seconds: F64,
+  enamel_at: fn(Point) -> Tint,
+) {
   dot_size = picture.dot_size
   picture.shade(picture.low, picture.high, (point, behind) => {
-    offset = point - @bubble.position
+    offset = point - center
     behind
       .mix(@rim_tint(offset, seconds), coverage(outer_radius - offset.length(), dot_size))
-      .mix(
-        enamel(@bubble.shell.cells[@bubble.site_at(offset)]),
-        coverage(radius - offset.length(), dot_size),
-      )
+      .mix(enamel_at(offset), coverage(radius - offset.length(), dot_size))
   })
+}
 
-  portrait.ink_ferns(edit picture, @bubble, vec2(radius, radius), lattice.shell_sites)
+pub fn Metal.ink_rim(self, edit picture: Picture, center: Point) {
   if picture.has_paint() { return }
   for degrees in 0..360 {
-    picture.dot(
-      @bubble.position + lattice.heading(F64(degrees)).scale(1.1 * radius),
-      hex(@metal.color),
-    )
+    picture.dot(center + lattice.heading(F64(degrees)).scale(rim_line_radius), hex(@color))
   }
 }
 
-fn Medallion.rim_tint(self, offset: Point, seconds: F64) -> Tint {
+fn Metal.rim_tint(self, offset: Point, seconds: F64) -> Tint {
   shine = (2.0 * offset.y.atan2(offset.x) + seconds).sin()
-  hex(@metal.color).scale(0.8 + 0.2 * shine).mix(tint.white, 0.5 * max(shine, 0.0).powi(6))
+  hex(@color).scale(0.8 + 0.2 * shine).mix(tint.white, 0.5 * max(shine, 0.0).powi(6))
 }

@@ -71,18 +71,20 @@ pub fn land(number: garden.Number, goal: Goal, bubbles: Size = 3) -> Flight? {
   none
 }
 
-// Returns a flight that has landed with cracks, from a gust on the way.
-pub fn land_cracked() -> Flight {
+// Returns a flight that has landed with at least this many cracks, from gusts on the way.
+pub fn land_cracked(cracks: Size = 1) -> Flight {
   for weather in 1..=10 {
     var flight = Flight.new(Garden.new(2), :near, weather)
-    while flight.outcome is :flying and flight.bubble.shell.crack_count() == 0 {
+    while flight.outcome is :flying and flight.bubble.shell.crack_count() < cracks {
       is_frosty = flight.bubble.shell.stiffness() > 0.5
       make(if is_frosty { :blow(:gust) } else { next_move(flight, :near) }, edit flight)
       for _ in 0..ticks_per_move { flight.advance() }
     }
 
     fly(edit flight, :near)
-    if flight.outcome is :landed(_) and flight.bubble.shell.crack_count() > 0 { return flight }
+    if flight.outcome is :landed(_) and flight.bubble.shell.crack_count() >= cracks {
+      return flight
+    }
   }
 
   panic("the pilot survives a gust")

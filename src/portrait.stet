@@ -22,7 +22,7 @@ pub fn draw(edit picture: Picture, bubble: Bubble, seconds: F64) {
 
 // A bubble whose radius is fewer dots than the first of these shows no branches, and one that has
 // the second has room for them all.
-const dots_for_branches: F64 = 19.0
+pub const dots_for_branches: F64 = 19.0
 const dots_for_every_vein: F64 = 32.0
 
 // Between those sizes, fronds keep this many dots apart.
