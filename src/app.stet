@@ -19,9 +19,9 @@ pub type App {
   // Medallions wait here, oldest first, until they're safely on the disk.
   pub readonly unsaved: List<Medallion> = [],
   pub readonly saved_paths: List<Text> = [],
-  // Why the last save failed, and the name that it tried, if it got that far.
+  // Why the last save failed, and the number that it tried, if it got that far.
   pub save_problem: Text? = none,
-  pub tried_name: Text? = none,
+  pub tried_number: Size? = none,
   // This is only kept up to date while the player chooses.
   pub warning: Warning? = none,
   rng: Rng,
@@ -93,7 +93,7 @@ pub fn App.mark_saved(edit self, path: Str) {
   @unsaved.remove(0)
   @saved_paths.push(path)
   @save_problem = none
-  @tried_name = none
+  @tried_number = none
 }
 
 // In flight, the camera looks a little way ahead, toward the chosen post.

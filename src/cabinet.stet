@@ -5,11 +5,15 @@ import unix { Access, FileInfo }
 import ./engraving
 import ./medallion { Medallion }
 
-// Saves under the first free number, and returns the file's path.
+pub fn name_of(number: Size) -> Text { "medallion-{number.zero_pad(3)}.svg" }
+
+pub fn path_of(folder: Path, number: Size) -> Path { "{folder}/{name_of(number)}" }
+
+// Saves under the first free number, and returns it.
 //
-// A save can fail after its file is in place. So `tried_name` is the last name that was tried for
+// A save can fail after its file is in place. So `tried_number` is the last that was tried for
 // this medallion, which the caller keeps until the next try.
-pub fn save(folder: Path, won: Medallion, edit tried_name: Text?) -> Path {
+pub fn save(folder: Path, won: Medallion, edit tried_number: Size?) -> Size {
   // **No medallion is replaced.** `save_new` fails if anything has its name.
   claim never uses files except [files.read, io.make_folders, io.save_new, io.sync_parent]
   claim if succeeds {
@@ -29,11 +33,11 @@ pub fn save(folder: Path, won: Medallion, edit tried_name: Text?) -> Path {
   }
 
   picture = engraving.svg(won)
-  if tried_name is some(name) {
-    path: Path = "{folder}/{name}"
+  if tried_number is some(tried) {
+    path = path_of(folder, tried)
     if has_contents(path, picture) {
       io.sync_parent(path)
-      return path
+      return tried
     }
   }
 
@@ -42,14 +46,15 @@ pub fn save(folder: Path, won: Medallion, edit tried_name: Text?) -> Path {
   var number = 0
   loop {
     number += 1
-    name = "medallion-{number.zero_pad(3)}.svg"
-    if taken.has(name) { continue }
+    if taken.has(name_of(number)) { continue }
 
     // Another game may have taken the name since the folder was listed.
-    path: Path = "{folder}/{name}"
-    tried_name = name
-    io.save_new(path, picture) catch io.Error { reason: :exists, .. } { continue }
-    return path
+    tried_number = number
+    io.save_new(path_of(folder, number), picture) catch io.Error { reason: :exists, .. } {
+      continue
+    }
+
+    return number
   }
 }
 

@@ -56,12 +56,12 @@ fn save_medallions(edit app: App, folder: Path) {
   claim app.unsaved.is_empty() or app.save_problem is not none
 
   while app.unsaved.first() is some(won) {
-    path = cabinet.save(folder, won, edit app.tried_name) catch e {
+    number = cabinet.save(folder, won, edit app.tried_number) catch e {
       app.save_problem = "{e}"
       return
     }
 
-    app.mark_saved("{path.display()}")
+    app.mark_saved(cabinet.path_of(folder, number).display())
   }
 }
 

@@ -225,7 +225,7 @@ test "a retry doesn't take another game's medallion for its own" {
   picture = engraving.svg(app.unsaved[0])
   Fs.free_bytes = 0
   save_medallions(edit app, "medallions")
-  expect app.tried_name == "medallion-001.svg"
+  expect app.tried_number == 1
   Fs.free_bytes = 1_000_000
   io.save("medallions/medallion-001.svg", "theirs")
   save_medallions(edit app, "medallions")
@@ -235,8 +235,8 @@ test "a retry doesn't take another game's medallion for its own" {
 test "games that save at the same time each get a file of their own" {
   won = any_medallion()
   _ = tasks.map([1, 2, 3], _ => {
-    var tried_name: Text? = none
-    cabinet.save("medallions", won, edit tried_name)
+    var tried_number: Size? = none
+    cabinet.save("medallions", won, edit tried_number)
   })
 
   expect io.list_names("medallions").size == 3
@@ -332,8 +332,8 @@ fn any_medallion() -> Medallion {
 }
 
 fn can_save_in(folder: Path) -> Bool {
-  var tried_name: Text? = none
-  _ = cabinet.save(folder, any_medallion(), edit tried_name) catch _ { return false }
+  var tried_number: Size? = none
+  _ = cabinet.save(folder, any_medallion(), edit tried_number) catch _ { return false }
   true
 }
 
