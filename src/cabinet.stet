@@ -1,13 +1,51 @@
 // The folder of saved medallions.
+import file_details
 import io
 import system { FsError }
 import unix { Access, FileInfo }
 import ./engraving
+import ./exhibit { Exhibit }
 import ./medallion { Medallion }
+import ./reading
+import ./shelf { Filed, Shelf }
 
 pub fn name_of(number: Size) -> Text { "medallion-{number.zero_pad(3)}.svg" }
 
-pub fn path_of(folder: Path, number: Size) -> Path { "{folder}/{name_of(number)}" }
+// Returns none for a name that no save would give.
+fn number_in(name: Str) -> Size? {
+  claim if result is some(number) { number >= 1 and name_of(number) == name }
+
+  number = try Size.of(try name.trim_prefix("medallion-").trim_suffix(".svg").to_int())
+  if number >= 1 and name_of(number) == name { number } else { none }
+}
+
+pub fn read_shelf(folder: Path) -> Shelf {
+  // **It only reads.**
+  claim never uses files except [files.read]
+
+  names = io.list_names(folder) catch e {
+    return Shelf.new(if e.reason is :missing { none } else { e.reason })
+  }
+
+  var shelf = Shelf.new()
+  for number in names.filter_map(name => number_in(name)) {
+    match read_exhibit("{folder}/{name_of(number)}") {
+      some(exhibit) => shelf.put(Filed { number, exhibit: Frozen.of(exhibit) })
+      none => shelf.count_unreadable(number)
+    }
+  }
+
+  shelf
+}
+
+fn read_exhibit(path: Path) -> Exhibit? {
+  reading.exhibit_in(try read_picture(path).into_text()) catch _ { none }
+}
+
+// A named pipe would keep the game waiting, and a huge file would fill its memory.
+fn read_picture(path: Path) -> List<u8> {
+  file_details.open_regular_file(path).read_all(reading.max_bytes)
+}
 
 // Saves under the first free number, and returns it.
 //
@@ -34,7 +72,7 @@ pub fn save(folder: Path, won: Medallion, edit tried_number: Size?) -> Size {
 
   picture = engraving.svg(won)
   if tried_number is some(tried) {
-    path = path_of(folder, tried)
+    path: Path = "{folder}/{name_of(tried)}"
     if has_contents(path, picture) {
       io.sync_parent(path)
       return tried
@@ -50,7 +88,7 @@ pub fn save(folder: Path, won: Medallion, edit tried_number: Size?) -> Size {
 
     // Another game may have taken the name since the folder was listed.
     tried_number = number
-    io.save_new(path_of(folder, number), picture) catch io.Error { reason: :exists, .. } {
+    io.save_new("{folder}/{name_of(number)}", picture) catch io.Error { reason: :exists, .. } {
       continue
     }
 

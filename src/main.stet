@@ -61,7 +61,8 @@ fn save_medallions(edit app: App, folder: Path) {
       return
     }
 
-    app.mark_saved(cabinet.path_of(folder, number).display())
+    path: Path = "{folder}/{cabinet.name_of(number)}"
+    app.mark_saved(path.display())
   }
 }
 

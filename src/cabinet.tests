@@ -1,0 +1,103 @@
+import system { FakeDisk }
+import unix { FileControl }
+import ./bests
+import ./medallion { Label }
+
+with Fs, Disk, FileInfo, FileControl = FakeDisk.new()
+
+// A real medallion's picture, with other words and another rim.
+pub fn picture_of(label: Label) -> Text {
+  inscription = "GARDEN {label.garden} · {label.post.name.upper_ascii()} POST"
+  reading.old_picture.lines()
+    .map(line => if line.starts_with(`<text y="-432"`) {
+      inscription.char_list().map(letter => "<text y=\"-432\">{letter}</text>").join("") + "\n"
+    } else {
+      "{line}\n"
+    })
+    .join("")
+    .replace("4 crystals, 64% frost, 21 s", label.caption())
+    .replace("#cd8548", "#{label.metal.color.hex(6)}")
+}
+
+// Saves these as 001, 002, 004 and 005.
+pub fn put_four(labels: List<Label> = bests.the_four()) {
+  io.make_folders("medallions")
+  for index, number in [1, 2, 4, 5] {
+    io.save("medallions/{name_of(number)}", picture_of(labels[index]))
+  }
+}
+
+// Adds four things that have a medallion's name but aren't one, and a medallion with another name.
+pub fn put_clutter() {
+  first = io.read("medallions/medallion-001.svg")
+  io.save("medallions/medallion-006.svg", "")
+  io.save("medallions/medallion-007.svg", first[..first.size / 2])
+  io.make_folders("medallions/medallion-008.svg")
+  file_details.make_pipe("medallions/medallion-009.svg", 0o644)
+  io.save("medallions/old.svg", first)
+}
+
+fn numbers(shelf: Shelf) -> List<Size> { shelf.files.map(file => file.number) }
+
+test number_in {
+  "medallion-001.svg"                  => 1
+  "medallion-1000.svg"                 => 1000
+  "medallion-000.svg"                  => none
+  "medallion-7.svg"                    => none
+  "medallion-0007.svg"                 => none
+  "medallion-+07.svg"                  => none
+  "medallion--07.svg"                  => none
+  "medallion-007.SVG"                  => none
+  "medallion-007.svg.tmp"              => none
+  "medallion-99999999999999999999.svg" => none
+  "007"                                => none
+}
+
+test "a missing folder is an empty one, and isn't made" {
+  shelf = read_shelf(each("medallions", "a/b/c"))
+  expect shelf.files.is_empty() and shelf.problem is none and Fs.changes_tried == 0
+}
+
+test "a folder that can't be listed has its reason" {
+  io.save("file", "mine")
+  io.make_folders("dark")
+  file_details.chmod("dark", 0o300)
+  expect read_shelf("file").problem == :not_folder and read_shelf("dark").problem == :denied
+}
+
+test "what isn't a medallion is counted and left out, and nothing is changed" {
+  put_four()
+  put_clutter()
+  changes = Fs.changes_tried
+  shelf = read_shelf("medallions")
+  expect numbers(shelf) == [1, 2, 4, 5] and shelf.unreadable == [6, 7, 8, 9]
+  expect shelf.files.map(file => file.exhibit.label) == bests.the_four()
+  expect Fs.changes_tried == changes and Fs.open_count() == 0
+}
+
+test "so is a file that's shut, huge or not text, and a link that leads nowhere" {
+  put_four()
+  file_details.chmod("medallions/medallion-002.svg", 0o200)
+  padding = " ".repeat(reading.max_bytes)
+  io.save("medallions/medallion-003.svg", reading.old_picture.replace("<svg ", "<svg {padding}"))
+  io.save("medallions/medallion-006.svg", [0xff, 0xfe])
+  file_details.make_symlink("gone.svg", "medallions/medallion-007.svg")
+  file_details.make_symlink("medallion-008.svg", "medallions/medallion-008.svg")
+  shelf = read_shelf("medallions")
+  expect numbers(shelf) == [1, 4, 5] and shelf.unreadable == [2, 3, 6, 7, 8]
+}
+
+test "medallions go by number, and not by how their names sort, and each copy counts" {
+  for number in [1000, 999, 101] {
+    Fs.write_file("prizes/{name_of(number)}", reading.old_picture)
+  }
+
+  expect numbers(read_shelf("prizes")) == [101, 999, 1000]
+}
+
+test "whichever call to the disk fails, each medallion is read or accounted for" {
+  put_four()
+  Fs.failing_calls = [each(0..30)]
+  shelf = read_shelf("medallions")
+  expect shelf.problem is not none or (numbers(shelf) + shelf.unreadable).sorted() == [1, 2, 4, 5]
+}

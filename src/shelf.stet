@@ -1,0 +1,42 @@
+// What the game knows of the folder: what it last read there, and what it has saved since.
+import system { FsError }
+import ./exhibit { Exhibit }
+
+// The App is copied for every key and tick, so the copies share each exhibit.
+pub data Filed { number: Size, exhibit: Frozen<Exhibit> }
+
+pub type Shelf {
+  pub readonly files: List<Filed> = [],
+  // The numbers of the files that have a medallion's name, but couldn't be read as one.
+  pub readonly unreadable: List<Size> = [],
+  // Why the folder couldn't be listed.
+  pub readonly problem: FsError? = none,
+}
+  // **In order of number,** so no file is there twice.
+  claim every later in 0..@files.size {
+    every earlier in 0..later { @files[earlier].number < @files[later].number }
+  }
+
+pub fn Shelf.new(problem: FsError? = none) -> Shelf { Shelf { problem } }
+
+// This takes the place of whatever had its number.
+pub fn Shelf.put(edit self, take file: Filed) {
+  claim any kept in @files { identical(kept, old file) }
+  claim every had in old @files {
+    had.number == (old file).number or any kept in @files { identical(kept, had) }
+  }
+
+  claim every kept in @files {
+    identical(kept, old file) or any had in old @files { identical(kept, had) }
+  }
+
+  @unreadable.retain(number => number != file.number)
+  at = @files.find_where(other => other.number >= file.number) else @files.size
+  if at < @files.size and @files[at].number == file.number {
+    @files[at] = file
+  } else {
+    @files.insert(at, file)
+  }
+}
+
+pub fn Shelf.count_unreadable(edit self, number: Size) { @unreadable.push(number) }
