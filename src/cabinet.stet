@@ -44,6 +44,10 @@ fn read_exhibit(path: Path) -> Exhibit? {
 
 // A named pipe would keep the game waiting, and a huge file would fill its memory.
 fn read_picture(path: Path) -> List<u8> {
+  claim if succeeds { last io.File.read_all returned found and found == result }
+
+  claim before file_details.open_regular_file(opened) { identical(opened, path) }
+
   file_details.open_regular_file(path).read_all(reading.max_bytes)
 }
 
@@ -98,9 +102,11 @@ pub fn save(folder: Path, won: Medallion, edit tried_number: Size?) -> Size {
 
 // A file that can't be read doesn't count, since a second copy is better than none.
 fn has_contents(path: Path, picture: Str) -> Bool {
-  claim if result { last io.read(path) returned found and found == picture.bytes }
+  claim if result {
+    last read_picture(path) returned found and found == picture.bytes
+  }
 
-  contents = io.read(path) catch _ { return false }
+  contents = read_picture(path) catch _ { return false }
   contents == picture.bytes
 }
 

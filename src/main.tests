@@ -232,6 +232,17 @@ test "a retry doesn't take another game's medallion for its own" {
   expect saved_names().map(name => io.read_text("medallions/{name}")) == ["theirs", picture]
 }
 
+test "a retry doesn't wait on a named pipe that has taken its name" {
+  var app = App.new(2, 5)
+  win_a_medallion(edit app)
+  Fs.free_bytes = 0
+  save_medallions(edit app, "medallions")
+  Fs.free_bytes = 1_000_000
+  file_details.make_pipe("medallions/medallion-001.svg", 0o644)
+  save_medallions(edit app, "medallions")
+  expect app.saved_paths == ["medallions/medallion-002.svg"]
+}
+
 test "games that save at the same time each get a file of their own" {
   won = any_medallion()
   _ = tasks.map([1, 2, 3], _ => {
