@@ -1,9 +1,12 @@
 // The game around the flights: choosing a post, pausing, winning medallions and trying again.
 import random { Rng }
+import ./bests { Best, Feat }
 import ./cabinet { Snag }
 import ./flight { Flight }
 import ./garden { Garden, Goal }
-import ./medallion { Medallion }
+import ./medallion { Label, Medallion }
+import ./reading
+import ./shelf { Filed, Shelf }
 
 pub type Stage = choosing | playing | paused
 
@@ -18,6 +21,9 @@ pub type App {
   pub readonly ticks: Size = 0,
   // Medallions wait here, oldest first, until they're safely on the disk.
   pub readonly unsaved: List<Medallion> = [],
+  pub readonly shelf: Shelf = Shelf.new(),
+  // What the last landing earned.
+  pub readonly feat: Feat? = none,
   pub readonly saved_paths: List<Text> = [],
   // Why the last save failed, and the number that it tried, if it got that far.
   pub save_problem: Text? = none,
@@ -78,23 +84,45 @@ pub fn App.advance(edit self) {
   was_flying = @flight.outcome is :flying
   if @stage is :playing {
     @flight.advance()
-    if was_flying and Medallion.of(@flight) is some(won) { @unsaved.push(won) }
+    if was_flying and Medallion.of(@flight) is some(won) {
+      @feat = bests.feat(won.label(), @labels())
+      @unsaved.push(won)
+    }
   }
 
   @camera_x += (@camera_target() - @camera_x) * 0.1
 }
 
 // The oldest unsaved medallion is now in this file.
-pub fn App.mark_saved(edit self, path: Str) {
+pub fn App.mark_saved(edit self, number: Size, path: Str) {
   require not @unsaved.is_empty()
 
   claim identical(@unsaved, (old @unsaved)[1..])
 
+  @shelf.put(Filed { number, exhibit: Frozen.of(reading.exhibit_of(@unsaved[0])) })
   @unsaved.remove(0)
   @saved_paths.push(path)
   @save_problem = none
   @tried_number = none
 }
+
+// Takes what has just been read from the folder, in place of all that was known of it.
+pub fn App.restock(edit self, take shelf: Shelf) {
+  @shelf = shelf
+
+  // A save that failed may have left its file, which is the medallion that's still waiting.
+  if @tried_number is some(number) and @unsaved.first() is some(won) {
+    @shelf.leave_out(number, reading.exhibit_of(won))
+  }
+}
+
+// The cabinet's medallions, in its order.
+pub fn App.labels(self) -> List<Label> {
+  @shelf.files.map(file => file.exhibit.label) + @unsaved.map(won => won.label())
+}
+
+// The bests of the chosen post.
+pub fn App.best(self) -> Best? { bests.best(@labels(), @flight.garden.number, @flight.goal) }
 
 // In flight, the camera looks a little way ahead, toward the chosen post.
 fn App.camera_target(self) -> F64 {

@@ -19,9 +19,9 @@ import ./view
 claim never uses shell.Shell.catch_flake except [flight.Flight.advance]
 claim never uses flight.Flight.advance except [App.advance]
 
-// Apart from a look at the folder, the only files that the game touches are those of the medallions
-// in the App's queue.
-claim never uses files except [cabinet.save, cabinet.find_snag]
+// Apart from looking at the folder and reading it, the only files that the game touches are those
+// of the medallions in the App's queue.
+claim never uses files except [cabinet.save, cabinet.find_snag, cabinet.read_shelf]
 claim never uses cabinet.save except [save_medallions]
 claim never uses App.mark_saved except [save_medallions]
 
@@ -44,7 +44,7 @@ const look_interval = 1s
 
 fn save_medallions(edit app: App, folder: Path) {
   // **No medallion is lost.** One leaves the queue only when it has just been saved.
-  claim before App.mark_saved(game, _) {
+  claim before App.mark_saved(game, _, _) {
     last cabinet.save(won: saved) returned _ and identical(saved, game.unsaved[0])
   }
 
@@ -62,7 +62,7 @@ fn save_medallions(edit app: App, folder: Path) {
     }
 
     path: Path = "{folder}/{cabinet.name_of(number)}"
-    app.mark_saved(path.display())
+    app.mark_saved(number, path.display())
   }
 }
 
@@ -119,6 +119,7 @@ fn main() -> u8 {
   options = cli.read<Options>("frozen-bubble") catch e { return cli.report(e) }
   folder: Path = options.medallions?.path() else "medallions"
   var app = App.new(options.garden, Random.below(Int.max_value()))
+  app.restock(cabinet.read_shelf(folder))
   look_at_folder(edit app, folder)
   exit_code = play(edit app, folder)
 

@@ -5,6 +5,7 @@ import system { FakeDisk, FakeEnv, FakeLog, FakeStdin, FakeStdout }
 import tasks
 import unix { FakeTerminal, FileControl, FileInfo }
 import extra/tui
+import ./bests
 import ./bubble
 import ./engraving
 import ./medallion { Medallion }
@@ -563,4 +564,78 @@ test "with 16 colors, the words aren't blue and the snowflakes are white" {
     flake = runs.first_where(run => run.text.contains("*")) else panic("it's snowing")
     expect (name.style.color, flake.style.color) == (:white, :numbered(15))
   })
+}
+
+// Someone at a terminal of 80 by 24. `text` is what they saw when they last looked.
+type Player { screen: tui.Pane = tui.Pane.new(80, 24, 0), text: Text = "" }
+
+fn Player.wait(edit self, time: Duration) {
+  _ = tasks.sleep(time)
+  @text = look_at(edit @screen)
+}
+
+fn Player.press(edit self, keys: Str) {
+  Stdin.after(0ms, keys)
+  @wait(150ms)
+}
+
+fn Player.expect_to_see(self, phrases: [Str]) {
+  for phrase in phrases { expect @text.contains(phrase) }
+}
+
+// Runs main, hands it to `play` at its first screen, and then quits. Returns the exit code.
+fn play_main(play: concurrent fn(edit Player)) -> u8 {
+  run_as_written()
+  main_beside(() => {
+    var player = Player {}
+    player.wait(150ms)
+    play(edit player)
+    Stdin.after(0ms, "q")
+  })
+}
+
+test "the first screen has the near post's best, just under the choice and any warning" {
+  cabinet.put_four()
+  is_shut = each(false, true)
+  if is_shut { file_details.chmod("medallions", 0o555) }
+  Env.arguments = ["--garden", "2"]
+  expect play_main((edit player) => {
+    rows = player.text.lines()
+    choice = rows.find_where(row => row.contains("[near]")) else panic("there's a choice")
+    expect rows[choice + if is_shut { 4 } else { 1 }].trim_end().ends_with(" Best: 29 s, 72% frost")
+  }) == 0
+}
+
+test "a medallion is counted once, whichever call of its save fails" {
+  set_time_limit(120s)
+  var app = App.new(2, 5), left_files = 0
+  win_a_medallion(edit app)
+  label = app.unsaved[0].label()
+  for calls in 0..40 {
+    folder: Path = "prizes{calls}"
+    var game = copy app
+    Fs.failing_calls = [calls]
+    save_medallions(edit game, folder)
+    Fs.failing_calls = []
+    if game.unsaved.size == 1 and io.exists("{folder}/medallion-001.svg") { left_files += 1 }
+    for _ in 0..2 {
+      expect game.labels() == [label]
+      game.restock(cabinet.read_shelf(folder))
+      expect game.labels() == [label]
+      save_medallions(edit game, folder)
+    }
+  }
+
+  expect left_files > 0
+}
+
+test "another game's medallion still counts, under the name that a failed save tried" {
+  var app = App.new(2, 5)
+  win_a_medallion(edit app)
+  Fs.free_bytes = 0
+  save_medallions(edit app, "medallions")
+  Fs.free_bytes = 1_000_000
+  cabinet.put_four()
+  app.restock(cabinet.read_shelf("medallions"))
+  expect app.tried_number == 1 and app.labels() == bests.the_four() + [app.unsaved[0].label()]
 }

@@ -5,7 +5,7 @@ import ./engraving { face_radius }
 import ./exhibit { Exhibit, Ferns, Place, Tile, Vein }
 import ./garden { Goal }
 import ./lattice
-import ./medallion { Label, Metal, Percent }
+import ./medallion { Label, Medallion, Metal, Percent }
 
 // A cell takes under 600 bytes, with its tile, its vein and its crack, so no medallion is larger.
 pub const max_bytes = 1_000_000
@@ -43,6 +43,11 @@ pub fn exhibit_in(picture: Str) -> Exhibit {
   if text.rest != "</g>\n</svg>\n" { fail NotAMedallion {} }
   label = label_of(metal, inscription, caption) else fail NotAMedallion {}
   Exhibit { label, tiles, ferns }
+}
+
+// What its file will say.
+pub fn exhibit_of(won: Medallion) -> Exhibit {
+  exhibit_in(engraving.svg(won)) catch _ { panic("the game can read what it engraves") }
 }
 
 // As in "GARDEN 5 · FAR POST" and "4 crystals, 80% frost, 95 s".

@@ -54,12 +54,13 @@ fn fill_panel(edit side: Panel, app: App) {
 
 fn award(edit side: Panel, app: App) {
   won = Medallion.of(app.flight) else panic("a landing wins a medallion")
-  var picture = side.square_picture(won.bubble.position, 2.1 * medallion.outer_radius, 7)
+  var picture = side.square_picture(won.bubble.position, 2.1 * medallion.outer_radius, 8)
   won.draw(edit picture, app.flight.seconds_since_end())
   side.show(picture)
   side.say("Landed on the {won.post.name} post!", tint.mint, true)
   side.say("A {won.metal.name} medallion", tint.hex(won.metal.color))
   side.say(won.caption(), tint.mist)
+  if app.feat is some(feat) { side.say(words.praise(feat), tint.amber, true) }
   if app.save_problem is some(problem) {
     side.say("Not saved yet: {problem}", tint.coral)
   } else if app.unsaved.is_empty() and app.saved_paths.last() is some(path) {
@@ -77,6 +78,7 @@ fn welcome(edit side: Panel, app: App) {
   }))
 
   if app.warning is some(warning) { warn(edit side, warning) }
+  side.say(words.describe_best(app.best()))
   side.skip()
   instructions(edit side)
 }

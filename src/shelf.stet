@@ -39,4 +39,17 @@ pub fn Shelf.put(edit self, take file: Filed) {
   }
 }
 
+// Takes off the file with this number, if it shows this exhibit.
+pub fn Shelf.leave_out(edit self, number: Size, exhibit: Exhibit) {
+  claim every kept in @files {
+    not (kept.number == number and kept.exhibit.value == exhibit)
+  }
+
+  claim every had in old @files {
+    had.number == number or any kept in @files { identical(kept, had) }
+  }
+
+  @files.retain(file => not (file.number == number and file.exhibit.value == exhibit))
+}
+
 pub fn Shelf.count_unreadable(edit self, number: Size) { @unreadable.push(number) }

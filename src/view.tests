@@ -181,16 +181,10 @@ test "a terminal of any shape keeps the bubble and the player in sight, wherever
 
 test "a medallion is only said to be saved once it is, and under its own name" {
   var game = Game.new()
-  for name in ["first.svg", "second.svg"] {
-    game.press("\r")
-    while game.app.flight.outcome is :flying {
-      pilot.make(pilot.next_move(game.app.flight, :near), edit game.app.flight)
-      for _ in 0..pilot.ticks_per_move { game.app.advance() }
-    }
-
-    game.render()
+  for index, name in ["first.svg", "second.svg"] {
+    game.land_near()
     expect game.screen.contains("Landed on the near post!") and not game.screen.contains("Saved")
-    game.app.mark_saved(name)
+    game.app.mark_saved(index + 1, name)
     game.render()
     expect game.screen.contains("Saved as {name}")
     game.press("\r")
@@ -206,4 +200,37 @@ test "every screen can be drawn at any size" {
   for _ in 0..400 { game.app.advance() }
   game.press("q")
   expect game.session.has_quit()
+}
+
+fn Game.land_near(edit self) {
+  @press("\r")
+  while @app.flight.outcome is :flying {
+    pilot.make(pilot.next_move(@app.flight, :near), edit @app.flight)
+    for _ in 0..pilot.ticks_per_move { @app.advance() }
+  }
+
+  @render()
+}
+
+test "a first win is praised, and is that post's best even before it's saved" {
+  var game = Game.new()
+  expect game.screen.contains("Not won yet")
+  game.land_near()
+  label = game.app.unsaved[0].label()
+  expect game.screen.contains("First win here!")
+  game.press("\r")
+  expect game.screen.contains("Best: {label.seconds} s, {label.frost}% frost")
+  game.press(each("a", "d", "n"))
+  expect game.screen.contains("Not won yet")
+}
+
+test "pewter isn't praised, and wins neither post" {
+  var game = Game.new()
+  game.press("a")
+  game.land_near()
+  expect game.screen.contains("A pewter medallion") and not game.screen.contains("First win")
+  game.press("\r")
+  expect game.screen.contains("[far]") and game.screen.contains("Not won yet")
+  game.press("d")
+  expect game.screen.contains("[near]") and game.screen.contains("Not won yet")
 }

@@ -1,4 +1,5 @@
 // What the game tells the player.
+import ./bests { Best, Feat }
 import ./cabinet { Snag }
 import ./flight { Loss }
 
@@ -23,6 +24,17 @@ pub fn explain_snag(snag: Snag) -> Text {
     :cant_make => "You may not create this:"
     :other(reason) => "Can't use this ({reason}):"
   }
+}
+
+pub fn describe_best(best: Best?) -> Text {
+  if best is some(found) { "Best: {found.seconds} s, {found.frost}% frost" } else { "Not won yet" }
+}
+
+pub table praise(feat: Feat) -> Str {
+  :first_win      => "First win here!"
+  :time           => "Best time!"
+  :frost          => "Best frost!"
+  :time_and_frost => "Best time and frost!"
 }
 
 // What went wrong, and what to try next time.
