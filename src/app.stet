@@ -1,4 +1,5 @@
-// The game around the flights: choosing a post, pausing, winning medallions and trying again.
+// The game around the flights: choosing a post, pausing, winning medallions, looking at them and
+// trying again.
 import random { Rng }
 import ./bests { Best, Feat }
 import ./cabinet { Snag }
@@ -13,6 +14,9 @@ pub type Stage = choosing | playing | paused
 // The folder can't take a medallion.
 pub data Warning { folder: Text, snag: Snag }
 
+// A place in the cabinet: a file's number, or a position among the unsaved medallions.
+type Slot = filed(Size) | waiting(Size)
+
 pub type App {
   pub readonly stage: Stage = :choosing,
   // While the player chooses, this is the flight that's about to begin.
@@ -25,14 +29,18 @@ pub type App {
   // What the last landing earned.
   pub readonly feat: Feat? = none,
   pub readonly saved_paths: List<Text> = [],
+  last_saved: Size? = none,
   // Why the last save failed, and the number that it tried, if it got that far.
   pub save_problem: Text? = none,
   pub tried_number: Size? = none,
   // This is only kept up to date while the player chooses.
   pub warning: Warning? = none,
+  // The cabinet covers the stage's screen, which is as it was when the cabinet closes.
+  pub readonly is_in_cabinet: Bool = false,
+  shown: Slot? = none,
   rng: Rng,
 }
-  // Choosing a post, pausing and starting over neither win a medallion nor lose one.
+  // Choosing a post, pausing, starting over and the cabinet neither win a medallion nor lose one.
   claim every method except [advance, mark_saved] { identical(@unsaved, old @unsaved) }
 
 // With no number, the garden is a random one.
@@ -80,9 +88,14 @@ pub fn App.advance(edit self) {
   // Those that are still waiting stay as they were.
   claim identical(@unsaved[..old @unsaved.size], old @unsaved)
 
+  // **Looking wins nothing.**
+  claim if old @is_in_cabinet {
+    identical(@flight, old @flight) and @unsaved.size == old @unsaved.size
+  }
+
   @ticks += 1
   was_flying = @flight.outcome is :flying
-  if @stage is :playing {
+  if @stage is :playing and not @is_in_cabinet {
     @flight.advance()
     if was_flying and Medallion.of(@flight) is some(won) {
       @feat = bests.feat(won.label(), @labels())
@@ -102,8 +115,14 @@ pub fn App.mark_saved(edit self, number: Size, path: Str) {
   @shelf.put(Filed { number, exhibit: Frozen.of(reading.exhibit_of(@unsaved[0])) })
   @unsaved.remove(0)
   @saved_paths.push(path)
+  @last_saved = number
   @save_problem = none
   @tried_number = none
+
+  // The cabinet stays on the medallion that it's showing.
+  if @shown is some(:waiting(ahead)) {
+    @shown = if ahead == 0 { :filed(number) } else { :waiting(ahead - 1) }
+  }
 }
 
 // Takes what has just been read from the folder, in place of all that was known of it.
@@ -123,6 +142,51 @@ pub fn App.labels(self) -> List<Label> {
 
 // The bests of the chosen post.
 pub fn App.best(self) -> Best? { bests.best(@labels(), @flight.garden.number, @flight.goal) }
+
+pub fn App.can_open_cabinet(self) -> Bool {
+  not @is_in_cabinet and (@stage is :choosing or @flight.outcome is not :flying)
+}
+
+pub fn App.open_cabinet(edit self, take shelf: Shelf) {
+  @restock(shelf)
+  @is_in_cabinet = true
+
+  // Medallions are saved oldest first, so while any is waiting, a landing's own is the last.
+  is_from_saved_landing = @flight.outcome is :landed(_) and @unsaved.is_empty()
+  @shown = if is_from_saved_landing and @last_saved is some(number) {
+    :filed(number)
+  } else {
+    @slots().last()
+  }
+}
+
+pub fn App.close_cabinet(edit self) { @is_in_cabinet = false }
+
+fn App.slots(self) -> List<Slot> {
+  @shelf.files.map(file => Slot.filed(file.number))
+    + List.filled_by(@unsaved.size, ahead => Slot.waiting(ahead))
+}
+
+// Which of the labels the cabinet shows, or none if it's empty. If that file has gone, it's the
+// last.
+pub fn App.cabinet_position(self) -> Size? {
+  slots = @slots()
+  slots.find_where(slot => @shown == slot) else Size.of(slots.size - 1)
+}
+
+// Moves on by this many medallions, and stops at the ends.
+pub fn App.browse(edit self, steps: i8) {
+  position = @cabinet_position() else return
+  slots = @slots()
+  @shown = slots[(position + steps).clamp(0, slots.size - 1)]
+}
+
+pub fn App.go_to_shown_post(edit self) {
+  label = @labels()[@cabinet_position() else return]
+  @flight = Flight.new(Garden.new(label.garden), label.post, any_weather(edit @rng))
+  @stage = :choosing
+  @close_cabinet()
+}
 
 // In flight, the camera looks a little way ahead, toward the chosen post.
 fn App.camera_target(self) -> F64 {

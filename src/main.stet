@@ -92,7 +92,7 @@ fn run_on_screen(edit app: App, folder: Path) -> ui.Ending {
       edit app,
       ui.Options { uses_mouse: false },
       (edit draft, edit provider) => with ui.View = edit provider {
-        view.show(edit draft, palette)
+        view.show(edit draft, palette, () => cabinet.read_shelf(folder))
         autosave(edit draft, folder)
         watch_folder(edit draft, folder)
       },

@@ -5,7 +5,7 @@ import ./lattice { Point }
 import ./picture { Picture }
 import ./tint { Tint }
 
-pub type Panel { pub readonly frame: Frame, palette: ColorSupport, row: Size = 0 }
+pub type Panel { pub readonly frame: Frame, pub readonly palette: ColorSupport, row: Size = 0 }
 
 pub fn Panel.new(columns: Size, rows: Size, palette: ColorSupport) -> Panel {
   var panel = Panel { frame: Frame.new((columns, rows)), palette }
@@ -33,6 +33,12 @@ pub fn Panel.say(edit self, text: Str, color: Tint = tint.frost, is_bold: Bool =
     @frame.put_row(1, @row, runs)
     @row += 1
   }
+}
+
+pub fn Panel.headline(edit self, text: Str) {
+  @skip()
+  @say(text, tint.amber, true)
+  @skip()
 }
 
 // One row in several colors.

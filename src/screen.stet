@@ -8,6 +8,7 @@ import ./instruments
 import ./medallion { Medallion }
 import ./panel { Panel }
 import ./scene
+import ./showcase
 import ./tint
 import ./words
 
@@ -16,17 +17,17 @@ pub fn draw(edit frame: Frame, app: App, palette: ColorSupport) {
   panel_columns = min(max(frame.columns / 3, 30), frame.columns / 2)
   scene_columns = frame.columns - panel_columns
 
-  // A terminal that's tall for its width has blank rows under the garden.
-  scene_rows = min(rows, scene.most_rows(scene_columns))
-  frame.put_frame(0, scene_rows, Panel.new(scene_columns, rows - scene_rows, palette).frame)
-
-  var picture = scene.new_picture(scene_columns, scene_rows, app.camera_x, palette)
-  scene.draw_garden(edit picture, app.flight, F64(app.ticks) * tick_seconds)
-  if app.stage is not :choosing { scene.draw_flight(edit picture, app.flight) }
-  picture.put_on(edit frame, 0, 0)
-
   var side = Panel.new(panel_columns, rows, palette)
-  fill_panel(edit side, app)
+  if app.is_in_cabinet {
+    var area = Panel.new(scene_columns, rows, palette)
+    showcase.draw_medallion(edit area, app)
+    frame.put_frame(0, 0, area.frame)
+    showcase.fill_panel(edit side, app)
+  } else {
+    draw_scene(edit frame, scene_columns, rows, app, palette)
+    fill_panel(edit side, app)
+  }
+
   frame.put_frame(scene_columns, 0, side.frame)
 
   var footer = Panel.new(frame.columns, 1, palette)
@@ -34,11 +35,22 @@ pub fn draw(edit frame: Frame, app: App, palette: ColorSupport) {
   frame.put_frame(0, rows, footer.frame)
 }
 
+fn draw_scene(edit frame: Frame, columns: Size, rows: Size, app: App, palette: ColorSupport) {
+  // A terminal that's tall for its width has blank rows under the garden.
+  scene_rows = min(rows, scene.most_rows(columns))
+  frame.put_frame(0, scene_rows, Panel.new(columns, rows - scene_rows, palette).frame)
+
+  var picture = scene.new_picture(columns, scene_rows, app.camera_x, palette)
+  scene.draw_garden(edit picture, app.flight, F64(app.ticks) * tick_seconds)
+  if app.stage is not :choosing { scene.draw_flight(edit picture, app.flight) }
+  picture.put_on(edit frame, 0, 0)
+}
+
 fn fill_panel(edit side: Panel, app: App) {
   match (app.stage, app.flight.outcome) {
     (:choosing, _) => welcome(edit side, app)
     (:paused, _) => {
-      headline(edit side, "Paused")
+      side.headline("Paused")
       instructions(edit side)
     }
     (:playing, :flying) => instruments.show(edit side, app.flight)
@@ -69,7 +81,7 @@ fn award(edit side: Panel, app: App) {
 }
 
 fn welcome(edit side: Panel, app: App) {
-  headline(edit side, words.title)
+  side.headline(words.title)
   side.say("Garden {app.flight.garden.number}. Which post?", tint.frost, true)
   side.row_of(Goal.all.map(goal => if goal == app.flight.goal {
     ("[{goal.name}] ", tint.amber)
@@ -90,12 +102,6 @@ fn warn(edit side: Panel, warning: Warning) {
   side.say(warning.folder)
 }
 
-fn headline(edit side: Panel, text: Str) {
-  side.skip()
-  side.say(text, tint.amber, true)
-  side.skip()
-}
-
 fn instructions(edit side: Panel) {
   for paragraph in words.how_to_play {
     side.say(paragraph, tint.mist)
@@ -108,11 +114,13 @@ fn key_hint(key: Str, action: Str) -> List<(Text, tint.Tint)> {
 }
 
 fn keys(app: App) -> List<(Str, Str)> {
+  if app.is_in_cabinet { return cabinet_keys(app) }
   match (app.stage, app.flight.outcome) {
     (:choosing, _) => [
       ("← →", "choose"),
       ("enter", "blow a bubble"),
       ("n", "new garden"),
+      ("c", "cabinet"),
       ("q", "quit"),
     ]
     (:paused, _) => [("p", "resume"), ("r", "start over"), ("q", "quit")]
@@ -124,6 +132,16 @@ fn keys(app: App) -> List<(Str, Str)> {
       ("p", "pause"),
       ("q", "quit"),
     ]
-    (:playing, _) => [("enter", "another bubble"), ("n", "new garden"), ("q", "quit")]
+    (:playing, _) => [
+      ("enter", "another bubble"),
+      ("n", "new garden"),
+      ("c", "cabinet"),
+      ("q", "quit"),
+    ]
   }
+}
+
+fn cabinet_keys(app: App) -> List<(Str, Str)> {
+  if app.cabinet_position() is none { return [("c", "back"), ("q", "quit")] }
+  [("← →", "by one"), ("↑ ↓", "by ten"), ("enter", "go to its post"), ("c", "back"), ("q", "quit")]
 }

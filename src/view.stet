@@ -5,17 +5,20 @@ import extra/tui { Key }
 import ./app { App }
 import ./bubble
 import ./screen
+import ./shelf { Shelf }
 
 // This runs again after every key or timer, so change the state only inside a handler, such as
 // `if ui.is_pressed(…)` or `if ui.every(…)`.
-pub fn show(edit app: App, palette: ColorSupport) {
+pub fn show(edit app: App, palette: ColorSupport, read_shelf: fn() -> Shelf) {
   match (app.stage, app.flight.outcome) {
+    _ if app.is_in_cabinet => cabinet_keys(edit app)
     (:choosing, _) => choosing_keys(edit app)
     (:paused, _) => paused_keys(edit app)
     (:playing, :flying) => flying_keys(edit app)
     (:playing, _) => finished_keys(edit app)
   }
 
+  if app.can_open_cabinet() and ui.is_pressed(:char('c')) { app.open_cabinet(read_shelf()) }
   if ui.is_pressed(:char('q')) { ui.quit() }
   if ui.every("tick", bubble.tick) { app.advance() }
   ui.canvas((edit frame) => screen.draw(edit frame, app, palette))
@@ -51,4 +54,13 @@ fn paused_keys(edit app: App) {
 fn finished_keys(edit app: App) {
   if ui.is_pressed(:enter) { app.choose(app.flight.goal) }
   if ui.is_pressed(:char('n')) { app.change_garden() }
+}
+
+fn cabinet_keys(edit app: App) {
+  if is_either_pressed(:left, 'a') { app.browse(-1) }
+  if is_either_pressed(:right, 'd') { app.browse(1) }
+  if is_either_pressed(:up, 'w') { app.browse(-10) }
+  if is_either_pressed(:down, 's') { app.browse(10) }
+  if ui.is_pressed(:enter) { app.go_to_shown_post() }
+  if is_either_pressed(:escape, 'c') { app.close_cabinet() }
 }

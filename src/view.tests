@@ -2,8 +2,17 @@
 import ./flight
 import ./garden { Goal }
 import ./pilot
+import ./reading
+import ./shelf { Filed }
 
-type Game { app: App, size: (Int, Int), session: ui.Session, screen: Text = "" }
+type Game {
+  app: App,
+  size: (Int, Int),
+  session: ui.Session,
+  screen: Text = "",
+  // What reading the folder would find.
+  folder: Shelf = Shelf.new(),
+}
 
 fn Game.new(size: (Int, Int) = (80, 24)) -> Game {
   var game = Game { app: App.new(1, 1), size, session: ui.Session.new(size) }
@@ -13,7 +22,9 @@ fn Game.new(size: (Int, Int) = (80, 24)) -> Game {
 
 fn Game.render(edit self) {
   @screen = @session
-    .render((edit provider) => with ui.View = edit provider { show(edit @app, :true_color) })
+    .render((edit provider) => with ui.View = edit provider {
+      show(edit @app, :true_color, () => @folder)
+    })
     .text()
 }
 
@@ -198,6 +209,10 @@ test "every screen can be drawn at any size" {
   game.press("p")
   game.press("p")
   for _ in 0..400 { game.app.advance() }
+  game.press("c")
+  game.folder = shelf_of([1])
+  game.press("cc")
+  expect game.app.cabinet_position() == 0
   game.press("q")
   expect game.session.has_quit()
 }
@@ -233,4 +248,108 @@ test "pewter isn't praised, and wins neither post" {
   expect game.screen.contains("[far]") and game.screen.contains("Not won yet")
   game.press("d")
   expect game.screen.contains("[near]") and game.screen.contains("Not won yet")
+}
+
+fn shelf_of(numbers: [Size]) -> Shelf {
+  var shelf = Shelf.new()
+  exhibit = Frozen.of(reading.exhibit_in(reading.old_picture) catch _ { panic("it's a medallion") })
+  for number in numbers { shelf.put(Filed { number, exhibit }) }
+  shelf
+}
+
+test "c opens the cabinet before a flight and after it, and does nothing in flight or a pause" {
+  var game = Game.new()
+  for (keys, can_open) in [("", true), ("\r", false), ("p", false), ("p", false)] {
+    game.press(keys)
+    expect game.screen.contains("c cabinet") == can_open and game.screen.contains("q quit")
+    game.press("c")
+    expect game.screen.contains("No medallions yet") == can_open
+    game.press("c")
+  }
+
+  for _ in 0..400 { game.app.advance() }
+  game.render()
+  expect game.screen.contains("c cabinet")
+  game.press("c")
+  expect game.screen.contains("No medallions yet")
+  game.press("c")
+  expect game.screen.contains("It sank")
+}
+
+table Browse | arrow: Str | letter: Str | steps: Int {
+  back       | "\x1b[D"   | "a"         | -1
+  on         | "\x1b[C"   | "d"         | 1
+  far_back   | "\x1b[A"   | "w"         | -10
+  far_on     | "\x1b[B"   | "s"         | 10
+}
+
+type Presses = List<(Browse, Bool)> where it.size <= 12
+
+test "the arrows and their letters move by one or by ten, and stop at the ends" (presses: Presses) {
+  set_time_limit(120s)
+  var game = Game.new(), place = 25
+  game.folder = shelf_of(List.filled_by(25, index => 2 * (index + 1)))
+  game.press("c")
+  for (key, is_arrow) in presses {
+    game.press(if is_arrow { key.arrow } else { key.letter })
+    place = min(max(place + key.steps, 1), 25)
+    expect game.screen.contains("Medallion {place} of 25")
+    expect game.screen.contains("medallion-{(2 * place).zero_pad(3)}.svg")
+  }
+}
+
+test "the game's other keys do nothing in the cabinet, and q quits" {
+  var game = Game.new()
+  game.folder = shelf_of([1])
+  game.press("c npr")
+  game.wait(3)
+  expect game.screen.contains("Medallion 1 of 1")
+  expect game.app.stage is :choosing and game.app.flight.garden.number == 1
+  game.press("q")
+  expect game.session.has_quit()
+}
+
+test "the cabinet stays on its medallion as the unsaved ones are saved around it" {
+  set_time_limit(120s)
+  var game = Game.new()
+  game.folder = shelf_of([2])
+  game.land_near()
+  game.press("\r")
+  game.land_near()
+  game.press("c")
+  expect game.screen.contains("Medallion 3 of 3") and game.screen.contains("Not saved yet")
+  (keys, place, name) =
+    each(("", 3, "medallion-003"), ("a", 1, "medallion-001"), ("aa", 2, "medallion-002"))
+  game.press(keys)
+  caption = game.app.labels()[2 - keys.size].caption()
+  for number in [1, 3] {
+    game.app.mark_saved(number, "somewhere")
+    game.render()
+    expect game.screen.contains(caption)
+  }
+
+  expect game.screen.contains("Medallion {place} of 3") and game.screen.contains(name)
+}
+
+test "a new save takes the place of a file that was removed, if it gets its number" {
+  var game = Game.new()
+  game.folder = shelf_of([1])
+  game.folder.count_unreadable(2)
+  game.land_near()
+  game.press("c")
+  number = each(1, 2)
+  game.app.mark_saved(number, "somewhere")
+  game.render()
+  expect game.screen.contains("Medallion {number} of {number}")
+    and game.screen.contains("Garden 1,")
+  expect game.screen.contains("1 couldn't be read") == (number == 1)
+}
+
+test "if a landing's file has gone, the cabinet opens on the last" {
+  var game = Game.new()
+  game.land_near()
+  game.app.mark_saved(1, "somewhere")
+  game.folder = shelf_of([2, 3])
+  game.press("c")
+  expect game.screen.contains("Medallion 2 of 2")
 }

@@ -14,6 +14,9 @@ pub const how_to_play = [
 
 pub const cant_save = "Medallions can't be saved"
 
+// The reason follows this.
+pub const cant_list = "The folder can't be listed:"
+
 // The folder's name follows this.
 pub fn explain_snag(snag: Snag) -> Text {
   match snag {
