@@ -1,5 +1,6 @@
 // These tests run the real main on a fake terminal. Time is simulated, so waiting takes no time.
 import file_details
+import sim
 import sockets { FakeSignals }
 import system { FakeDisk, FakeEnv, FakeLog, FakeStdin, FakeStdout }
 import tasks
@@ -8,8 +9,9 @@ import extra/tui
 import ./bests
 import ./bubble
 import ./engraving
-import ./medallion { Medallion }
+import ./medallion { Label, Medallion }
 import ./pilot
+import ./reading
 
 with Env = FakeEnv.new(),
   Fs, Disk, FileInfo, FileControl = FakeDisk.new(),
@@ -638,4 +640,156 @@ test "another game's medallion still counts, under the name that a failed save t
   cabinet.put_four()
   app.restock(cabinet.read_shelf("medallions"))
   expect app.tried_number == 1 and app.labels() == bests.the_four() + [app.unsaved[0].label()]
+}
+
+const left = "\x1b[D"
+const right = "\x1b[C"
+const up = "\x1b[A"
+const down = "\x1b[B"
+const escape = "\x1b"
+
+test "with no folder, the cabinet is empty, and looking makes none" {
+  set_time_limit(120s)
+  Env.arguments = ["--garden", "7"]
+  expect play_main((edit player) => {
+    player.expect_to_see(["Not won yet"])
+    player.press("dc")
+    empty = copy player.text
+    player.expect_to_see(["No medallions yet"])
+    for key in [left, right, up, down, "\r"] {
+      player.press(key)
+      expect player.text == empty
+    }
+
+    player.press(escape)
+    player.expect_to_see(["Garden 7. Which post?", "[middle]"])
+  }) == 0
+
+  expect not io.exists("medallions") and Fs.changes_tried == 0
+}
+
+test "the four give their bests and fill the cabinet, and stay as they were" {
+  set_time_limit(120s)
+  cabinet.put_four()
+  changes = Fs.changes_tried
+  Env.arguments = ["--garden", "2"]
+  expect play_main((edit player) => {
+    player.expect_to_see(["[near]", "Best: 29 s, 72% frost"])
+    for post in ["[middle]", "[far]"] {
+      player.press(right)
+      player.expect_to_see([post, "Not won yet"])
+    }
+
+    player.press("dc")
+    player.expect_to_see(["Medallion 4 of 4", "A gold medallion", "Garden 5, far post"])
+    player.expect_to_see(["3 crystals, 80% frost, 95 s", "medallion-005.svg"])
+    player.expect_to_see([" 1 gold", " 0 silver", " 2 bronze", " 1 pewter"])
+    expect not player.text.contains("couldn't") and not player.text.contains("can't")
+    for (key, heading, metal) in [
+      (right, "Medallion 4 of 4", "A gold"),
+      (left, "Medallion 3 of 4", "A pewter"),
+      (up, "Medallion 1 of 4", "A bronze"),
+      (down, "Medallion 4 of 4", "A gold"),
+    ] {
+      player.press(key)
+      player.expect_to_see([heading, metal])
+    }
+
+    player.press("\r")
+    player.expect_to_see(["Garden 5. Which post?", "[far]", "Best: 95 s, 80% frost"])
+  }) == 0
+
+  expect Fs.changes_tried == changes
+}
+
+// The four, with other figures that give garden 2's near post these bests.
+fn put_four_with_bests(seconds: Size, frost: medallion.Percent) {
+  [fast, frosty, pewter, gold] = bests.the_four() else panic("there are four")
+  cabinet.put_four([
+    Label { ..fast, seconds, frost: frost - 12 },
+    Label { ..frosty, seconds: seconds + 12, frost },
+    Label { ..pewter, seconds: 1, frost: 100 },
+    gold,
+  ])
+}
+
+const praises = ["First win here!", "Best time!", "Best frost!", "Best time and frost!"]
+
+test "a landing says what it has beaten, and the cabinet opens on it and returns to it" {
+  set_time_limit(120s)
+  sim.set_max_delay(0ms)  // The keys are timed from the start, so reading mustn't delay the game.
+  (faster, frostier, earned) =
+    each((1, 0, "Best time!"), (0, 1, "Best frost!"), (1, 1, "Best time and frost!"), (0, 0, ""))
+
+  (won, landing) = type_a_landing()
+  put_four_with_bests(won.label().seconds + faster, won.label().frost - frostier)
+  expect play_main((edit player) => {
+    player.wait(landing)
+    changes = Fs.changes_tried
+    for _ in 0..2 {
+      player.expect_to_see([
+        "Landed on the near post!",
+        "medallions/medallion-003.svg",
+        "c cabinet",
+      ])
+      for praise in praises { expect player.text.contains(praise) == (praise == earned) }
+      player.press("c")
+      player.expect_to_see(["Medallion 3 of 5", "medallion-003.svg", won.caption()])
+      player.press(right)
+      player.press(escape)
+    }
+
+    expect Fs.changes_tried == changes
+  }) == 0
+
+  expect saved_names().size == 5
+}
+
+test "a medallion from an earlier game fills the garden's place, however many colors there are" {
+  set_time_limit(120s)
+  (name, value) = each(
+    ("TERM", "xterm"),
+    ("TERM", "xterm-256color"),
+    ("COLORTERM", "truecolor"),
+    ("NO_COLOR", "1"),
+  )
+
+  Env.vars["TERM"] = "xterm"
+  Env.vars[name] = value
+  cabinet.put_four()
+  cabinet.put_clutter()
+  Fs.write_file("medallions/medallion-010.svg", reading.old_picture)
+  expect play_main((edit player) => {
+    player.wait(150ms)
+    player.press("c")
+    player.wait(150ms)
+    expect_legible(edit player.screen, "Medallion 5 of 5")
+    player.expect_to_see(["A bronze medallion", "4 crystals, 64% frost, 21 s", "1 pewter"])
+    rows = player.text.lines()[..23]
+      .map(line => line.char_list().first_items(50).count(char => char != ' '))
+    expect rows.count(marks => marks > 0) >= 21 and rows.sum() > 300
+  }) == 0
+}
+
+test "what can't be read is counted, and each opening reads the folder afresh" {
+  set_time_limit(120s)
+  sim.set_max_delay(0ms)  // The player doesn't wait for a slow disk.
+  cabinet.put_four()
+  cabinet.put_clutter()
+  Env.arguments = ["--garden", "2"]
+  expect play_main((edit player) => {
+    player.press("c")
+    player.expect_to_see(["Medallion 4 of 4", "4 couldn't be read"])
+    player.press("c")
+    io.remove("medallions/medallion-001.svg")
+    player.press("c")
+    player.expect_to_see(["Medallion 3 of 3"])
+    player.press("c")
+    player.expect_to_see(["[near]", "Best: 41 s, 72% frost"])
+    io.copy_file("medallions/old.svg", "medallions/medallion-020.svg")
+    player.press("c")
+    player.expect_to_see(["Medallion 4 of 4", "medallion-020.svg"])
+    player.press("c")
+    player.expect_to_see(["Best: 29 s, 72% frost"])
+  }) == 0
 }
