@@ -70,6 +70,11 @@ fn autosave(edit app: App, folder: Path) {
   if app.unsaved.is_empty() { return }
   if ui.every("save", if app.save_problem is none { 1ms } else { retry_interval }) {
     save_medallions(edit app, folder)
+
+    // Or the cabinet could show a medallion's new file, and still say that there's no listing it.
+    if app.is_in_cabinet and app.shelf.problem is not none {
+      app.restock(cabinet.read_shelf(folder))
+    }
   }
 }
 

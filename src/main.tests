@@ -793,3 +793,50 @@ test "what can't be read is counted, and each opening reads the folder afresh" {
     player.expect_to_see(["Best: 29 s, 72% frost"])
   }) == 0
 }
+
+test "an unsaved medallion is in the cabinet once, before its save succeeds and after" {
+  set_time_limit(120s)
+  Fs.write_file("medallions", "mine")
+  (won, landing) = type_a_landing()
+  expect play_main((edit player) => {
+    player.wait(landing)
+    player.expect_to_see(["First win here!", "Not saved yet"])
+    player.press("c")
+    player.expect_to_see(["Medallion 1 of 1", "A bronze medallion", won.caption(), "Not saved yet"])
+    player.expect_to_see(["The folder can't be listed:", "isn't a folder"])
+    io.remove("medallions")
+    player.wait(2.2s)
+    player.expect_to_see(["Medallion 1 of 1", won.caption(), "medallion-001.svg"])
+    expect not player.text.contains("Not saved") and not player.text.contains("can't be listed")
+  }) == 0
+
+  expect saved_names() == ["medallion-001.svg"]
+}
+
+test "when a shut folder takes a save at last, the cabinet shows it among the others" {
+  set_time_limit(120s)
+  cabinet.put_four()
+  file_details.chmod("medallions", 0o000)
+  (won, landing) = type_a_landing()
+  expect play_main((edit player) => {
+    player.wait(landing)
+    player.press("c")
+    player.expect_to_see(["Medallion 1 of 1", "can't be listed"])
+    file_details.chmod("medallions", 0o755)
+    player.wait(2.2s)
+    player.expect_to_see(["Medallion 3 of 5", won.caption(), "medallion-003.svg"])
+  }) == 0
+}
+
+test "a cabinet that's read while other games save has each of their medallions whole, or not yet" {
+  won = any_medallion()
+  counts = tasks.map([1, 2, 3], _ => {
+    var tried_number: Size? = none
+    number = cabinet.save("medallions", won, edit tried_number)
+    shelf = cabinet.read_shelf("medallions")
+    expect shelf.unreadable.is_empty() and shelf.files.any(file => file.number == number)
+    shelf.files.size
+  })
+
+  expect counts.max() == 3
+}
