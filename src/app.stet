@@ -43,6 +43,12 @@ pub type App {
   // Choosing a post, pausing, starting over and the cabinet neither win a medallion nor lose one.
   claim every method except [advance, mark_saved] { identical(@unsaved, old @unsaved) }
 
+  // Only a save or a reading of the folder changes which files are in the cabinet.
+  claim every method except [mark_saved, restock, open_cabinet] { identical(@shelf, old @shelf) }
+
+  // Only a landing changes what a landing says.
+  claim every method except [advance] { @feat == old @feat }
+
 // With no number, the garden is a random one.
 pub fn App.new(number: garden.Number?, seed: Int) -> App {
   var rng = random.new(seed)
@@ -88,6 +94,13 @@ pub fn App.advance(edit self) {
   // Those that are still waiting stay as they were.
   claim identical(@unsaved[..old @unsaved.size], old @unsaved)
 
+  // It's measured against all that was in the cabinet before it.
+  claim if @unsaved.size > old @unsaved.size {
+    @feat == bests.feat(@unsaved[old @unsaved.size].label(), (old self).labels())
+  } else {
+    @feat == old @feat
+  }
+
   // **Looking wins nothing.**
   claim if old @is_in_cabinet {
     identical(@flight, old @flight) and @unsaved.size == old @unsaved.size
@@ -112,6 +125,15 @@ pub fn App.mark_saved(edit self, number: Size, path: Str) {
 
   claim identical(@unsaved, (old @unsaved)[1..])
 
+  // **It stays in the cabinet,** as a file, and so does each file that has another number.
+  claim any file in @shelf.files {
+    file.number == number and identical(file.exhibit.value, reading.exhibit_of((old @unsaved)[0]))
+  }
+
+  claim every had in (old @shelf).files {
+    had.number == number or any file in @shelf.files { identical(file, had) }
+  }
+
   @shelf.put(Filed { number, exhibit: Frozen.of(reading.exhibit_of(@unsaved[0])) })
   @unsaved.remove(0)
   @saved_paths.push(path)
@@ -127,6 +149,15 @@ pub fn App.mark_saved(edit self, number: Size, path: Str) {
 
 // Takes what has just been read from the folder, in place of all that was known of it.
 pub fn App.restock(edit self, take shelf: Shelf) {
+  // The cabinet has only what was read, and all of that but what a failed save may have left.
+  claim every file in @shelf.files {
+    any found in (old shelf).files { identical(file, found) }
+  }
+
+  claim every found in (old shelf).files {
+    @tried_number == some(found.number) or any file in @shelf.files { identical(file, found) }
+  }
+
   @shelf = shelf
 
   // A save that failed may have left its file, which is the medallion that's still waiting.
@@ -137,6 +168,12 @@ pub fn App.restock(edit self, take shelf: Shelf) {
 
 // The cabinet's medallions, in its order.
 pub fn App.labels(self) -> List<Label> {
+  // **Each file once, and then each unsaved medallion once.**
+  spec filed = @shelf.files.size
+  claim result.size == filed + @unsaved.size
+  claim every index in 0..filed { result[index] == @shelf.files[index].exhibit.label }
+  claim every index in 0..@unsaved.size { result[filed + index] == @unsaved[index].label() }
+
   @shelf.files.map(file => file.exhibit.label) + @unsaved.map(won => won.label())
 }
 
