@@ -46,3 +46,4 @@ None.
 - The best goes under the warning, so a folder's long name can push it off the screen too.
 - "Drift" says "still" while the bubble has no motion at all, as at the launch.
 - In flight, a bubble that's drawn 10 to 15 rows high, as in the close-up at 80 by 24, shows only the fronds that have room, longest stems first. A medallion's ferns aren't thinned.
+- A link with a medallion's name is read if it stays inside the folder. One that leads out of it "couldn't be read", and so does a file of over a megabyte, which no medallion reaches.

@@ -1,6 +1,6 @@
 # Land the Frozen Bubble
 
-Puff a soap bubble through a winter garden while ferns of frost spread over it, and set it down on a fence post. The breath that keeps it up also melts it, and it can land only on ice. A landing saves its frost as a colored medallion, in an SVG file.
+Puff a soap bubble through a winter garden while ferns of frost spread over it, and set it down on a fence post. The breath that keeps it up also melts it, and it can land only on ice. A landing saves its frost as a colored medallion, in an SVG file, and the game keeps those in a cabinet, with bests to beat.
 
     stet build
     tmp/main                                    # a random garden. Medallions go in ./medallions
@@ -21,9 +21,24 @@ Choose a post with ← and →, and press Enter. The near one wins bronze, the m
 | ↑ or w | Gust: a hard shove, which cracks ice |
 | p or Esc | Pause. Then r starts over |
 | n | Another garden, between flights |
+| c | The cabinet, between flights |
 | q | Quit |
 
-Each breath spins the shell the way that you last stepped. Over the post, use that to bring ice round to the bottom, let the spin die down, and brake with a sigh. The arc under the close-up is a green line whenever a landing would hold, and red crosses (`××××`) when it wouldn't.
+Each breath spins the shell the way that you last stepped. Over the post, use that to bring ice round to the bottom, let the spin die down, and brake with a sigh. The arc under the close-up is a green line whenever a landing would hold, and red crosses (`××××`) when it wouldn't. "Drift" shows which way the bubble is moving, and once it's over your post, "Post" gives the gap under it.
+
+## The cabinet and your bests
+The cabinet shows your folder's medallions in order of number, and then any that aren't saved yet.
+
+| Key | |
+|-|-|
+| ← → or a d | Back or on by one |
+| ↑ ↓ or w s | Back or on by ten |
+| Enter | Go to that medallion's garden, with its post chosen |
+| c or Esc | Return |
+
+Each post of each garden has a best time and a best frost, which go by the captions of the medallions won there. Pewter never counts, and a tie beats nothing.
+
+The medallions are the game's only memory. It reads the folder at the start and whenever you open the cabinet, so you can copy them in or remove them. It opens only files that are named as it names them, such as medallion-007.svg, and counts those that are unreadable, cut short or not medallions. One that a drawing program has saved again will probably be among those. **It can't spot a forgery:** a file whose caption, metal or garden has been edited is believed, and can hold a best.
 
 ## What's proved
 These hold for every step of any flight. Each says where its proof stops.
@@ -34,7 +49,9 @@ These hold for every step of any flight. Each says where its proof stops.
 - **Cracks.** Only ice can be cracked, only a gust cracks it, and it stays cracked until it melts. A breath shatters the shell exactly when it leaves 75 or more cells cracked.
 - **Survival.** A contact holds exactly when every touching cell is ice, and moves at no more than 50 mm/s, or 30 if it's cracked. A bubble that comes down on a cap lands if that contact holds, and bursts if it doesn't. It flies on only if its contact with every twig and post holds, and it bursts on one only if that contact doesn't. Finding a twig's or a post's nearest point, the cells that face it and their speeds is only tested.
 - **Medallions.** Each landing wins one, with the cells that the bubble landed with, and nothing else wins one. While the game runs, it holds on to a medallion until it has written its picture, or has found that very picture in the file that a failed save left. It writes only medallions' pictures, and only by a call that refuses to replace a file. What the picture shows, and when it's saved, are only tested.
-- **Your disk.** The game changes the disk only to save a medallion that's been won, and has no way to remove one. Looking at the folder for the warning changes nothing.
+- **Your disk.** The game changes the disk only to save a medallion that's been won, and has no way to remove one. Looking at the folder for the warning changes nothing, and nor does reading it for the cabinet.
+- **The cabinet.** It lists each file that it holds once, in order of number, and then each unsaved medallion once. A save moves a medallion to its file's place, and drops no file with another number. While the cabinet is open, time doesn't move the flight on or win anything. Finding the files, reading them and knowing one that a failed save left are only tested.
+- **Bests.** Among the medallions that it's worked out from, a best belongs to one that was won on that post of that garden and isn't pewter, and no other such one beats it. There's a best exactly when there's such a medallion. A landing is measured against all that were in the cabinet before it, and earns a first win, a best time or a best frost exactly when it should. The words on the screen are only tested.
 - **A clear way.** In every garden, the nearest point of each twig is at least 13.5 cm from each point of a way. That the way leads to the posts is only tested.
 
 ## What's only tested
@@ -42,6 +59,10 @@ These hold for every step of any flight. Each says where its proof stops.
 - That frost does spread, that breath does melt the near side, that gusts do crack it, and how fast or how far.
 - That the medallion shows the bubble's cells, ferns and cracks, with a color for each crystal.
 - That a medallion is saved at the landing, and outlasts a power cut. A failed save is reported, and is tried again every two seconds and at the end, even after Ctrl-C or a signal, unless the terminal has stopped taking output. Whichever one call to the disk fails, there's then just one copy.
+- That a medallion is read back from its file with the metal, garden, post, caption, ice, colors, ferns and cracks that it was won with, and drawn with them, and that a file from before the cabinet still opens.
+- That a medallion is in the cabinet once, whichever one call of its save fails. If a failed save leaves its file, and the next try can't read that file either, it saves a second copy rather than risk having none, and the cabinet then shows both.
+- That a file that's cut short, damaged, huge, shut, a folder or a pipe is counted and left out, and that with 500 medallions the first screen and the cabinet each come within two seconds.
+- That the drift's arrow is the nearest, that the gap is right, and how much of the close-up its ferns cover.
 - That you're warned exactly when the folder can't take a medallion, and how soon. The warning is compared with the rule and with a save, on generated folders, files, links and rights.
 - That every post can be landed on. A test pilot does it at five keys a second, in nine fixed gardens and in generated ones.
 - That the arc is a green line exactly when a landing would hold, and otherwise red crosses, and that you, the ice, the snow, the twigs and the posts are drawn where they are.
