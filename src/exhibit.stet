@@ -1,5 +1,4 @@
 // A medallion as its file tells it. That has the shapes of its frost, and not the bubble's cells.
-import arrays
 import vectors { vec2 }
 import ./bubble { radius }
 import ./lattice { Point }
@@ -40,7 +39,7 @@ fn ink(edit picture: Picture, veins: [Vein]) {
 }
 
 fn Tile.paint(self, edit picture: Picture) {
-  corners = arrays.map(@corners, point_of)
+  corners = @corners.map(point_of)
   var low = corners[0], high = corners[0]
   for corner in corners { (low, high) = (low.min(corner), high.max(corner)) }
 
@@ -52,9 +51,9 @@ fn Tile.paint(self, edit picture: Picture) {
 }
 
 // A point on an edge is in both of its tiles, so none falls between them.
-fn is_inside(point: Point, corners: [Point; 6]) -> Bool {
+fn is_inside(point: Point, corners: [Point]) -> Bool {
   for index, corner in corners {
-    if (corners[(index + 1) % 6] - corner).cross(point - corner) < -1e-9 { return false }
+    if (corners[(index + 1) % corners.size] - corner).cross(point - corner) < -1e-9 { return false }
   }
 
   true
