@@ -1,7 +1,7 @@
 # Notes
 
 ## Open questions
-None.
+- **Should a flight that doesn't land change where I start?** I asked to start where I last flew, but remembering a bubble that burst, sank or was abandoned would take a file, which rule 9 forbids. Rule 9 stands, so I start where I last landed. If I want those flights to count, rule 9 needs an exception.
 
 ## Rules that must always hold
 1. Ice never comes from nowhere. A cell freezes only where a snowflake touches it, or next to ice.
@@ -14,9 +14,11 @@ None.
 8. I'm warned before I fly exactly when the folder can't take a medallion. It can if I may list it and add files to it. One that's missing can if the nearest thing above it that exists is a folder that I may add to.
 9. Only a landing leaves anything on my disk, and no earlier medallion is ever changed or removed.
 10. I can tell from the arc alone whether a landing would hold, with or without color.
-11. Each medallion is in the cabinet exactly once, with the frost, metal and caption that I won it with.
+11. Each medallion is in the cabinet exactly once, with the frost, metal and caption that I won it with. The one exception is a save that fails but leaves its file, which the next try then can't read. That saves a second copy, and the cabinet shows both, since losing the medallion is worse.
 12. A best always belongs to a medallion in my cabinet, won on that post of that garden, and none that counts beats it.
 13. Looking at my medallions changes nothing on my disk, and wins nothing.
+14. With `--garden`, I always start in that garden.
+15. Nothing in my folder can stop the game from starting.
 
 ## Other rules
 - The bubble is a disc seen from the side. Snowflakes can settle anywhere on its face, but only its rim touches things.
@@ -31,8 +33,9 @@ None.
 - The air turns the bubble back at the top and the ends of the garden. Hard blowing can lift its top about 6 cm above the picture, and a snowflake that touches it there counts like any other.
 - The screen always shows at least 84 cm of the garden's length. On a terminal that's tall for its width, the garden is drawn smaller, with blank rows under it.
 - With 256 colors, the sky and the hills are blue, and the bubble is painted flat: ice in blue-green, cold film in gray, and film that's too warm to freeze in red.
-- With 16 colors, no word is blue, and the snow and the caps are white.
-- The ▼ over the chosen post has a contrast of at least 3 to 1 with its own background, as WCAG measures it. In true color that background is dimmed only where it has to be, and with 256 colors it's always dark.
+- With 256 colors, a medallion's rim has sharp edges, and no blue on it or around it.
+- With 16 colors, no word is blue, dark red or dark gray, and the snow and the caps are white. The words for bronze are yellow and those for pewter are white, though the rims keep their own colors.
+- The ▼ over the chosen post has a contrast of at least 3 to 1 with its own background, as WCAG measures it. In true color that background is dimmed only where it has to be, and with 256 colors it's always dark. The @ has the same contrast in true color, and with 256 colors it has the sky's own background.
 - A garden's number, from 1 to 999,999, fixes its twigs, posts and breeze. The snow is different for each bubble.
 - The warning goes just under the choice of post, with the reason and then the folder. It pushes the instructions down, and off the screen if need be.
 - A link counts as what it leads to, and a broken one isn't a folder. A path such as a/../b gets the warning while there's no a, since a save would fail.
@@ -47,3 +50,5 @@ None.
 - "Drift" says "still" while the bubble has no motion at all, as at the launch.
 - In flight, a bubble that's drawn 10 to 15 rows high, as in the close-up at 80 by 24, shows only the fronds that have room, longest stems first. A medallion's ferns aren't thinned.
 - A link with a medallion's name is read if it stays inside the folder. One that leads out of it "couldn't be read", and so does a file of over a megabyte, which no medallion reaches.
+- Without `--garden`, I start in the garden of the folder's newest medallion that can be read, with its post chosen. With none, it's a random garden and the near post. With `--garden`, it's the near post.
+- A link is as new as the file that it leads to. A file that's dated in the future stays the newest until the clock passes it.
