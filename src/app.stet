@@ -1,6 +1,7 @@
 // The game around the flights: choosing a post, pausing, winning medallions, looking at them and
 // trying again.
 import random { Rng }
+import system { FileTime }
 import ./bests { Best, Feat }
 import ./cabinet { Snag }
 import ./flight { Flight }
@@ -120,7 +121,7 @@ pub fn App.advance(edit self) {
 }
 
 // The oldest unsaved medallion is now in this file.
-pub fn App.mark_saved(edit self, number: Size, path: Str) {
+pub fn App.mark_saved(edit self, number: Size, path: Str, written: FileTime) {
   require not @unsaved.is_empty()
 
   claim identical(@unsaved, (old @unsaved)[1..])
@@ -134,7 +135,7 @@ pub fn App.mark_saved(edit self, number: Size, path: Str) {
     had.number == number or any file in @shelf.files { identical(file, had) }
   }
 
-  @shelf.put(Filed { number, exhibit: Frozen.of(reading.exhibit_of(@unsaved[0])) })
+  @shelf.put(Filed { number, exhibit: Frozen.of(reading.exhibit_of(@unsaved[0])), written })
   @unsaved.remove(0)
   @saved_paths.push(path)
   @last_saved = number

@@ -4,7 +4,6 @@ import io
 import system { FsError }
 import unix { Access, FileInfo }
 import ./engraving
-import ./exhibit { Exhibit }
 import ./medallion { Medallion }
 import ./reading
 import ./shelf { Filed, Shelf }
@@ -29,8 +28,8 @@ pub fn read_shelf(folder: Path) -> Shelf {
 
   var shelf = Shelf.new()
   for number in names.filter_map(name => number_in(name)) {
-    match read_exhibit("{folder}/{name_of(number)}") {
-      some(exhibit) => shelf.put(Filed { number, exhibit: Frozen.of(exhibit) })
+    match read_filed(folder, number) {
+      some(file) => shelf.put(file)
       none => shelf.count_unreadable(number)
     }
   }
@@ -38,8 +37,14 @@ pub fn read_shelf(folder: Path) -> Shelf {
   shelf
 }
 
-fn read_exhibit(path: Path) -> Exhibit? {
-  reading.exhibit_in(try read_picture(path).into_text()) catch _ { none }
+fn read_filed(folder: Path, number: Size) -> Filed? {
+  path: Path = "{folder}/{name_of(number)}"
+  {
+    exhibit = reading.exhibit_in(try read_picture(path).into_text())
+    Filed { number, exhibit: Frozen.of(exhibit), written: (try io.stat(path)).modified }
+  } catch _ {
+    none
+  }
 }
 
 // A named pipe would keep the game waiting, and a huge file would fill its memory.

@@ -1,4 +1,4 @@
-import system { FakeDisk }
+import system { FakeDisk, FileTime }
 import unix { FileControl }
 import ./bests
 import ./medallion { Label }
@@ -19,11 +19,18 @@ pub fn picture_of(label: Label) -> Text {
     .replace("#cd8548", "#{label.metal.color.hex(6)}")
 }
 
-// Saves these as 001, 002, 004 and 005.
-pub fn put_four(labels: List<Label> = bests.the_four()) {
-  io.make_folders("medallions")
+// Dates a file this long after a day that's years before any test begins.
+pub fn date(path: Path, later: Duration = 0s) {
+  written = FileTime.of(Moment.from_seconds(1_700_000_000) + later)
+  file_details.set_times(path, written, written)
+}
+
+// Saves these as 001, 002, 004 and 005, written a day apart in that order.
+pub fn put_four(labels: List<Label> = bests.the_four(), folder: Path = "medallions") {
+  io.make_folders(folder)
   for index, number in [1, 2, 4, 5] {
-    io.save("medallions/{name_of(number)}", picture_of(labels[index]))
+    io.save("{folder}/{name_of(number)}", picture_of(labels[index]))
+    date("{folder}/{name_of(number)}", 24h * index)
   }
 }
 
@@ -100,4 +107,48 @@ test "whichever call to the disk fails, each medallion is read or accounted for"
   Fs.failing_calls = [each(0..30)]
   shelf = read_shelf("medallions")
   expect shelf.problem is not none or (numbers(shelf) + shelf.unreadable).sorted() == [1, 2, 4, 5]
+}
+
+// Any two are often the same, or just a nanosecond apart.
+type Instant { era: Era, nanos: Nanos }
+type Nanos = Int where 0 <= it <= 1
+
+table Era     | seconds: Int {
+  earliest    | Int.min_value()
+  before_1970 | -1
+  lately      | 1_700_000_000
+  just_after  | 1_700_000_001
+  latest      | Int.max_value()
+}
+
+test "the newest is the file last written, and the higher number on a tie" (times: [Instant; 4]) {
+  set_time_limit(120s)
+  put_four()
+  var newest = 0
+  for index, number in [1, 2, 4, 5] {
+    (time, to_beat) = (times[index], times[newest])
+    if (Int(time.era), time.nanos) >= (Int(to_beat.era), to_beat.nanos) { newest = index }
+    written = FileTime.from_seconds(time.era.seconds, time.nanos)
+    file_details.set_times("medallions/{name_of(number)}", written, FileTime.from_seconds(0))
+  }
+
+  expect read_shelf("medallions").newest() == bests.the_four()[newest]
+}
+
+test "what can't be read is never the newest" {
+  put_four()
+  put_clutter()
+  file_details.chmod("medallions/medallion-005.svg", 0o200)
+  expect read_shelf("medallions").newest() == bests.the_four()[2]
+  for number in [1, 2, 4] { io.remove("medallions/{name_of(number)}") }
+  expect read_shelf("medallions").newest() is none
+}
+
+test "a link is as new as the file that it leads to" {
+  put_four()
+  io.rename("medallions/medallion-001.svg", "medallions/old.svg")
+  file_details.make_symlink("old.svg", "medallions/medallion-006.svg")
+  expect read_shelf("medallions").newest() == bests.the_four()[3]
+  date("medallions/old.svg", 100h)
+  expect read_shelf("medallions").newest() == bests.the_four()[0]
 }

@@ -4,7 +4,7 @@
 import cli
 import io
 import screen_io { ScreenIo }
-import system
+import system { FileTime }
 import terminal
 import extra/term_ui as ui
 import ./app { App, Warning }
@@ -44,7 +44,7 @@ const look_interval = 1s
 
 fn save_medallions(edit app: App, folder: Path) {
   // **No medallion is lost.** One leaves the queue only when it has just been saved.
-  claim before App.mark_saved(game, _, _) {
+  claim before App.mark_saved(game, _, _, _) {
     last cabinet.save(won: saved) returned _ and identical(saved, game.unsaved[0])
   }
 
@@ -62,7 +62,7 @@ fn save_medallions(edit app: App, folder: Path) {
     }
 
     path: Path = "{folder}/{cabinet.name_of(number)}"
-    app.mark_saved(number, path.display())
+    app.mark_saved(number, path.display(), FileTime.of(Clock.now()))
   }
 }
 

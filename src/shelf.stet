@@ -1,9 +1,10 @@
 // What the game knows of the folder: what it last read there, and what it has saved since.
-import system { FsError }
+import system { FileTime, FsError }
 import ./exhibit { Exhibit }
+import ./medallion { Label }
 
 // The App is copied for every key and tick, so the copies share each exhibit.
-pub data Filed { number: Size, exhibit: Frozen<Exhibit> }
+pub data Filed { number: Size, exhibit: Frozen<Exhibit>, written: FileTime }
 
 pub type Shelf {
   pub readonly files: List<Filed> = [],
@@ -53,3 +54,19 @@ pub fn Shelf.leave_out(edit self, number: Size, exhibit: Exhibit) {
 }
 
 pub fn Shelf.count_unreadable(edit self, number: Size) { @unreadable.push(number) }
+
+// **The file last written,** and the higher number on a tie.
+pub spec fn is_newest(file: Filed, files: [Filed]) -> Bool {
+  every other in files {
+    other.written < file.written or (other.written == file.written and other.number <= file.number)
+  }
+}
+
+pub fn Shelf.newest(self) -> Label? {
+  claim (result is none) == @files.is_empty()
+  claim if result is some(label) {
+    any file in @files { file.exhibit.label == label and is_newest(file, @files) }
+  }
+
+  @files.max_by(file => (file.written, file.number))?.exhibit.label
+}

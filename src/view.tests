@@ -1,9 +1,12 @@
 // A Session runs the view with no terminal.
+import system { FileTime }
 import ./flight
 import ./garden { Goal }
 import ./pilot
 import ./reading
 import ./shelf { Filed }
+
+const some_time = FileTime.from_seconds(0)
 
 type Game {
   app: App,
@@ -195,7 +198,7 @@ test "a medallion is only said to be saved once it is, and under its own name" {
   for index, name in ["first.svg", "second.svg"] {
     game.land_near()
     expect game.screen.contains("Landed on the near post!") and not game.screen.contains("Saved")
-    game.app.mark_saved(index + 1, name)
+    game.app.mark_saved(index + 1, name, some_time)
     game.render()
     expect game.screen.contains("Saved as {name}")
     game.press("\r")
@@ -253,7 +256,7 @@ test "pewter isn't praised, and wins neither post" {
 fn shelf_of(numbers: [Size]) -> Shelf {
   var shelf = Shelf.new()
   exhibit = Frozen.of(reading.exhibit_in(reading.old_picture) catch _ { panic("it's a medallion") })
-  for number in numbers { shelf.put(Filed { number, exhibit }) }
+  for number in numbers { shelf.put(Filed { number, exhibit, written: some_time }) }
   shelf
 }
 
@@ -323,7 +326,7 @@ test "the cabinet stays on its medallion as the unsaved ones are saved around it
   game.press(keys)
   caption = game.app.labels()[2 - keys.size].caption()
   for number in [1, 3] {
-    game.app.mark_saved(number, "somewhere")
+    game.app.mark_saved(number, "somewhere", some_time)
     game.render()
     expect game.screen.contains(caption)
   }
@@ -338,7 +341,7 @@ test "a new save takes the place of a file that was removed, if it gets its numb
   game.land_near()
   game.press("c")
   number = each(1, 2)
-  game.app.mark_saved(number, "somewhere")
+  game.app.mark_saved(number, "somewhere", some_time)
   game.render()
   expect game.screen.contains("Medallion {number} of {number}")
     and game.screen.contains("Garden 1,")
@@ -348,7 +351,7 @@ test "a new save takes the place of a file that was removed, if it gets its numb
 test "if a landing's file has gone, the cabinet opens on the last" {
   var game = Game.new()
   game.land_near()
-  game.app.mark_saved(1, "somewhere")
+  game.app.mark_saved(1, "somewhere", some_time)
   game.folder = shelf_of([2, 3])
   game.press("c")
   expect game.screen.contains("Medallion 2 of 2")
