@@ -26,7 +26,7 @@ pub type App {
   pub readonly ticks: Size = 0,
   // Medallions wait here, oldest first, until they're safely on the disk.
   pub readonly unsaved: List<Medallion> = [],
-  pub readonly shelf: Shelf = Shelf.new(),
+  pub readonly shelf: Shelf,
   // What the last landing earned.
   pub readonly feat: Feat? = none,
   pub readonly saved_paths: List<Text> = [],
@@ -50,11 +50,16 @@ pub type App {
   // Only a landing changes what a landing says.
   claim every method except [advance] { @feat == old @feat }
 
-// With no number, the garden is a random one.
-pub fn App.new(number: garden.Number?, seed: Int) -> App {
+// With no number, it starts where the shelf's newest medallion was won, or else in a random garden.
+pub fn App.new(number: garden.Number?, seed: Int, take shelf: Shelf = Shelf.new()) -> App {
   var rng = random.new(seed)
-  first = Garden.new(number else any_number(edit rng))
-  App { flight: Flight.new(first, :near, any_weather(edit rng)), rng }
+  (first, goal) = match (number, shelf.newest()) {
+    (some(asked), _) => (asked, Goal.near)
+    (none, some(newest)) => (newest.garden, newest.post)
+    (none, none) => (any_number(edit rng), Goal.near)
+  }
+
+  App { flight: Flight.new(Garden.new(first), goal, any_weather(edit rng)), shelf, rng }
 }
 
 fn any_number(edit rng: Rng) -> garden.Number { rng.between(1, 999_999) }

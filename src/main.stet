@@ -26,8 +26,9 @@ claim never uses cabinet.save except [save_medallions]
 claim never uses App.mark_saved except [save_medallions]
 
 // Puff a freezing soap bubble through a winter garden, and land it on a fence post.
+// It starts where you won the folder's newest medallion, or else in a random garden.
 data Options {
-  garden: garden.Number?,  // start in garden N, and not a random one
+  garden: garden.Number?,  // start at the near post of garden N
   medallions: cli.File?,   // save medallions in FOLDER, and not in ./medallions
 }
 
@@ -123,8 +124,7 @@ fn play(edit app: App, folder: Path) -> u8 {
 fn main() -> u8 {
   options = cli.read<Options>("frozen-bubble") catch e { return cli.report(e) }
   folder: Path = options.medallions?.path() else "medallions"
-  var app = App.new(options.garden, Random.below(Int.max_value()))
-  app.restock(cabinet.read_shelf(folder))
+  var app = App.new(options.garden, Random.below(Int.max_value()), cabinet.read_shelf(folder))
   look_at_folder(edit app, folder)
   exit_code = play(edit app, folder)
 
