@@ -509,9 +509,9 @@ fn expect_legible(edit screen: tui.Pane, heading: Str) {
       // The terminal's own colors may be anything, so they only go with each other.
       expect (run.style.color is :usual) == (run.style.background is :usual)
 
-      // Of the 16 colors, black and both blues are too dark to read on black.
+      // Of the 16 colors, black, dark red, dark gray and both blues are too dark to read on black.
       if run.text.bytes.any(byte => byte.is_letter() or byte.is_digit()) {
-        expect run.style.color is not :black | :blue | :numbered(0 | 4 | 12)
+        expect run.style.color is not :black | :red | :blue | :numbered(0 | 1 | 4 | 8 | 12)
       }
     }
   }

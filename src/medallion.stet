@@ -18,6 +18,15 @@ pub table Metal | color: u32 {
   gold          | 0xf2c14e
 }
 
+// The color of a metal's words. Of 16 colors, the nearest to bronze and to pewter are too dark.
+pub fn Metal.word_tint(self, palette: ColorSupport) -> Tint {
+  match self {
+    :bronze if palette is :ansi16 => tint.amber
+    :pewter if palette is :ansi16 => tint.mist
+    else => hex(@color)
+  }
+}
+
 table prize(goal: Goal) -> Metal {
   :near   => :bronze
   :middle => :silver

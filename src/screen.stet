@@ -70,7 +70,7 @@ fn award(edit side: Panel, app: App) {
   won.draw(edit picture, app.flight.seconds_since_end())
   side.show(picture)
   side.say("Landed on the {won.post.name} post!", tint.mint, true)
-  side.say("A {won.metal.name} medallion", tint.hex(won.metal.color))
+  side.say("A {won.metal.name} medallion", won.metal.word_tint(side.palette))
   side.say(won.caption(), tint.mist)
   if app.feat is some(feat) { side.say(words.praise(feat), tint.amber, true) }
   if app.save_problem is some(problem) {

@@ -1,4 +1,7 @@
+import system
+import ./medallion { Metal }
 import ./onlooker
+import ./pilot
 
 // The screen at 80 by 24, as a terminal with these colors shows it.
 fn shown(app: App, palette: ColorSupport) -> Frame {
@@ -47,4 +50,47 @@ test "with 256 colors, a puff leaves a warm patch on the close-up's near side" {
   app.flight.blow(:puff)
   for _ in 0..7 { app.advance() }
   expect warmth_of_near_side(app) >= 20
+}
+
+// A game in which the pilot has just won this metal.
+fn just_won(metal: Metal) -> App {
+  (chosen, post) = match metal {
+    :pewter => (Goal.far, Goal.near)
+    :bronze => (Goal.near, Goal.near)
+    :silver => (Goal.middle, Goal.middle)
+    :gold => (Goal.far, Goal.far)
+  }
+
+  var app = App.new(2, 1)
+  while app.flight.outcome is not :landed(_) {
+    app.choose(chosen)
+    app.launch()
+    while app.flight.outcome is :flying {
+      pilot.make(pilot.next_move(app.flight, post), edit app.flight)
+      for _ in 0..pilot.ticks_per_move { app.advance() }
+    }
+  }
+
+  expect app.unsaved[0].metal == metal
+  app
+}
+
+// The colors of the words on a screen that has 16.
+fn word_colors(app: App) -> List<tui.Color> {
+  shown(app, :ansi16)
+    .runs()
+    .join([])
+    .filter(run => run.text.bytes.any(byte => byte.is_letter()))
+    .map(run => run.style.color)
+}
+
+test "with 16 colors, each metal's words are as bright as the first screen's" {
+  set_time_limit(120s)
+  usual = word_colors(App.new(2, 1))
+  expect usual.all(color => color is :white | :numbered(11 | 15))
+  var app = just_won(each(Metal.all))
+  expect word_colors(app).all(color => usual.has(color) or color is :numbered(10))  // mint
+  app.mark_saved(1, "somewhere", system.FileTime.from_seconds(0))
+  app.open_cabinet(app.shelf)
+  expect word_colors(app).all(color => usual.has(color))
 }

@@ -49,13 +49,14 @@ pub fn fill_panel(edit side: Panel, app: App) {
 }
 
 fn describe(edit side: Panel, label: Label) {
-  side.say("A {label.metal.name} medallion", tint.hex(label.metal.color), true)
+  side.say("A {label.metal.name} medallion", label.metal.word_tint(side.palette), true)
   side.say("Garden {label.garden}, {label.post.name} post")
   side.say(label.caption())
 }
 
 fn count_metals(edit side: Panel, labels: [Label]) {
   for metal in reverse Metal.all {
-    side.say("{labels.count(label => label.metal == metal)} {metal.name}", tint.hex(metal.color))
+    count = labels.count(label => label.metal == metal)
+    side.say("{count} {metal.name}", metal.word_tint(side.palette))
   }
 }
