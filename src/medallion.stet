@@ -134,13 +134,19 @@ pub fn Metal.paint_disc(
   seconds: F64,
   enamel_at: fn(Point) -> Tint,
 ) {
-  dot_size = picture.dot_size
+  (dot_size, palette) = (picture.dot_size, picture.palette)
   picture.shade(picture.low, picture.high, (point, behind) => {
     offset = point - center
     behind
-      .mix(@rim_tint(offset, seconds), coverage(outer_radius - offset.length(), dot_size))
-      .mix(enamel_at(offset), coverage(radius - offset.length(), dot_size))
+      .mix(@rim_tint(offset, seconds), edge(outer_radius - offset.length(), dot_size, palette))
+      .mix(enamel_at(offset), edge(radius - offset.length(), dot_size, palette))
   })
+}
+
+// With 256 colors the rim's edges are sharp, since metal that's mixed with the dark comes out blue.
+fn edge(depth: F64, dot_size: F64, palette: ColorSupport) -> F64 {
+  share = coverage(depth, dot_size)
+  if palette is :ansi256 { share.round() } else { share }
 }
 
 pub fn Metal.ink_rim(self, edit picture: Picture, center: Point) {

@@ -73,3 +73,22 @@ test "on the screen, each cell has its enamel where it lay at the landing" {
       == tint.to_terminal(enamel(flight.bubble.shell.cells[site]))
   }
 }
+
+type Rows = Int where 4 <= it <= 60
+type Ticks = Int where 0 <= it < 126  // The light takes this long to go round the rim.
+
+test "with 256 colors, nothing past the enamel is blue, at any size and in any light" (
+  metal: Metal,
+  rows: Rows,
+  ticks: Ticks,
+) {
+  set_time_limit(120s)
+  var picture = Picture.new(2 * rows, rows, vec2(0.0, 0.0), 20.0, :ansi256)
+  metal.paint_disc(edit picture, vec2(0.0, 0.0), F64(ticks) / 20.0, _ => bare_enamel)
+  for spot in onlooker.spots(picture, 2 * rows, :ansi256) {
+    for (at, color) in spot.pixels(20.0 / F64(rows)) {
+      if at.length() > 8.001 { expect not onlooker.is_blue(color) }
+      if at.length() < 7.999 { expect color == :numbered(17) }
+    }
+  }
+}

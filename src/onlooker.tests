@@ -84,6 +84,13 @@ pub fn is_blue(color: tui.Color) -> Bool {
   blue > max(red, green)
 }
 
+// A character's two pixels of paint, with their centers. It has to be `height` high.
+pub fn Spot.pixels(self, height: F64) -> List<(Point, tui.Color)> {
+  up = vec2(0.0, height / 4.0)
+  upper = if @char == '▀' { @style.color } else { @style.background }
+  [(@at + up, upper), (@at - up, @style.background)]
+}
+
 pub fn is_warm(color: tui.Color) -> Bool {
   (red, green, blue) = levels(color)
   red > max(green, blue)
