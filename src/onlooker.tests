@@ -20,23 +20,22 @@ pub fn as_shown(frame: Frame, palette: ColorSupport) -> Frame {
 
 // The picture has to be this many columns wide.
 pub fn spots(picture: Picture, columns: Size, palette: ColorSupport = :true_color) -> List<Spot> {
-  var frame = Frame.new((columns, picture.rows)), found = List<Spot>()
+  var frame = Frame.new((columns, picture.rows))
   picture.put_on(edit frame, 0, 0)
   if palette is not :true_color { frame = as_shown(frame, palette) }
-  size = (picture.high - picture.low).over(vec2(F64(columns), F64(picture.rows)))
-  for row, runs in frame.runs() {
-    var column = 0
-    for run in runs {
-      for char in run.text.chars {
-        offset = vec2(F64(column) + 0.5, -F64(row) - 0.5).times(size)
-        found.push(Spot {
-          at: vec2(picture.low.x, picture.high.y) + offset,
-          char,
-          style: run.style,
-        })
+  spots_on(frame, 0, picture, columns)
+}
 
-        column += 1
-      }
+// Reads the part of a frame that such a picture would cover, at the top and `left` columns in.
+pub fn spots_on(frame: Frame, left: Size, picture: Picture, columns: Size) -> List<Spot> {
+  var found = List<Spot>()
+  size = (picture.high - picture.low).over(vec2(F64(columns), F64(picture.rows)))
+  for row, runs in frame.runs()[..picture.rows] {
+    chars = runs.flat_map(run => run.text.char_list().map(char => (char, run.style)))
+    for column, (char, style) in chars {
+      if not (left <= column < left + columns) { continue }
+      offset = vec2(F64(column - left) + 0.5, -F64(row) - 0.5).times(size)
+      found.push(Spot { at: vec2(picture.low.x, picture.high.y) + offset, char, style })
     }
   }
 

@@ -1,7 +1,13 @@
-import system
+import system { FakeDisk }
+import unix { FileControl, FileInfo }
+import vectors { vec2 }
+import ./cabinet
 import ./medallion { Metal }
 import ./onlooker
+import ./picture { Picture }
 import ./pilot
+
+with Fs, Disk, FileInfo, FileControl = FakeDisk.new()
 
 // The screen at 80 by 24, as a terminal with these colors shows it.
 fn shown(app: App, palette: ColorSupport) -> Frame {
@@ -52,7 +58,7 @@ test "with 256 colors, a puff leaves a warm patch on the close-up's near side" {
   expect warmth_of_near_side(app) >= 20
 }
 
-// A game in which the pilot has just won this metal.
+// A game in which the pilot has just won this metal. Each has other snow, and so other frost.
 fn just_won(metal: Metal) -> App {
   (chosen, post) = match metal {
     :pewter => (Goal.far, Goal.near)
@@ -61,7 +67,7 @@ fn just_won(metal: Metal) -> App {
     :gold => (Goal.far, Goal.far)
   }
 
-  var app = App.new(2, 1)
+  var app = App.new(2, Int(metal))
   while app.flight.outcome is not :landed(_) {
     app.choose(chosen)
     app.launch()
@@ -93,4 +99,75 @@ test "with 16 colors, each metal's words are as bright as the first screen's" {
   app.mark_saved(1, "somewhere", system.FileTime.from_seconds(0))
   app.open_cabinet(app.shelf)
   expect word_colors(app).all(color => usual.has(color))
+}
+
+// Looks at the medallion that's drawn in this box, whose height shows `side` centimeters.
+fn expect_no_blue_specks(app: App, left: Size, columns: Size, rows: Size, side: F64) {
+  box = Picture.new(columns, rows, vec2(0.0, 0.0), side, :ansi256)
+  height = side / F64(rows)
+  var inside = 0
+  for spot in onlooker.spots_on(shown(app, :ansi256), left, box, columns) {
+    // A fern's character has one background, and the outermost cells overlap the rim a little.
+    for (at, color) in spot.pixels(height) {
+      if not onlooker.is_blue(color) { continue }
+      expect at.length() < 8.3 or (spot.is_ink() and at.length() < 8.3 + height)
+      inside += 1
+    }
+  }
+
+  expect inside > 100
+}
+
+test "with 256 colors, a landing's medallion has no blue specks around its rim" {
+  set_time_limit(120s)
+  var app = just_won(each(Metal.all))
+  for _ in 0..9 {
+    expect_no_blue_specks(app, 50, 30, 15, 20.16)
+    for _ in 0..14 { app.advance() }
+  }
+}
+
+// How many characters in the garden's place have another background than this medallion would give
+// them: first on its face, and then on its rim.
+fn differences(app: App, won: Medallion) -> (Size, Size) {
+  var picture = Picture.new(50, 23, won.bubble.position, 19.2, :true_color), face = 0, rim = 0
+  won.draw(edit picture, 0.0)
+  seen = onlooker.spots_on(shown(app, :true_color), 0, picture, 50)
+  for index, spot in onlooker.spots(picture, 50) {
+    if spot.style.background == seen[index].style.background { continue }
+    distance = (spot.at - won.bubble.position).length()
+    if distance < 7.4 { face += 1 }
+    if distance > 8.6 { rim += 1 }
+  }
+
+  (face, rim)
+}
+
+test "at each place in the cabinet, the frost and the rim are those of the medallion that's named" {
+  set_time_limit(120s)
+  landings = Metal.all.map(metal => just_won(metal).unsaved[0])
+  for won in landings {
+    var tried_number: Size? = none
+    _ = cabinet.save("medallions", won, edit tried_number)
+  }
+
+  var app = App.new(2, 1)
+  app.open_cabinet(cabinet.read_shelf("medallions"))
+  for named in reverse landings {
+    text = shown(app, :true_color).text()
+    expect text.contains("A {named.metal.name} medallion") and text.contains(named.caption())
+    for won in landings {
+      // Its face has over 400 characters. A file's numbers are rounded, which can change a few.
+      (face, rim) = differences(app, won)
+      expect if won.metal == named.metal {
+        face <= 5 and rim == 0
+      } else {
+        face > 200 and rim > 100
+      }
+    }
+
+    expect_no_blue_specks(app, 0, 50, 23, 19.2)
+    expect word_colors(app).all(color => color is not :red | :numbered(1 | 8))
+    app.browse(-1)
+  }
 }
