@@ -76,7 +76,13 @@ pub fn draw_player(edit picture: Picture, flight: Flight, distance: F64) {
     picture.dot(center + outward.scale(radius + distance * share), tint.amber)
   }
 
-  picture.glyph(center + outward.scale(radius + distance), '@', tint.amber)
+  // With 256 colors, a beacon would be a dark box wherever it went.
+  place = center + outward.scale(radius + distance)
+  if picture.palette is :true_color {
+    picture.beacon(place, '@', tint.amber)
+  } else {
+    picture.glyph(place, '@', tint.amber)
+  }
 }
 
 // The sky, the sun and two rows of far trees, which slide by more slowly than the garden.

@@ -186,3 +186,26 @@ test "with 256 colors, twigs and snow stand out" (
     if onlooker.contrast(spot.style) >= 1.5 { expect onlooker.stands_out(both[0][index], spot) }
   }
 }
+
+test "the player has a contrast of 3 to 1 in true color, and with 256 colors dims nothing" (
+  station: flight.Station,
+  rows: Rows,
+  ahead: Offset,
+  height: Rows,
+) {
+  set_time_limit(120s)
+  var scene = flight.over_cap(F64(height) / 2.0)
+  while scene.station != station { scene.circle(:clockwise) }
+  camera_x = 115 + ahead
+  plain = in_both_palettes(rows, camera_x, (edit picture) => draw_garden(edit picture, scene, 0.0))
+  both = in_both_palettes(rows, camera_x, (edit picture) => {
+    draw_garden(edit picture, scene, 0.0)
+    draw_player(edit picture, scene, 8.0)
+  })
+
+  at = both[1].find_where(spot => spot.char == '@') else return
+  expect onlooker.contrast(both[1][at].style) >= 3.0
+  if plain[0][at].char == ' ' {
+    expect both[0][at].style.background == plain[0][at].style.background
+  }
+}

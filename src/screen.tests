@@ -171,3 +171,32 @@ test "at each place in the cabinet, the frost and the rim are those of the medal
     app.browse(-1)
   }
 }
+
+test "in true color, the player stands out all the way across the sun" {
+  set_time_limit(120s)
+  var app = App.new(2, 1), crossings = 0
+  app.launch()
+
+  // The sun is behind the bubble's right side once it has overshot the chosen post. Then it sinks.
+  while app.flight.bubble.position.x < Goal.near.x + 4.0 and app.flight.outcome is :flying {
+    pilot.make(pilot.next_move(app.flight, :middle), edit app.flight)
+    for _ in 0..pilot.ticks_per_move { app.advance() }
+  }
+
+  while app.flight.station != 0 { app.flight.circle(:clockwise) }
+  while app.flight.outcome is :flying {
+    var garden_alone = scene.new_picture(50, 23, app.camera_x, :true_color)
+    scene.draw_garden(edit garden_alone, app.flight, 0.0)
+    seen = onlooker.spots_on(shown(app, :true_color), 0, garden_alone, 50)
+    at = seen.find_where(spot => spot.char == '@') else panic("the player is in sight")
+    expect onlooker.contrast(seen[at].style) >= 3.0
+    behind = onlooker.spots(garden_alone, 50)[at].style.background
+    if onlooker.contrast(tui.Style { ..seen[at].style, background: behind }) < 1.4 {
+      crossings += 1
+    }
+
+    app.advance()
+  }
+
+  expect crossings > 10
+}
