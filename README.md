@@ -40,6 +40,8 @@ Each post of each garden has a best time and a best frost, which go by the capti
 
 The medallions are the game's only memory. It reads the folder at the start and whenever you open the cabinet, so you can copy them in or remove them. It opens only files that are named as it names them, such as medallion-007.svg, and counts those that are unreadable, cut short or not medallions. One that a drawing program has saved again will probably be among those. **It can't spot a forgery:** a file whose caption, metal or garden has been edited is believed, and can hold a best.
 
+If a failed save leaves its file, and the next try can't read that file either, the game saves a second copy, and the cabinet shows both. Losing the medallion would be worse.
+
 ## What's proved
 These hold for every step of any flight. Each says where its proof stops.
 
@@ -60,7 +62,7 @@ These hold for every step of any flight. Each says where its proof stops.
 - That the medallion shows the bubble's cells, ferns and cracks, with a color for each crystal.
 - That a medallion is saved at the landing, and outlasts a power cut. A failed save is reported, and is tried again every two seconds and at the end, even after Ctrl-C or a signal, unless the terminal has stopped taking output. Whichever one call to the disk fails, there's then just one copy.
 - That a medallion is read back from its file with the metal, garden, post, caption, ice, colors, ferns and cracks that it was won with, and drawn with them, and that a file from before the cabinet still opens.
-- That a medallion is in the cabinet once, whichever one call of its save fails. If a failed save leaves its file, and the next try can't read that file either, it saves a second copy rather than risk having none, and the cabinet then shows both.
+- That a medallion is in the cabinet once, whichever one call of its save fails. That two failures in a row can give the second copy that's described above.
 - That a file that's cut short, damaged, huge, shut, a folder or a pipe is counted and left out, and that with 500 medallions the first screen and the cabinet each come within two seconds.
 - That the drift's arrow is the nearest, that the gap is right, and how much of the close-up its ferns cover.
 - That you're warned exactly when the folder can't take a medallion, and how soon. The warning is compared with the rule and with a save, on generated folders, files, links and rights.

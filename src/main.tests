@@ -638,6 +638,31 @@ test "a medallion is counted once, whichever call of its save fails" {
   expect left_files > 0
 }
 
+test "if a failed save's file can't be read at the next try, there's a second copy" {
+  set_time_limit(120s)
+  var app = App.new(2, 5), left_files = 0
+  win_a_medallion(edit app)
+  label = app.unsaved[0].label()
+  for calls in 0..40 {
+    folder: Path = "prizes{calls}"
+    left_file: Path = "{folder}/medallion-001.svg"
+    var game = copy app
+    Fs.failing_calls = [calls]
+    save_medallions(edit game, folder)
+    Fs.failing_calls = []
+    if game.unsaved.is_empty() or not io.exists(left_file) { continue }
+
+    left_files += 1
+    file_details.chmod(left_file, 0o200)
+    save_medallions(edit game, folder)
+    file_details.chmod(left_file, 0o644)
+    game.restock(cabinet.read_shelf(folder))
+    expect game.unsaved.is_empty() and game.labels() == [label, label]
+  }
+
+  expect left_files > 0
+}
+
 test "another game's medallion still counts, under the name that a failed save tried" {
   var app = App.new(2, 5)
   win_a_medallion(edit app)
