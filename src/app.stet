@@ -8,7 +8,7 @@ import ./flight { Flight }
 import ./garden { Garden, Goal }
 import ./medallion { Label, Medallion }
 import ./reading
-import ./shelf { Filed, Shelf }
+import ./shelf { Filed, Shelf, is_newest }
 
 pub type Stage = choosing | playing | paused
 
@@ -52,6 +52,22 @@ pub type App {
 
 // With no number, it starts where the shelf's newest medallion was won, or else in a random garden.
 pub fn App.new(number: garden.Number?, seed: Int, take shelf: Shelf = Shelf.new()) -> App {
+  claim result.stage is :choosing and not result.is_in_cabinet
+  claim identical(result.shelf, old shelf)
+
+  // **A garden that's asked for always wins,** whatever is on the shelf.
+  claim if number is some(asked) {
+    result.flight.garden.number == asked and result.flight.goal is :near
+  } else if result.shelf.files.is_empty() {
+    result.flight.goal is :near
+  } else {
+    any file in result.shelf.files {
+      is_newest(file, result.shelf.files)
+        and result.flight.garden.number == file.exhibit.label.garden
+        and result.flight.goal == file.exhibit.label.post
+    }
+  }
+
   var rng = random.new(seed)
   (first, goal) = match (number, shelf.newest()) {
     (some(asked), _) => (asked, Goal.near)

@@ -22,6 +22,9 @@ pub fn read_shelf(folder: Path) -> Shelf {
   // **It only reads.**
   claim never uses files except [files.read]
 
+  // **Nothing in the folder can crash the game as it's read.**
+  claim never panics
+
   names = io.list_names(folder) catch e {
     return Shelf.new(if e.reason is :missing { none } else { e.reason })
   }

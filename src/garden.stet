@@ -67,6 +67,7 @@ spec fn is_wide(way: [Waypoint]) -> Bool {
 pub fn Garden.new(number: Number) -> Garden {
   // **A clear way,** in every garden.
   claim is_way_clear(result)
+  claim result.number == number
 
   var rng = random.new(number)
   posts = Goal.all.map(goal => Post { goal, top: between(edit rng, 19.0, 28.0) })
@@ -136,7 +137,7 @@ fn Garden.plant(edit self, root: Point, degrees: F64, edit rng: Rng) {
 }
 
 fn Garden.grow(edit self, root: Point, degrees: F64, order: Size, joints: Size, edit rng: Rng) {
-  claim identical(@way, old @way)
+  claim identical(@way, old @way) and @number == old @number
   claim if is_wide(old @way) and is_way_clear(old self) { is_way_clear(self) }
 
   var from = root, side = if rng.chance(0.5) { 1.0 } else { -1.0 }

@@ -122,6 +122,13 @@ fn play(edit app: App, folder: Path) -> u8 {
 }
 
 fn main() -> u8 {
+  // **With `--garden`, the game starts in that garden.**
+  claim before play(game, _) {
+    any cli.read<Options>(_, _, _, _, _) returned given {
+      if given.garden is some(number) { game.flight.garden.number == number }
+    }
+  }
+
   options = cli.read<Options>("frozen-bubble") catch e { return cli.report(e) }
   folder: Path = options.medallions?.path() else "medallions"
   var app = App.new(options.garden, Random.below(Int.max_value()), cabinet.read_shelf(folder))
