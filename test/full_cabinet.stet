@@ -1,6 +1,7 @@
 // Times the built program with 500 medallions, beside a real named pipe that nobody writes to.
 import file_details
 import io
+import system { FileTime }
 import ./player { Player }
 
 const picture: [u8] = embed "medallion.svg"
@@ -18,9 +19,14 @@ fn main() {
 
   file_details.make_pipe("medallions/medallion-009.svg", 0o644)
 
+  // The game should start in garden 3, since this one is the newest, though not the last.
+  io.save("medallions/medallion-700.svg", picture.replace(">2</text>", ">3</text>"))
+  in_2100 = FileTime.from_seconds(4_102_444_800)
+  file_details.set_times("medallions/medallion-700.svg", in_2100, in_2100)
+
   started = Clock.monotonic()
   var player = Player.new()
-  player.wait_for("c cabinet")
+  for text in ["Garden 3.", "[near]", "Best: 21 s", "c cabinet"] { player.wait_for(text) }
   check_time("the first screen", started)
 
   opened = Clock.monotonic()
