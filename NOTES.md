@@ -35,7 +35,7 @@
 - With 256 colors, the sky and the hills are blue, and the bubble is painted flat: ice in blue-green, cold film in gray, and film that's too warm to freeze in red.
 - With 256 colors, a medallion's rim has sharp edges, and no blue on it or around it.
 - With 16 colors, no word is blue, dark red or dark gray, and the snow and the caps are white. The words for bronze are yellow and those for pewter are white, though the rims keep their own colors.
-- The ▼ over the chosen post has a contrast of at least 3 to 1 with its own background, as WCAG measures it. In true color that background is dimmed only where it has to be, and with 256 colors it's always dark. The @ has the same contrast in true color, and with 256 colors it has the sky's own background.
+- The ▼ over the chosen post has a contrast of at least 3 to 1 with its own background, as WCAG measures it. In true color that background is dimmed only where it has to be, and with 256 colors it's always dark. The @ has the same contrast in true color, and with 256 colors nothing is dimmed behind it.
 - A garden's number, from 1 to 999,999, fixes its twigs, posts and breeze. The snow is different for each bubble.
 - The warning goes just under the choice of post, with the reason and then the folder. It pushes the instructions down, and off the screen if need be.
 - A link counts as what it leads to, and a broken one isn't a folder. A path such as a/../b gets the warning while there's no a, since a save would fail.
@@ -50,5 +50,4 @@
 - "Drift" says "still" while the bubble has no motion at all, as at the launch.
 - In flight, a bubble that's drawn 10 to 15 rows high, as in the close-up at 80 by 24, shows only the fronds that have room, longest stems first. A medallion's ferns aren't thinned.
 - A link with a medallion's name is read if it stays inside the folder. One that leads out of it "couldn't be read", and so does a file of over a megabyte, which no medallion reaches.
-- Without `--garden`, I start in the garden of the folder's newest medallion that can be read, with its post chosen. With none, it's a random garden and the near post. With `--garden`, it's the near post.
-- A link is as new as the file that it leads to. A file that's dated in the future stays the newest until the clock passes it.
+- In choosing where I start, a link is as new as the file that it leads to.

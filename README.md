@@ -3,7 +3,7 @@
 Puff a soap bubble through a winter garden while ferns of frost spread over it, and set it down on a fence post. The breath that keeps it up also melts it, and it can land only on ice. A landing saves its frost as a colored medallion, in an SVG file, and the game keeps those in a cabinet, with bests to beat.
 
     stet build
-    tmp/main                                    # a random garden. Medallions go in ./medallions
+    tmp/main                                    # where you left off. Medallions go in ./medallions
     tmp/main --garden 2 --medallions prizes     # a garden by its number, and another folder
 
 It needs a UTF-8 terminal, and looks best in true color at 80 by 24 or larger. With 16 colors it's a line drawing on black, and with none it's in the terminal's own colors.
@@ -25,6 +25,11 @@ Choose a post with ← and →, and press Enter. The near one wins bronze, the m
 | q | Quit |
 
 Each breath spins the shell the way that you last stepped. Over the post, use that to bring ice round to the bottom, let the spin die down, and brake with a sigh. The arc under the close-up is a green line whenever a landing would hold, and red crosses (`××××`) when it wouldn't. "Drift" shows which way the bubble is moving, and once it's over your post, "Post" gives the gap under it.
+
+## Where you start
+The game opens in the garden of your last landing, with the post that you came down on already chosen. Each medallions folder has its own place. With no medallion to go by, it's a random garden and the near post, and `--garden N` always gives garden N and the near post.
+
+**It goes by the newest medallion that it can read,** which is the file last written, and the higher number on a tie. So copying medallions in, removing them or changing their times can move your start, and one that's dated in the future stays the newest until the clock passes it. A flight that doesn't land leaves nothing on your disk, so it isn't remembered, and nor is a landing that couldn't be saved.
 
 ## The cabinet and your bests
 The cabinet shows your folder's medallions in order of number, and then any that aren't saved yet.
@@ -54,6 +59,7 @@ These hold for every step of any flight. Each says where its proof stops.
 - **Your disk.** The game changes the disk only to save a medallion that's been won, and has no way to remove one. Looking at the folder for the warning changes nothing, and nor does reading it for the cabinet.
 - **The cabinet.** It lists each file that it holds once, in order of number, and then each unsaved medallion once. A save moves a medallion to its file's place, and drops no file with another number. While the cabinet is open, time doesn't move the flight on or win anything. Finding the files, reading them and knowing one that a failed save left are only tested.
 - **Bests.** Among the medallions that it's worked out from, a best belongs to one that was won on that post of that garden and isn't pewter, and no other such one beats it. There's a best exactly when there's such a medallion. A landing is measured against all that were in the cabinet before it, and earns a first win, a best time or a best frost exactly when it should. The words on the screen are only tested.
+- **The start.** With `--garden N`, the game starts in garden N, whatever it found in the folder. Given no garden, a new game is at the garden and post of the newest of the files that it's given, or at the near post if there are none. Nothing in the folder can make the reading of it panic. Finding the files' times, handing the files to the new game and drawing the first screen are only tested, and so are the time and the memory that reading takes.
 - **A clear way.** In every garden, the nearest point of each twig is at least 13.5 cm from each point of a way. That the way leads to the posts is only tested.
 
 ## What's only tested
@@ -64,12 +70,13 @@ These hold for every step of any flight. Each says where its proof stops.
 - That a medallion is read back from its file with the metal, garden, post, caption, ice, colors, ferns and cracks that it was won with, and drawn with them, and that a file from before the cabinet still opens.
 - That a medallion is in the cabinet once, whichever one call of its save fails. That two failures in a row can give the second copy that's described above.
 - That a file that's cut short, damaged, huge, shut, a folder or a pipe is counted and left out, and that with 500 medallions the first screen and the cabinet each come within two seconds.
+- That the next game starts where you landed, in that folder, and that `n`, the cabinet and a lost flight don't change that.
 - That the drift's arrow is the nearest, that the gap is right, and how much of the close-up its ferns cover.
 - That you're warned exactly when the folder can't take a medallion, and how soon. The warning is compared with the rule and with a save, on generated folders, files, links and rights.
 - That every post can be landed on. A test pilot does it at five keys a second, in nine fixed gardens and in generated ones.
 - That the arc is a green line exactly when a landing would hold, and otherwise red crosses, and that you, the ice, the snow, the twigs and the posts are drawn where they are.
 - That the chosen post, the bubble and you stay in sight on a terminal of any shape, except past the garden's top and ends, and that each screen can be seen on a light terminal or a dark one.
-- That with 256 colors the sky is blue and warm film is red, and ice, twigs and snow stand out about as well as in true color. That with 16 no word is blue, and snow and caps are white. That the ▼ over your post has a contrast of at least 3 to 1, in true color and with 256.
+- That with 256 colors the sky is blue and warm film is red, and ice, twigs and snow stand out about as well as in true color. That with 256 no blue specks ring a medallion. That with 16 no word is blue, dark red or dark gray, and snow and caps are white. That the ▼ over your post has a contrast of at least 3 to 1, in true color and with 256, and so has the @ in true color.
 - That no twig can reach a bubble on a cap. A landing counts on that, and is judged by the cap alone.
 - The flight itself, the keys and the rest of the screen.
 
