@@ -1,0 +1,26 @@
+# Reviews
+
+## 2027-01-09, at eaa7468
+One small bug, which is only in how a medallion looks. No panic, and no wrong start or best.
+
+### What I tried
+A script played the built game on a terminal, by its screen and keys alone, and made about 40 real landings, of all four metals.
+- **Saving:** nested, linked and oddly named folders, and ones that were moved, removed, replaced or mended during play. Four games in one folder. A save that can't finish. Ctrl-C, SIGTERM, SIGHUP and a closed terminal, each with a medallion waiting.
+- **Starting:** after each metal, with tied and extreme file times, with pipes, links and damaged files, and with 500 medallions (0.3 s).
+- **The screen:** random keys and resizes, from 1 to 400 columns and 1 to 120 rows. The words with 16 colors, the rims with 256, and the @'s contrast through a flight in true color (never under 3 to 1).
+- **Not tried:** a folder that's shut by its rights, since I ran as root, or a power cut.
+
+### Bug: with 256 colors, a silver rim still has blue specks on it
+- **Input:** at 80 by 24, with TERM=xterm-256color and no COLORTERM, run `--garden 2` and win silver on the middle post. Look at the medallion in the landing's panel, and then press `c`.
+- **Right answer:** no blue on the rim. NOTES.md says that with 256 colors it "has sharp edges, and no blue on it or around it", and the ticket asked for a silver medallion's blue specks to go.
+- **What it did:** where a fern reaches the edge, a pale blue speck bites into the rim's inner side. All five silver landings had them, from 1 to 9 in the panel, and the cabinet has a few too. In one, counting from 1, row 2 had color 67 behind the dots in columns 63 and 64, and row 12 had color 74 in column 57. There's no blue outside the rim, and my bronze and gold landings had none on it in the panel.
+
+### For the owner to decide
+README.md or NOTES.md names each of these gaps. I tried them, and each could hurt.
+1. **A medallion can be lost with no warning before the flight.** In each case below, the first screen had no warning, the landing said "Not saved yet", and q ended the game at once, with an error and exit code 1. Should q ask first, or the game offer another place to save?
+   - The folder that the game was started in is removed while it runs. The choosing screen still has no warning two seconds later.
+   - `--medallions medallions/sub`, where sub is a link to a writable folder elsewhere. The cabinet does read that folder, and the error at the end also tells the player to edit package.stet.
+   - The disk won't take the file. I used a limit on file size in place of a full disk.
+2. **A flight that doesn't land isn't remembered.** With a medallion from garden 2, I ran `--garden 7`, flew for the middle post, sank and quit. The next start was garden 2 and the near post, though the ticket says "where I last flew". This is the open question in NOTES.md.
+3. **A file that's dated in the future outranks a real landing.** With a medallion from garden 3 dated an hour ahead, I landed in garden 2 and quit. The next start was garden 3, and nothing on the screen says why. A copy from a machine whose clock is wrong would do that.
+4. **A medallion whose line endings became CR LF "couldn't be read",** and so holds no best. The picture is unchanged, and git can do that to a folder that's shared with Windows.
