@@ -48,19 +48,24 @@ The medallions are the game's only memory. It reads the folder at the start and 
 If a failed save leaves its file, and the next try can't read that file either, the game saves a second copy, and the cabinet shows both. Losing the medallion would be worse.
 
 ## What's proved
-These hold for every step of any flight. Each says where its proof stops.
+These hold in any garden and any flight. Three gaps run through them, and are only tested:
+- **Geometry:** which cells face you, a snowflake, a twig or a post once the shell has turned, how fast those cells move, and which point of a twig or a post is nearest.
+- **A medallion's details:** that its metal, garden, post, time and frost figure are those of your flight, that its picture shows your ice, and that all of this is read back from its file. The cabinet, the bests and the start go by those details.
+- **The screen:** everything that's drawn or said there.
 
-- **Where ice comes from.** A bubble starts with none, and breath freezes nothing. As time passes, a cell freezes only next to ice, whose crystal it joins, or as a new crystal where one of the flight's snowflakes touched. A snowflake touches exactly when it's within the bubble's 8 cm. Which cell that is, once the shell has turned, is only tested.
+The rules:
+- **Where ice comes from.** A bubble starts with none, and breath freezes nothing. A cell freezes only next to ice, whose crystal it joins, or as a new crystal where a snowflake touched. A snowflake touches exactly when it's within 8 cm of the bubble's center.
 - **One crystal.** Each frozen cell is in one crystal that a snowflake started, and stays in it until it melts.
-- **The near side.** Only breath warms a cell, and it leaves the half that faces away from you exactly as cold as it was. Which half that is, once the shell has turned, is only tested.
+- **The near side.** Only breath warms a cell, and it leaves the half that faces away from you exactly as cold as it was.
 - **Cracks.** Only ice can be cracked, only a gust cracks it, and it stays cracked until it melts. A breath shatters the shell exactly when it leaves 75 or more cells cracked.
-- **Survival.** A contact holds exactly when every touching cell is ice, and moves at no more than 50 mm/s, or 30 if it's cracked. A bubble that comes down on a cap lands if that contact holds, and bursts if it doesn't. It flies on only if its contact with every twig and post holds, and it bursts on one only if that contact doesn't. Finding a twig's or a post's nearest point, the cells that face it and their speeds is only tested.
-- **Medallions.** Each landing wins one, with the cells that the bubble landed with, and nothing else wins one. While the game runs, it holds on to a medallion until it has written its picture, or has found that very picture in the file that a failed save left. It writes only medallions' pictures, and only by a call that refuses to replace a file. What the picture shows, and when it's saved, are only tested.
-- **Your disk.** The game changes the disk only to save a medallion that's been won, and has no way to remove one. Looking at the folder for the warning changes nothing, and nor does reading it for the cabinet.
-- **The cabinet.** It lists each file that it holds once, in order of number, and then each unsaved medallion once. A save moves a medallion to its file's place, and drops no file with another number. While the cabinet is open, time doesn't move the flight on or win anything. Finding the files, reading them and knowing one that a failed save left are only tested.
-- **Bests.** Among the medallions that it's worked out from, a best belongs to one that was won on that post of that garden and isn't pewter, and no other such one beats it. There's a best exactly when there's such a medallion. A landing is measured against all that were in the cabinet before it, and earns a first win, a best time or a best frost exactly when it should. The words on the screen are only tested.
-- **The start.** With `--garden N`, the game starts in garden N, whatever it found in the folder. Given no garden, a new game is at the garden and post of the newest of the files that it's given, or at the near post if there are none. Nothing in the folder can make the reading of it panic. Finding the files' times, handing the files to the new game and drawing the first screen are only tested, and so are the time and the memory that reading takes.
-- **A clear way.** In every garden, the nearest point of each twig is at least 13.5 cm from each point of a way. That the way leads to the posts is only tested.
+- **Survival.** A contact holds exactly when every touching cell is ice, and moves at no more than 50 mm/s, or 30 if it's cracked. A bubble that comes down on a cap lands if that contact holds, and bursts if it doesn't. It flies on past a twig or a post's side only if that contact holds, and bursts there only if it doesn't.
+- **Medallions.** Each landing wins one, with the ice that the bubble landed with, and nothing else wins one. The game keeps a medallion until its picture is in a file, or until the game ends: one that still can't be saved then is lost. When it's saved, and under what name, are only tested.
+- **Your disk.** The game changes the disk only to save a medallion that you've won. It saves by a call that refuses to replace a file, and has no way to remove one.
+- **The cabinet.** It lists each file that the game has read or saved once, in order of number, and then each unsaved medallion once. Saving a medallion keeps it in the cabinet, and pushes out no file with another number. While the cabinet is open, time doesn't move the flight on or win anything. Finding all of the folder's files, and not showing one that a failed save left, are only tested.
+- **Bests.** A post has a best time and frost exactly when a medallion other than pewter was won there. Each best belongs to one of those medallions, and none of them beats it. A landing is compared with all that was in the cabinet before it, and earns a first win, a best time or a best frost exactly when it should. That the choosing screen asks for your post's bests, from the whole cabinet, is only tested.
+- **The start.** With `--garden N`, the game starts in garden N, whatever is in the folder. Without it, the rule that picks the start takes the garden and post of the newest medallion, or the near post if there's none. That the rule gets your folder's medallions, with their right times, is only tested.
+- **Reading the folder.** Nothing in it can crash the game as it's read. That reading doesn't hang or use too much memory is only tested.
+- **A clear way.** Each garden has a trail of points, and no twig comes within 13.5 cm of any of them. The bubble needs 8. That the trail leads to the posts, with no long gaps, is only tested.
 
 ## What's only tested
 - The geometry that's named above. It's compared with plain trigonometry, and a referee with its own geometry watches each tick of two whole flights and of random play.
