@@ -417,6 +417,32 @@ test "the warning goes and comes back within two seconds of a change, and nothin
   }) == 0
 }
 
+test "the warning comes within two seconds of the working folder's removal" {
+  set_time_limit(120s)
+  Env.arguments = ["--garden", "2"]
+  expect play_main((edit player) => {
+    expect not player.text.contains(warning)
+    io.remove("/here")
+    player.wait(2s)
+    player.expect_to_see([warning])
+  }) == 0
+}
+
+test "a folder that's given by its full path takes a medallion without the working folder" {
+  set_time_limit(120s)
+  io.make_folders("/prizes")
+  (won, landing) = type_a_landing(["--medallions", "/prizes"])
+  expect play_main((edit player) => {
+    io.remove("/here")
+    player.wait(landing)
+    player.press("\r")
+    player.wait(2s)
+    expect player.text.contains("Which post?") and not player.text.contains(warning)
+  }) == 0
+
+  expect io.read_text("/prizes/medallion-001.svg") == engraving.svg(won)
+}
+
 test "a player who never lands gets no warning of a missing folder, and no folder" {
   set_time_limit(120s)
   run_as_written()
