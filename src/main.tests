@@ -399,6 +399,53 @@ test "a missing folder with a bare name goes by the working folder" (rights: Rig
   expect_fair_warning("a{below.text}", :folder(rights), true)
 }
 
+// What can befall the working folder, /here, while the game runs.
+type Upheaval = untouched | removed | remade | moved | moved_and_removed | removed_with_parent
+
+fn Upheaval.befall(self) {
+  match self {
+    :untouched => {}
+    :removed => io.remove_tree("/here")
+    :remade => {
+      io.remove_tree("/here")
+      io.make_folders("/here")
+    }
+    :moved => io.rename("/here", "/there")
+    :moved_and_removed | :removed_with_parent => {
+      io.make_folders("/above")
+      io.rename("/here", "/above/here")
+      io.remove_tree(if self is :removed_with_parent { "/above" } else { "/above/here" })
+    }
+  }
+}
+
+table Place | text: Str {
+  inside    | "a"
+  working   | "."
+  above     | ".."
+  beside    | "../a"
+  by_name   | "../here"
+  in_full   | "/here/a"
+  far_away  | "/prizes"
+}
+
+test "whatever befalls the working folder, the warning is there exactly when a save would fail" (
+  upheaval: Upheaval,
+  place: Place,
+  below: Below,
+  is_made: Bool,
+) {
+  set_time_limit(120s)
+  name = "{place.text}{below.text}"
+  if is_made { io.make_folders(system.any_path(name)) }
+  Env.arguments = ["--medallions", name]
+  expect play_main((edit player) => {
+    upheaval.befall()
+    player.wait(2s)
+    expect player.text.contains(warning) == not can_save_in(system.any_path(name))
+  }) == 0
+}
+
 test "the warning goes and comes back within two seconds of a change, and nothing is made" {
   set_time_limit(120s)
   run_as_written()
