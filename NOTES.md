@@ -11,7 +11,7 @@
 5. The bubble survives a landing exactly when every cell that touches is frozen and slow enough.
 6. A landing, and nothing else, saves a medallion. It shows the frost that I landed with, and never replaces an earlier one.
 7. Every post that I can choose can be reached and landed on.
-8. I'm warned before I fly exactly when the folder can't take a medallion. It can if I may list it and add files to it. One that's missing can if the nearest thing above it that exists is a folder that I may add to.
+8. I'm warned before I fly exactly when the folder can't take a medallion. It can if I may list it and add files to it. One that's missing can if the nearest thing above it that exists is a folder that I may add to. The folder that I started the game in takes nothing once it has been removed, even if another is made in its place.
 9. Only a landing leaves anything on my disk, and no earlier medallion is ever changed or removed.
 10. I can tell from the arc alone whether a landing would hold, with or without color.
 11. Each medallion is in the cabinet exactly once, with the frost, metal and caption that I won it with. The one exception is a save that fails but leaves its file, which the next try then can't read. That saves a second copy, and the cabinet shows both, since losing the medallion is worse.

@@ -471,7 +471,7 @@ test "the warning comes within two seconds of the working folder's removal" {
     expect not player.text.contains(warning)
     io.remove("/here")
     player.wait(2s)
-    player.expect_to_see([warning])
+    player.expect_to_see([warning, "The working folder is gone:"])
   }) == 0
 }
 

@@ -22,6 +22,7 @@ pub fn explain_snag(snag: Snag) -> Text {
   match snag {
     :not_folder => "This isn't a folder:"
     :parent_not_folder => "Its parent isn't a folder:"
+    :removed => "The working folder is gone:"
     :cant_list => "You may not list this:"
     :cant_add => "You may not add files to:"
     :cant_make => "You may not create this:"
