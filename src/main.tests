@@ -1079,3 +1079,23 @@ test "--help says where the game starts" {
 
   panic("--help isn't a way to play")
 }
+
+const ask_for_one = ["1 medallion isn't saved.", "Quit and lose it?", "y quit", "n or esc go back"]
+
+fn has_ended() -> Bool { Terminal.mode is :normal }
+
+test "q alone doesn't lose a medallion that could still be saved" {
+  set_time_limit(120s)
+  Fs.write_file("medallions", "mine")
+  (won, landing) = type_a_landing()
+  expect play_main((edit player) => {
+    player.wait(landing)
+    player.press("q")
+    expect not has_ended()
+    player.expect_to_see(ask_for_one)
+    io.remove("medallions")
+    player.wait(2s)
+  }) == 0
+
+  expect io.read_text("medallions/medallion-001.svg") == engraving.svg(won)
+}
