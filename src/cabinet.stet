@@ -119,7 +119,14 @@ fn has_contents(path: Path, picture: Str) -> Bool {
 }
 
 // Why a folder can't take a medallion.
-pub type Snag = not_folder | parent_not_folder | removed | cant_list | cant_add | cant_make | other(FsError)
+pub type Snag =
+  | not_folder
+  | parent_not_folder
+  | removed
+  | cant_list
+  | cant_add
+  | cant_make
+  | other(FsError)
 
 // Returns none if the folder can take a medallion, as far as can be told without saving one.
 pub fn find_snag(folder: Path) -> Snag? {

@@ -25,6 +25,9 @@ claim never uses files except [cabinet.save, cabinet.find_snag, cabinet.read_she
 claim never uses cabinet.save except [save_medallions]
 claim never uses App.mark_saved except [save_medallions]
 
+// Only the view quits, so its claim covers every way but Ctrl-C and signals.
+claim never uses ui.quit except [view.show]
+
 // Puff a freezing soap bubble through a winter garden, and land it on a fence post.
 // It starts where you won the folder's newest medallion, or else in a random garden.
 data Options {

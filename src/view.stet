@@ -10,6 +10,9 @@ import ./shelf { Shelf }
 // This runs again after every key or timer, so change the state only inside a handler, such as
 // `if ui.is_pressed(…)` or `if ui.every(…)`.
 pub fn show(edit app: App, palette: ColorSupport, read_shelf: fn() -> Shelf) {
+  // **q loses no medallion** without a y.
+  claim not ui.quit called or app.unsaved.is_empty() or ui.is_pressed(:char('y')) returned true
+
   match (app.stage, app.flight.outcome) {
     _ if app.is_in_cabinet => cabinet_keys(edit app)
     (:choosing, _) => choosing_keys(edit app)
