@@ -19,6 +19,7 @@
 13. Looking at my medallions changes nothing on my disk, and wins nothing.
 14. With `--garden`, I always start in that garden.
 15. Nothing in my folder can stop the game from starting.
+16. q never loses a medallion unless I've answered y.
 
 ## Other rules
 - The bubble is a disc seen from the side. Snowflakes can settle anywhere on its face, but only its rim touches things.
@@ -39,7 +40,8 @@
 - A garden's number, from 1 to 999,999, fixes its twigs, posts and breeze. The snow is different for each bubble.
 - The warning goes just under the choice of post, with the reason and then the folder. It pushes the instructions down, and off the screen if need be.
 - A link counts as what it leads to, and a broken one isn't a folder. A path such as a/../b gets the warning while there's no a, since a save would fail.
-- A medallion is saved as medallion-NNN.svg, under the first free number. A save that fails is tried again every two seconds and at the end, and keeps the file if the failed try had already made it. If it still fails, the program says so and exits with 1.
+- A medallion is saved as medallion-NNN.svg, under the first free number. A save that fails is tried again every two seconds, when I press q and at the end, and keeps the file if the failed try had already made it. If it still fails, the program says so and exits with 1.
+- The question that q asks takes the panel's place, with why the save failed under it. Only a small y or n answers it. Ctrl-Z still suspends the game there, as on any screen.
 - Only a name that a save could give is a medallion's: medallion-007.svg and medallion-1000.svg are, and medallion-7.svg, medallion-0007.svg and medallion-000.svg aren't. Other names are neither opened nor counted.
 - Each such file is a medallion of its own, even if it's a copy of another. But a file that a failed save left isn't shown beside its medallion, which stays "Not saved yet" until a try succeeds.
 - A medallion that's saved while the cabinet is open moves to its number's place, and the cabinet stays on the one that it was showing. If the folder couldn't be listed, each try at a save made while it's open reads the folder again.

@@ -10,6 +10,8 @@ It needs a UTF-8 terminal, and looks best in true color at 80 by 24 or larger. W
 
 While the folder can't take a medallion, the choosing screen says "Medallions can't be saved", and why. The warning follows a change to the folder within two seconds, and you can fly anyway. It goes by what's there and by your rights, so it can't foresee a full disk, or anything else that only a real save would show. One such case is a link inside ./medallions that leads out of it, which the game won't save through.
 
+A save that fails is tried again every two seconds, and when you press q. If that try fails too, the game asks before it quits: y quits and loses what's unsaved, and n or Esc goes back, with any flight paused. Mend the folder while it's asking, and it saves and quits by itself. Ctrl-C and signals don't ask.
+
 ## How to play
 Choose a post with ← and →, and press Enter. The near one wins bronze, the middle one silver and the far one gold. You are the `@`, and the bubble moves away from you.
 
@@ -22,7 +24,7 @@ Choose a post with ← and →, and press Enter. The near one wins bronze, the m
 | p or Esc | Pause. Then r starts over |
 | n | Another garden, between flights |
 | c | The cabinet, between flights |
-| q | Quit |
+| q | Quit. If a medallion isn't saved, it asks first |
 
 Each breath spins the shell the way that you last stepped. Over the post, use that to bring ice round to the bottom, let the spin die down, and brake with a sigh. The arc under the close-up is a green line whenever a landing would hold, and red crosses (`××××`) when it wouldn't. "Drift" shows which way the bubble is moving, and once it's over your post, "Post" gives the gap under it.
 

@@ -39,6 +39,8 @@ pub type App {
   // The cabinet covers the stage's screen, which is as it was when the cabinet closes.
   pub readonly is_in_cabinet: Bool = false,
   shown: Slot? = none,
+  // The player has pressed q. While a medallion is unsaved, the game waits for their answer.
+  pub readonly is_quitting: Bool = false,
   rng: Rng,
 }
   // Choosing a post, pausing, starting over and the cabinet neither win a medallion nor lose one.
@@ -104,6 +106,15 @@ pub fn App.launch(edit self) {
 pub fn App.pause(edit self) { @stage = :paused }
 pub fn App.resume(edit self) { @stage = :playing }
 
+pub fn App.start_quitting(edit self) { @is_quitting = true }
+
+pub fn App.is_asking_to_quit(self) -> Bool { @is_quitting and not @unsaved.is_empty() }
+
+pub fn App.cancel_quitting(edit self) {
+  @is_quitting = false
+  if @stage is :playing and @flight.outcome is :flying { @pause() }
+}
+
 pub fn App.advance(edit self) {
   // Each landing wins one medallion, at the moment that it happens.
   claim if (old @flight).outcome is :flying and @flight.outcome is :landed(_) {
@@ -123,14 +134,14 @@ pub fn App.advance(edit self) {
     @feat == old @feat
   }
 
-  // **Looking wins nothing.**
-  claim if old @is_in_cabinet {
+  // **Looking wins nothing,** and nor does the time after a q.
+  claim if old @is_in_cabinet or old @is_quitting {
     identical(@flight, old @flight) and @unsaved.size == old @unsaved.size
   }
 
   @ticks += 1
   was_flying = @flight.outcome is :flying
-  if @stage is :playing and not @is_in_cabinet {
+  if @stage is :playing and not @is_in_cabinet and not @is_quitting {
     @flight.advance()
     if was_flying and Medallion.of(@flight) is some(won) {
       @feat = bests.feat(won.label(), @labels())
@@ -203,7 +214,9 @@ pub fn App.labels(self) -> List<Label> {
 pub fn App.best(self) -> Best? { bests.best(@labels(), @flight.garden.number, @flight.goal) }
 
 pub fn App.can_open_cabinet(self) -> Bool {
-  not @is_in_cabinet and (@stage is :choosing or @flight.outcome is not :flying)
+  not @is_in_cabinet
+    and not @is_quitting
+    and (@stage is :choosing or @flight.outcome is not :flying)
 }
 
 pub fn App.open_cabinet(edit self, take shelf: Shelf) {

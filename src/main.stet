@@ -70,15 +70,17 @@ fn save_medallions(edit app: App, folder: Path) {
   }
 }
 
+fn try_saving(edit app: App, folder: Path) {
+  save_medallions(edit app, folder)
+
+  // Or the cabinet could show a medallion's new file, and still say that there's no listing it.
+  if app.is_in_cabinet and app.shelf.problem is not none { app.restock(cabinet.read_shelf(folder)) }
+}
+
 fn autosave(edit app: App, folder: Path) {
   if app.unsaved.is_empty() { return }
   if ui.every("save", if app.save_problem is none { 1ms } else { retry_interval }) {
-    save_medallions(edit app, folder)
-
-    // Or the cabinet could show a medallion's new file, and still say that there's no listing it.
-    if app.is_in_cabinet and app.shelf.problem is not none {
-      app.restock(cabinet.read_shelf(folder))
-    }
+    try_saving(edit app, folder)
   }
 }
 
@@ -101,7 +103,12 @@ fn run_on_screen(edit app: App, folder: Path) -> ui.Ending {
       edit app,
       ui.Options { uses_mouse: false },
       (edit draft, edit provider) => with ui.View = edit provider {
-        view.show(edit draft, palette, () => cabinet.read_shelf(folder))
+        view.show(
+          edit draft,
+          palette,
+          () => cabinet.read_shelf(folder),
+          (edit game) => try_saving(edit game, folder),
+        )
         autosave(edit draft, folder)
         watch_folder(edit draft, folder)
       },

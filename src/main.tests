@@ -68,6 +68,27 @@ fn type_a_landing(
   var app = App.new(number, 5), time = bubble.tick / 2
   Stdin.after(time, "d".repeat(Int(chosen)) + "\r")
   for _ in 0..Int(chosen) { app.shift_goal(1) }
+  type_a_flight(edit app, edit time, post)
+  expect app.unsaved.size == 1
+  (app.unsaved[0], time)
+}
+
+// The same for two landings on garden 2's near post. Returns the time of the second.
+fn type_two_landings() -> Duration {
+  run_as_written()
+  Env.arguments = ["--garden", "2"]
+  Random.below.answer_next(5)
+  var app = App.new(2, 5), time = bubble.tick / 2
+  Stdin.after(time, "\r")
+  type_a_flight(edit app, edit time, :near)
+  Stdin.after(time, "\r\r")
+  app.choose(:near)
+  type_a_flight(edit app, edit time, :near)
+  expect app.unsaved.size == 2
+  time
+}
+
+fn type_a_flight(edit app: App, edit time: Duration, post: Goal) {
   app.launch()
   while app.flight.outcome is :flying {
     move = pilot.next_move(app.flight, post)
@@ -76,9 +97,6 @@ fn type_a_landing(
     for _ in 0..pilot.ticks_per_move { app.advance() }
     time += bubble.tick * pilot.ticks_per_move
   }
-
-  expect app.unsaved.size == 1
-  (app.unsaved[0], time)
 }
 
 table key_for(move: pilot.Move) -> Str {
@@ -109,6 +127,7 @@ test "a full disk is reported, on the screen and at the end" {
   Fs.free_bytes = 0
   (_, landing) = type_a_landing()
   Stdin.after(landing + 1s, "q")
+  Stdin.after(landing + 2s, "y")
   expect main() == 1 and Stdout.out.contains("Not saved yet")
   expect Log.lines.any(line => line.contains("couldn't save 1 medallion"))
   expect io.list_names("medallions").is_empty()
@@ -1095,6 +1114,96 @@ test "q alone doesn't lose a medallion that could still be saved" {
     player.expect_to_see(ask_for_one)
     io.remove("medallions")
     player.wait(2s)
+  }) == 0
+
+  expect io.read_text("medallions/medallion-001.svg") == engraving.svg(won)
+}
+
+fn expect_one_lost() {
+  expect has_ended() and Log.lines.any(line => line.contains("couldn't save 1 medallion"))
+  expect io.read_text("medallions") == "mine"
+}
+
+test "the question waits for its own keys: n goes back to the landing, and y quits with an error" {
+  set_time_limit(120s)
+  Fs.write_file("medallions", "mine")
+  (_, landing) = type_a_landing()
+  expect play_main((edit player) => {
+    player.wait(landing)
+    for key in ["q", "q", "\r", "c"] {
+      player.press(key)
+      player.expect_to_see(ask_for_one)
+      player.expect_to_see(["medallions\": it isn't a"])
+    }
+
+    player.press("n")
+    player.expect_to_see(["Landed on the near post!"])
+    player.press("c")
+    player.expect_to_see(["Garden 2, near post"])
+    player.press("q")
+    player.press("y")
+    expect_one_lost()
+  }) == 1
+}
+
+test "the tries go on during the question, and the game quits once everything is saved" {
+  set_time_limit(120s)
+  Fs.write_file("medallions", "mine")
+  landing = type_two_landings()
+  expect play_main((edit player) => {
+    player.wait(landing)
+    player.press("cq")
+    player.expect_to_see(["2 medallions aren't saved.", "Quit and lose them?"])
+    io.remove("medallions")
+    _ = tasks.sleep(2.1s)
+    expect has_ended() and not Stdout.out.contains("n't saved")
+  }) == 0
+
+  expect saved_names() == ["medallion-001.svg", "medallion-002.svg"]
+}
+
+test "a flight stands still during the question and comes back paused, and Ctrl-C doesn't ask" {
+  set_time_limit(120s)
+  Fs.write_file("medallions", "mine")
+  (_, landing) = type_a_landing()
+  expect play_main((edit player) => {
+    player.wait(landing)
+    player.press("\r\rq")
+    player.expect_to_see(ask_for_one)
+    player.wait(20s)
+    player.press(escape)
+    player.expect_to_see(["Paused"])
+    player.press("p")
+    player.expect_to_see(["space puff", "→ 97 cm"])  // That's where it was launched.
+    player.press("q")
+    player.press("\x03")
+    expect_one_lost()
+  }) == 1
+}
+
+test "a signal ends the game during the question" {
+  set_time_limit(120s)
+  Fs.write_file("medallions", "mine")
+  (_, landing) = type_a_landing()
+  Stdin.after(landing + 1s, "q")
+  Signals.after(landing + 2s, :term)
+  _ = main()
+  expect Stdout.out.contains("lose it?") and Signals.exit_signal == :term
+  expect_one_lost()
+}
+
+test "q and y each try the save at once, and quit with 0 if that works" {
+  set_time_limit(120s)
+  Fs.write_file("medallions", "mine")
+  (won, landing) = type_a_landing()
+  is_asked = each(false, true)
+  expect play_main((edit player) => {
+    player.wait(landing)
+    if is_asked { player.press("q") }
+    io.remove("medallions")
+    Stdin.after(0ms, if is_asked { "y" } else { "q" })
+    _ = tasks.sleep(500ms)
+    expect has_ended() and (is_asked or not Stdout.out.contains("n't saved"))
   }) == 0
 
   expect io.read_text("medallions/medallion-001.svg") == engraving.svg(won)

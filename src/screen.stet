@@ -17,17 +17,16 @@ pub fn draw(edit frame: Frame, app: App, palette: ColorSupport) {
   panel_columns = min(max(frame.columns / 3, 30), frame.columns / 2)
   scene_columns = frame.columns - panel_columns
 
-  var side = Panel.new(panel_columns, rows, palette)
   if app.is_in_cabinet {
     var area = Panel.new(scene_columns, rows, palette)
     showcase.draw_medallion(edit area, app)
     frame.put_frame(0, 0, area.frame)
-    showcase.fill_panel(edit side, app)
   } else {
     draw_scene(edit frame, scene_columns, rows, app, palette)
-    fill_panel(edit side, app)
   }
 
+  var side = Panel.new(panel_columns, rows, palette)
+  fill_panel(edit side, app)
   frame.put_frame(scene_columns, 0, side.frame)
 
   var footer = Panel.new(frame.columns, 1, palette)
@@ -48,6 +47,8 @@ fn draw_scene(edit frame: Frame, columns: Size, rows: Size, app: App, palette: C
 
 fn fill_panel(edit side: Panel, app: App) {
   match (app.stage, app.flight.outcome) {
+    _ if app.is_asking_to_quit() => ask_to_quit(edit side, app)
+    _ if app.is_in_cabinet => showcase.fill_panel(edit side, app)
     (:choosing, _) => welcome(edit side, app)
     (:paused, _) => {
       side.headline("Paused")
@@ -62,6 +63,12 @@ fn fill_panel(edit side: Panel, app: App) {
       side.say(advice)
     }
   }
+}
+
+// The reason tells the player what to mend.
+fn ask_to_quit(edit side: Panel, app: App) {
+  side.headline(words.ask_to_quit(app.unsaved.size))
+  if app.save_problem is some(problem) { side.say(problem, tint.coral) }
 }
 
 fn award(edit side: Panel, app: App) {
@@ -114,6 +121,7 @@ fn key_hint(key: Str, action: Str) -> List<(Text, tint.Tint)> {
 }
 
 fn keys(app: App) -> List<(Str, Str)> {
+  if app.is_asking_to_quit() { return [("y", "quit"), ("n or esc", "go back")] }
   if app.is_in_cabinet { return cabinet_keys(app) }
   match (app.stage, app.flight.outcome) {
     (:choosing, _) => [

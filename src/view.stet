@@ -9,11 +9,17 @@ import ./shelf { Shelf }
 
 // This runs again after every key or timer, so change the state only inside a handler, such as
 // `if ui.is_pressed(…)` or `if ui.every(…)`.
-pub fn show(edit app: App, palette: ColorSupport, read_shelf: fn() -> Shelf) {
+pub fn show(
+  edit app: App,
+  palette: ColorSupport,
+  read_shelf: fn() -> Shelf,
+  try_saving: fn(edit App),
+) {
   // **q loses no medallion** without a y.
   claim not ui.quit called or app.unsaved.is_empty() or ui.is_pressed(:char('y')) returned true
 
   match (app.stage, app.flight.outcome) {
+    _ if app.is_quitting => question_keys(edit app)
     _ if app.is_in_cabinet => cabinet_keys(edit app)
     (:choosing, _) => choosing_keys(edit app)
     (:paused, _) => paused_keys(edit app)
@@ -22,8 +28,13 @@ pub fn show(edit app: App, palette: ColorSupport, read_shelf: fn() -> Shelf) {
   }
 
   if app.can_open_cabinet() and ui.is_pressed(:char('c')) { app.open_cabinet(read_shelf()) }
-  if ui.is_pressed(:char('q')) { ui.quit() }
+  if not app.is_quitting and ui.is_pressed(:char('q')) {
+    try_saving(edit app)
+    app.start_quitting()
+  }
+
   if ui.every("tick", bubble.tick) { app.advance() }
+  if app.is_quitting and app.unsaved.is_empty() { ui.quit() }
   ui.canvas((edit frame) => screen.draw(edit frame, app, palette))
 }
 
@@ -66,4 +77,9 @@ fn cabinet_keys(edit app: App) {
   if is_either_pressed(:down, 's') { app.browse(10) }
   if ui.is_pressed(:enter) { app.go_to_shown_post() }
   if is_either_pressed(:escape, 'c') { app.close_cabinet() }
+}
+
+fn question_keys(edit app: App) {
+  if ui.is_pressed(:char('y')) { ui.quit() }
+  if is_either_pressed(:escape, 'n') { app.cancel_quitting() }
 }

@@ -26,7 +26,7 @@ fn Game.new(size: (Int, Int) = (80, 24)) -> Game {
 fn Game.render(edit self) {
   @screen = @session
     .render((edit provider) => with ui.View = edit provider {
-      show(edit @app, :true_color, () => @folder)
+      show(edit @app, :true_color, () => @folder, (edit _app) => {})
     })
     .text()
 }
@@ -355,4 +355,60 @@ test "if a landing's file has gone, the cabinet opens on the last" {
   game.folder = shelf_of([2, 3])
   game.press("c")
   expect game.screen.contains("Medallion 2 of 2")
+}
+
+// The words in the panel, whichever rows they're on.
+fn Game.panel_words(self, columns: Size) -> Text {
+  rows = @screen.lines()[..@size.1 - 1].map(line => copy line.char_list()[@size.0 - columns..])
+  rows.map(row => row.map(char => "{char}").join("")).join(" ").words().list().join(" ")
+}
+
+test "the question and its keys can be read whole at 40 by 12" {
+  set_time_limit(120s)
+  var game = Game.new((40, 12))
+  for question in [
+    "1 medallion isn't saved. Quit and lose it?",
+    "2 medallions aren't saved. Quit and lose them?",
+  ] {
+    game.land_near()
+    game.app.save_problem = "a very long reason ".repeat(20)
+    game.press("q")
+    expect game.panel_words(20).starts_with(question)
+    expect game.screen.lines()[11].trim() == "y quit   n or esc go back"
+    game.press("n\r")
+  }
+}
+
+table Where | keys: Str | comes_back: Str {
+  landing   | ""        | "Landed on"
+  cabinet   | "c"       | "Medallion 1 of 1"
+  choosing  | "\rd"     | "[middle]"
+  flight    | "\r\r "   | "Paused"
+  pause     | "\r\r p"  | "Paused"
+}
+
+test "on any screen, only y, n and Esc answer the question, and nothing moves meanwhile" {
+  set_time_limit(120s)
+  var game = Game.new((60, 16))
+  game.land_near()
+  place = each(Where.all)
+  game.press(place.keys)
+  before = copy game.app.flight
+  game.press("q")
+  for key in "qcprwasd YN\r\t".char_list().map(char => "{char}")
+      + Browse.all.map(key => "{key.arrow}") {
+    game.press(key)
+    game.wait(1)
+    expect game.screen.contains("y quit") and not game.session.has_quit()
+  }
+
+  for answer in ["n", "\x1b"] {
+    game.press(answer)
+    expect game.screen.contains(place.comes_back)
+    expect game.app.flight.bubble == before.bubble and game.app.flight.flakes == before.flakes
+    game.press("q")
+  }
+
+  game.press("y")
+  expect game.session.has_quit()
 }

@@ -30,6 +30,11 @@ pub fn explain_snag(snag: Snag) -> Text {
   }
 }
 
+pub fn ask_to_quit(unsaved: Size) -> Text {
+  if unsaved == 1 { return "1 medallion isn't saved. Quit and lose it?" }
+  "{unsaved} medallions aren't saved. Quit and lose them?"
+}
+
 pub fn describe_best(best: Best?) -> Text {
   if best is some(found) { "Best: {found.seconds} s, {found.frost}% frost" } else { "Not won yet" }
 }
