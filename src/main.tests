@@ -1208,3 +1208,39 @@ test "q and y each try the save at once, and quit with 0 if that works" {
 
   expect io.read_text("medallions/medallion-001.svg") == engraving.svg(won)
 }
+
+test "a medallion that's been shared with Windows has its start, its best and its picture" {
+  set_time_limit(120s)
+  sim.set_max_delay(0ms)  // The player doesn't wait for a slow disk.
+  saved = cabinet.picture_of(bests.the_four()[0])
+  (mark, declaration) = ("\u{feff}", "<?xml version=\"1.0\"?>\n")
+  changed = each(
+    saved.replace("\n", "\r\n"),
+    "{mark}{saved}",
+    "{declaration}{saved}",
+    "{saved}\n",
+    "{saved.trim_end()}",
+    "{mark}{declaration}{saved}\n".replace("\n", "\r\n"),
+  )
+
+  Fs.write_file("medallions/medallion-001.svg", changed)
+  expect play_main((edit player) => {
+    player.expect_to_see(["Garden 2. ", "Best: 29 s, 60% frost"])
+    player.press("c")
+    expect player.text.contains("Medallion 1 of 1") and not player.text.contains("couldn't")
+  }) == 0
+
+  expect io.read_text("medallions/medallion-001.svg") == changed
+  expect cabinet.read_shelf("medallions").files[0].exhibit.value == reading.exhibit_in(saved)
+}
+
+test "cut off just before its last >, that medallion couldn't be read" {
+  set_time_limit(120s)
+  whole = cabinet.picture_of(bests.the_four()[0]).replace("\n", "\r\n")
+  Fs.write_file("medallions/medallion-001.svg", whole.trim_suffix(">\r\n"))
+  expect play_main((edit player) => {
+    player.press("c")
+    player.wait(150ms)
+    player.expect_to_see(["No medallions yet", "1 couldn't be read"])
+  }) == 0
+}
