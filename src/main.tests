@@ -755,6 +755,21 @@ test "if a failed save's file can't be read at the next try, there's a second co
   expect left_files > 0
 }
 
+test "a failed save's file is still its medallion, however it's wrapped before the next try" (
+  wrapping: reading.Wrapping,
+) {
+  set_time_limit(120s)
+  var app = App.new(2, 5)
+  win_a_medallion(edit app)
+  (label, file) = (app.unsaved[0].label(), wrapping.around(engraving.svg(app.unsaved[0])))
+  Fs.write_file("medallions/medallion-001.svg", file)
+  app.tried_number = 1
+  save_medallions(edit app, "medallions")
+  app.restock(cabinet.read_shelf("medallions"))
+  expect saved_names() == ["medallion-001.svg"] and app.labels() == [label]
+  expect io.read_text("medallions/medallion-001.svg") == file
+}
+
 test "another game's medallion still counts, under the name that a failed save tried" {
   var app = App.new(2, 5)
   win_a_medallion(edit app)

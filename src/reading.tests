@@ -93,6 +93,60 @@ test "a picture that's cut short anywhere is refused" {
   }
 }
 
+table LineEnd     | text: Str {
+  lf              | "\n"
+  cr_lf           | "\r\n"
+  cr              | "\r"
+  converted_twice | "\r\r\n"
+}
+
+table Declaration | text: Str {
+  absent          | ""
+  short           | "<?xml version=\"1.0\"?>\n"
+  full            | "<?xml version='1.0' encoding='UTF-8' standalone='no' ?>\n"
+  unbroken        | "<?xml version=\"1.0\"?>"
+}
+
+table Space | text: Str {
+  blank     | " "
+  tab       | "\t"
+  line      | "\n"
+}
+
+type LineEnds = List<LineEnd> where 1 <= it.size <= 3
+
+// What other programs do to a file without changing its picture. Its lines take turns at the ends.
+pub data Wrapping { has_mark: Bool, declaration: Declaration, ends: LineEnds, after: List<Space> }
+
+pub fn Wrapping.around(self, picture: Str) -> Text {
+  spaces = @after.map(space => space.text).join("")
+  lines = "{@declaration.text}{picture.trim_end()}{spaces}".split('\n').map(line => "{line}")
+  var file = if @has_mark { "\u{feff}" } else { "" }
+  for index, line in lines {
+    if index > 0 { file.add(@ends[index % @ends.size].text) }
+    file.add(line)
+  }
+
+  file
+}
+
+test "however it's wrapped, a file is the same medallion exactly when it has its last >" (
+  wrapping: Wrapping,
+  kept: u16,
+) {
+  set_time_limit(120s)
+  picture = short_picture()
+  file = wrapping.around(picture)
+  whole = file.trim_end().size
+  for size in whole..=file.size {
+    expect exhibit_in(file.first_bytes(size)) == exhibit_in(picture)
+  }
+
+  for size in List.filled_by(20, lost => whole - 1 - lost) + [Int(kept) % whole] {
+    expect exhibit_in(file.first_bytes(size)) fails NotAMedallion {}
+  }
+}
+
 test "a picture with a part that no medallion has is refused" {
   (real, damaged) = each(
     ("<svg ", "<html "),
