@@ -20,6 +20,7 @@
 14. With `--garden`, I always start in that garden.
 15. Nothing in my folder can stop the game from starting.
 16. q never loses a medallion unless I've answered y.
+17. Line endings never change what a medallion is, and a file that's cut short before the end of its last tag is never one.
 
 ## Other rules
 - The bubble is a disc seen from the side. Snowflakes can settle anywhere on its face, but only its rim touches things.
@@ -43,6 +44,7 @@
 - A medallion is saved as medallion-NNN.svg, under the first free number. A save that fails is tried again every two seconds, when I press q and at the end, and keeps the file if the failed try had already made it. If it still fails, the program says so and exits with 1.
 - The question that q asks takes the panel's place, with why the save failed under it. Only a small y or n answers it. Ctrl-Z still suspends the game there, as on any screen.
 - Only a name that a save could give is a medallion's: medallion-007.svg and medallion-1000.svg are, and medallion-7.svg, medallion-0007.svg and medallion-000.svg aren't. Other names are neither opened nor counted.
+- Any run of CRs and LFs counts as one line ending, and a file may mix them. A file that a failed save left is still that medallion's with other line endings, a byte order mark, an XML declaration or other white space at its end, so the next try keeps it.
 - Each such file is a medallion of its own, even if it's a copy of another. But a file that a failed save left isn't shown beside its medallion, which stays "Not saved yet" until a try succeeds.
 - A medallion that's saved while the cabinet is open moves to its number's place, and the cabinet stays on the one that it was showing. If the folder couldn't be listed, each try at a save made while it's open reads the folder again.
 - If a landing's file has been removed, the cabinet opens on the last medallion.

@@ -45,7 +45,7 @@ The cabinet shows your folder's medallions in order of number, and then any that
 
 Each post of each garden has a best time and a best frost, which go by the captions of the medallions won there. Pewter never counts, and a tie beats nothing.
 
-The medallions are the game's only memory. It reads the folder at the start and whenever you open the cabinet, so you can copy them in or remove them. It opens only files that are named as it names them, such as medallion-007.svg, and counts those that are unreadable, cut short or not medallions. One that a drawing program has saved again will probably be among those. **It can't spot a forgery:** a file whose caption, metal or garden has been edited is believed, and can hold a best.
+The medallions are the game's only memory. It reads the folder at the start and whenever you open the cabinet, so you can copy them in or remove them. It opens only files that are named as it names them, such as medallion-007.svg, and counts those that are unreadable, cut short or not medallions. A medallion is the same with any line endings, a UTF-8 byte order mark, an XML declaration as its first line, and more or less white space after its last tag, so long as the file stays within a megabyte. **Other rewriting may make it unreadable,** as saving it again in a drawing program probably will. **It can't spot a forgery:** a file whose caption, metal or garden has been edited is believed, and can hold a best.
 
 If a failed save leaves its file, and the next try can't read that file either, the game saves a second copy, and the cabinet shows both. Losing the medallion would be worse.
 

@@ -111,11 +111,13 @@ pub fn save(folder: Path, won: Medallion, edit tried_number: Size?) -> Size {
 // A file that can't be read doesn't count, since a second copy is better than none.
 fn has_contents(path: Path, picture: Str) -> Bool {
   claim if result {
-    last read_picture(path) returned found and found == picture.bytes
+    last read_picture(path) returned found
+      and found.utf8() is some(file)
+      and reading.unwrapped(file) == reading.unwrapped(picture)
   }
 
   contents = read_picture(path) catch _ { return false }
-  contents == picture.bytes
+  contents.utf8() is some(file) and reading.unwrapped(file) == reading.unwrapped(picture)
 }
 
 // Why a folder can't take a medallion.

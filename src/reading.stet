@@ -16,7 +16,23 @@ const longest_span: F32 = 0.15
 // It's cut short, or it never was one.
 pub type NotAMedallion {}
 
-pub fn exhibit_in(picture: Str) -> Exhibit {
+const line_end_bytes = ascii_set("\r\n")
+
+// Undoes what other programs do to a file without changing its picture. There's then no byte order
+// mark, no XML declaration and no white space at the end, and one LF between lines.
+pub fn unwrapped(file: Str) -> Text {
+  text = file.trim_prefix("\u{feff}").trim_end()
+  picture = if text.starts_with("<?xml") and text.cut_text("?>").1 is some(rest) {
+    rest.trim_start()
+  } else {
+    text
+  }
+
+  picture.split_in(line_end_bytes).filter(line => not line.is_empty()).join("\n")
+}
+
+pub fn exhibit_in(file: Str) -> Exhibit {
+  picture = unwrapped(file)
   var text = scan.new(picture)
   eat(edit text, `<svg `)
   skip_past(edit text, `<title>A frozen bubble: `)
@@ -40,7 +56,7 @@ pub fn exhibit_in(picture: Str) -> Exhibit {
   inscription = read_lettering(edit text)
   eat(edit text, "\n")
   _ = read_lettering(edit text)
-  if text.rest != "</g>\n</svg>\n" { fail NotAMedallion {} }
+  if text.rest != "</g>\n</svg>" { fail NotAMedallion {} }
   label = label_of(metal, inscription, caption) else fail NotAMedallion {}
   Exhibit { label, tiles, ferns }
 }

@@ -84,9 +84,9 @@ fn short_picture() -> Text {
   picture
 }
 
-test "a picture that's cut short anywhere is refused" {
+test "a picture that's cut short anywhere before the end of its last tag is refused" {
   set_time_limit(120s)
-  picture = short_picture()
+  picture = short_picture().trim_end().replace("\n", each("\n", "\r\n"))
   expect exhibit_in(picture).tiles.size == 1
   for size in 0..picture.size {
     expect exhibit_in(picture.first_bytes(size)) fails NotAMedallion {}
