@@ -200,3 +200,21 @@ test "in true color, the player stands out all the way across the sun" {
 
   expect crossings > 10
 }
+
+test "with 256 colors, the player stands out as they come down past a post's cap" {
+  set_time_limit(120s)
+  var app = App.new(2, 5), sightings = 0
+  app.launch()
+  while app.flight.outcome is :flying {
+    pilot.make(pilot.next_move(app.flight, :near), edit app.flight)
+    for run in shown(app, :ansi256).runs().join([]) {
+      if not run.text.contains("@") { continue }
+      expect onlooker.contrast(run.style) >= 3.0
+      sightings += 1
+    }
+
+    for _ in 0..pilot.ticks_per_move { app.advance() }
+  }
+
+  expect app.flight.outcome == :landed(:near) and sightings > 150
+}
