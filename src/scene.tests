@@ -1,4 +1,5 @@
-import extra/tui { Frame }
+import vectors { vec3 }
+import extra/tui { Frame, Style }
 import ./flight
 import ./garden { Garden, Goal }
 import ./onlooker { Spot }
@@ -187,7 +188,7 @@ test "with 256 colors, twigs and snow stand out" (
   }
 }
 
-test "the player has a contrast of 3 to 1 in true color, and with 256 colors dims nothing" (
+test "the player has a contrast of 3 to 1, and nothing is dimmed where they'd have it anyway" (
   station: flight.Station,
   rows: Rows,
   ahead: Offset,
@@ -204,8 +205,32 @@ test "the player has a contrast of 3 to 1 in true color, and with 256 colors dim
   })
 
   at = both[1].find_where(spot => spot.char == '@') else return
-  expect onlooker.contrast(both[1][at].style) >= 3.0
-  if plain[0][at].char == ' ' {
-    expect both[0][at].style.background == plain[0][at].style.background
+  for index, spots in both {
+    expect onlooker.contrast(spots[at].style) >= 3.0
+    undimmed = Style { ..spots[at].style, background: plain[index][at].style.background }
+    if plain[index][at].char == ' ' and onlooker.contrast(undimmed) >= 3.0 {
+      expect spots[at].style == undimmed
+    }
+  }
+}
+
+test "on paint of any color, the player has a contrast of 3 to 1, and keeps colors that had it" (
+  red: u8,
+  green: u8,
+) {
+  set_time_limit(120s)
+  scene = flight.over_cap(40.0)
+  place = scene.bubble.position + bearing(scene.station).scale(16.0)
+  for palette in [ColorSupport.ansi256, ColorSupport.true_color] {
+    for blue in 0..=255 by 5 {
+      var picture = Picture.new(1, 1, place, 0.1, palette)
+      picture.shade(picture.low, picture.high, (_, _) => vec3(F64(red), F64(green), F64(blue)))
+      picture.glyph(place, '@', tint.amber)
+      undimmed = onlooker.spots(picture, 1, palette)[0].style
+      draw_player(edit picture, scene, 8.0)
+      seen = onlooker.spots(picture, 1, palette)[0].style
+      expect onlooker.contrast(seen) >= 3.0
+      expect (seen == undimmed) == (onlooker.contrast(undimmed) >= 3.0)
+    }
   }
 }
