@@ -37,7 +37,7 @@
 - With 256 colors, the sky and the hills are blue, and the bubble is painted flat: ice in blue-green, cold film in gray, and film that's too warm to freeze in red.
 - With 256 colors, a medallion's rim has sharp edges, and no blue on it or around it.
 - With 16 colors, no word is blue, dark red or dark gray, and the snow and the caps are white. The words for bronze are yellow and those for pewter are white, though the rims keep their own colors.
-- The ▼ over the chosen post has a contrast of at least 3 to 1 with its own background, as WCAG measures it. In true color that background is dimmed only where it has to be, and with 256 colors it's always dark. The @ has the same contrast in true color, and with 256 colors nothing is dimmed behind it.
+- The ▼ over the chosen post has a contrast of at least 3 to 1 with its own background, as WCAG measures it. In true color that background is dimmed only where it has to be, and with 256 colors it's always dark. The @ has the same contrast in both, and its background is dimmed only where it has to be.
 - A garden's number, from 1 to 999,999, fixes its twigs, posts and breeze. The snow is different for each bubble.
 - The warning goes just under the choice of post, with the reason and then the folder. It pushes the instructions down, and off the screen if need be.
 - A link counts as what it leads to, and a broken one isn't a folder. A path such as a/../b gets the warning while there's no a, since a save would fail.

@@ -7,7 +7,7 @@ import extra/tui { Frame, Style }
 import ./lattice { Point }
 import ./tint { Tint }
 
-type Mark = blank | dots(u8) | glyph(Char) | beacon(Char)
+type Mark = blank | dots(u8) | glyph(Char) | beacon(Char) | boxed(Char)
 data Ink { mark: Mark = :blank, tint: Tint = tint.white }
 
 pub type Picture {
@@ -106,6 +106,12 @@ pub fn Picture.beacon(edit self, point: Point, glyph: Char, color: Tint) {
   @ink[@character_at(x, y) else return] = Ink { mark: :beacon(glyph), tint: color }
 }
 
+// A glyph in a dark box, whatever is painted behind it.
+pub fn Picture.boxed(edit self, point: Point, glyph: Char, color: Tint) {
+  (x, y) = @dot_at(point)
+  @ink[@character_at(x, y) else return] = Ink { mark: :boxed(glyph), tint: color }
+}
+
 // Rubs out the ink within a circle.
 pub fn Picture.erase(edit self, center: Point, radius: F64) {
   for index, edit ink in @ink {
@@ -129,10 +135,11 @@ fn Picture.character(self, column: Size, row: Size) -> (Char, Style) {
   ink = @ink[row * @columns + column]
   var behind = upper.mix(lower, 0.5)
   if ink.mark is :beacon(_) { behind = tint.dimmed_behind(ink.tint, behind, @palette) }
+  if ink.mark is :boxed(_) { behind = tint.night }
   background = tint.to_paint(behind, @palette)
   style = Style { color: tint.to_terminal(ink.tint), background }
   match ink.mark {
-    :glyph(glyph) | :beacon(glyph) => (glyph, Style { ..style, bold: true })
+    :glyph(glyph) | :beacon(glyph) | :boxed(glyph) => (glyph, Style { ..style, bold: true })
     :dots(bits) => (Char.of(0x2800 + u32(bits)) else panic("braille has every pattern"), style)
     // A space is much cheaper to send than a block with two colors.
     :blank if not @has_paint() or (upper - lower).length() < 7.0 => (' ', Style { background })

@@ -37,7 +37,12 @@ pub fn draw_garden(edit picture: Picture, flight: Flight, seconds: F64) {
   }
 
   bob = 1.5 * (seconds * 4.0).sin()
-  picture.beacon(flight.garden.post(flight.goal).cap() + vec2(0.0, 6.0 + bob), '▼', tint.amber)
+  marker = flight.garden.post(flight.goal).cap() + vec2(0.0, 6.0 + bob)
+  if picture.palette is :ansi256 {
+    picture.boxed(marker, '▼', tint.amber)
+  } else {
+    picture.beacon(marker, '▼', tint.amber)
+  }
 }
 
 pub fn draw_flight(edit picture: Picture, flight: Flight) {
@@ -76,13 +81,7 @@ pub fn draw_player(edit picture: Picture, flight: Flight, distance: F64) {
     picture.dot(center + outward.scale(radius + distance * share), tint.amber)
   }
 
-  // With 256 colors, a beacon would be a dark box wherever it went.
-  place = center + outward.scale(radius + distance)
-  if picture.palette is :true_color {
-    picture.beacon(place, '@', tint.amber)
-  } else {
-    picture.glyph(place, '@', tint.amber)
-  }
+  picture.beacon(center + outward.scale(radius + distance), '@', tint.amber)
 }
 
 // The sky, the sun and two rows of far trees, which slide by more slowly than the garden.

@@ -51,7 +51,11 @@ pub fn without_blue(tint: Tint) -> Tint {
 pub fn to_paint(tint: Tint, palette: ColorSupport) -> tui.Color {
   // Ink is pale, so it can't be left on the terminal's own background, which may be white.
   if not has_paint(palette) { return :black }
-  to_terminal(if palette is :ansi256 { kept_blue(tint) } else { tint })
+  to_terminal(paint_for(tint, palette))
+}
+
+fn paint_for(tint: Tint, palette: ColorSupport) -> Tint {
+  if palette is :ansi256 { kept_blue(tint) } else { tint }
 }
 
 // The 256 colors have many grays and few dull blues or purples, so the nearest to one of those is
@@ -66,20 +70,34 @@ fn kept_blue(tint: Tint) -> Tint {
   hex(if green < 48.0 { 0x00005f } else if green < 80.0 { 0x000087 } else { 0x5f5f87 })
 }
 
-// How much light a terminal's true color gives, as WCAG measures it.
-fn luminance(tint: Tint) -> F64 {
-  0.2126 * linear(tint.x) + 0.7152 * linear(tint.y) + 0.0722 * linear(tint.z)
+// What's shown for a tint, of the cube of 216 colors and the 24 grays.
+fn nearest_of_256(tint: Tint) -> Tint {
+  asked = vec3(F64(channel(tint.x)), F64(channel(tint.y)), F64(channel(tint.z)))
+  in_cube = vec3(cube_level(asked.x), cube_level(asked.y), cube_level(asked.z))
+  level = 8.0 + 10.0 * (((asked.x + asked.y + asked.z) / 3.0 - 8.0) / 10.0).round().clamp(0.0, 23.0)
+  gray = vec3(level, level, level)
+  if (gray - asked).length_squared() < (in_cube - asked).length_squared() { gray } else { in_cube }
+}
+
+// The cube's levels are 0, and then 95 to 255 in steps of 40.
+fn cube_level(level: F64) -> F64 {
+  if level < 48.0 { 0.0 } else { 95.0 + 40.0 * max(((level - 95.0) / 40.0).round(), 0.0) }
+}
+
+// How much light a terminal gives for this tint, as WCAG measures it.
+fn luminance(tint: Tint, palette: ColorSupport) -> F64 {
+  shown = if palette is :ansi256 { nearest_of_256(tint) } else { tint }
+  0.2126 * linear(shown.x) + 0.7152 * linear(shown.y) + 0.0722 * linear(shown.z)
 }
 
 fn linear(level: F64) -> F64 { colors.srgb_to_linear(F64(channel(level)) / 255.0) }
 
 // Dims the paint behind some pale ink until their contrast is 3 to 1.
 pub fn dimmed_behind(ink: Tint, paint: Tint, palette: ColorSupport) -> Tint {
-  // The nearest of 256 colors can be much lighter, so there it goes all the way.
-  if palette is not :true_color { return night }
   for step in 0..20 {
     dimmed = paint.mix(night, F64(step) / 20.0)
-    if (luminance(ink) + 0.05) / (luminance(dimmed) + 0.05) >= 3.0 { return dimmed }
+    behind = luminance(paint_for(dimmed, palette), palette)
+    if (luminance(ink, palette) + 0.05) / (behind + 0.05) >= 3.0 { return dimmed }
   }
 
   night
