@@ -218,3 +218,27 @@ test "with 256 colors, the player stands out as they come down past a post's cap
 
   expect app.flight.outcome == :landed(:near) and sightings > 150
 }
+
+test "the player stays in the garden under a bubble that sinks, at any size and in any colors" {
+  set_time_limit(120s)
+  size = each((80, 24), (40, 12), (120, 40))
+  var app = App.new(2, 1)
+  app.launch()
+  app.flight.circle(:counterclockwise)
+  while app.flight.outcome is :flying {
+    // The colors take turns while it's high, and near the snow each frame has them all.
+    for palette in ColorSupport.all {
+      if app.flight.bubble.position.y > 17.0 and app.ticks % ColorSupport.all.size != Int(palette) {
+        continue
+      }
+
+      var frame = Frame.new(size)
+      draw(edit frame, app, palette)
+      expect frame.text().count("@") == 2  // One is in the close-up.
+    }
+
+    app.advance()
+  }
+
+  expect app.flight.outcome == :lost(:sank)
+}
