@@ -41,6 +41,10 @@ pub fn over_cap(height: F64, velocity: Point = vec2(0.0, 0.0), spin: F64 = 0.0) 
   flight
 }
 
+pub fn hovering_at(position: Point) -> Flight {
+  Flight { ..new_flight(), bubble: Bubble { position } }
+}
+
 test "frost begins at once, even if the player puffs straight away" (weather: Int) {
   var flight = new_flight(weather)
   flight.blow(:puff)

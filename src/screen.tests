@@ -2,6 +2,7 @@ import system { FakeDisk }
 import unix { FileControl, FileInfo }
 import vectors { vec2 }
 import ./cabinet
+import ./flight
 import ./medallion { Metal }
 import ./onlooker
 import ./picture { Picture }
@@ -241,4 +242,31 @@ test "the player stays in the garden under a bubble that sinks, at any size and 
   }
 
   expect app.flight.outcome == :lost(:sank)
+}
+
+type Columns = Int where 40 <= it <= 160
+type Rows = Int where 12 <= it <= 60
+type Along = Int where 8 <= it <= 392
+type Millimeters = Int where 1 <= it <= 740
+
+test "wherever the player stands in flight, they're in the garden, but past its top and ends" (
+  columns: Columns,
+  rows: Rows,
+  palette: ColorSupport,
+  along: Along,
+  above_snow: Millimeters,
+) {
+  set_time_limit(120s)
+  var app = App.new(1, 1)
+  app.flight = flight.hovering_at(vec2(F64(along), 13.0 + F64(above_snow) / 10.0))
+  app.launch()
+  for _ in 0..12 {
+    app.flight.circle(:clockwise)
+    place = app.flight.bubble.position + flight.bearing(app.flight.station).scale(16.0)
+    if not (0.01 < place.x < 399.99 and place.y < 79.99) { continue }
+
+    var frame = Frame.new((columns, rows))
+    draw(edit frame, app, palette)
+    expect frame.text().count("@") == 2  // One is in the close-up.
+  }
 }
