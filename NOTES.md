@@ -21,6 +21,7 @@
 15. Nothing in my folder can stop the game from starting.
 16. q never loses a medallion unless I've answered y.
 17. Line endings never change what a medallion is, and a file that's cut short before the end of its last tag is never one.
+18. In flight the @ is always in the garden's picture, except past its top and ends.
 
 ## Other rules
 - The bubble is a disc seen from the side. Snowflakes can settle anywhere on its face, but only its rim touches things.
@@ -33,6 +34,7 @@
 - "Only on ice" means the bubble's own ice. The posts' caps are the only places to land, and a touch counts as a landing when the bubble's center is over one.
 - A landing on a post that I didn't choose wins pewter.
 - The air turns the bubble back at the top and the ends of the garden. Hard blowing can lift its top about 6 cm above the picture, and a snowflake that touches it there counts like any other.
+- Under a low bubble the @ is drawn on the garden's bottom row, though I stand and puff as I would anywhere.
 - The screen always shows at least 84 cm of the garden's length. On a terminal that's tall for its width, the garden is drawn smaller, with blank rows under it.
 - With 256 colors, the sky and the hills are blue, and the bubble is painted flat: ice in blue-green, cold film in gray, and film that's too warm to freeze in red.
 - With 256 colors, a medallion's rim has sharp edges, and no blue on it or around it.

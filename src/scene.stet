@@ -81,7 +81,9 @@ pub fn draw_player(edit picture: Picture, flight: Flight, distance: F64) {
     picture.dot(center + outward.scale(radius + distance * share), tint.amber)
   }
 
-  picture.beacon(center + outward.scale(radius + distance), '@', tint.amber)
+  // Under a low bubble they'd be below the picture, so they stay on its bottom row.
+  place = center + outward.scale(radius + distance)
+  picture.beacon(vec2(place.x, max(place.y, picture.low.y + picture.dot_size)), '@', tint.amber)
 }
 
 // The sky, the sun and two rows of far trees, which slide by more slowly than the garden.

@@ -51,6 +51,12 @@ test "the player and their breath are drawn on the side that it warms" {
   }
 }
 
+test "under a low bubble, the player is on the bottom row, right below it" {
+  var low = flight.hovering_at(vec2(20.5, 13.1))
+  low.circle(:counterclockwise)
+  expect spots_of(low, 40).first_where(spot => spot.char == '@')?.at == vec2(20.5, 1.0)
+}
+
 test "each twig, post and snowflake is drawn where the bubble would meet it" {
   flight = Flight.new(Garden.new(each(1, 2)), :near, 1)
   drawn = spots_of(flight, 400).filter(spot => spot.char != ' ')
