@@ -128,6 +128,47 @@ test "with 256 colors, a landing's medallion has no blue specks around its rim" 
   }
 }
 
+// A pixel that's past a medallion's enamel, and the dots that are drawn on its character.
+data RimPixel { color: tui.Color, dots: Char? }
+
+// With 256 colors, the rim of the medallion in the landing's panel or in the cabinet.
+fn rim_on(app: App, size: (Size, Size) = (80, 24)) -> List<RimPixel> {
+  panel_columns = min(max(size.0 / 3, 30), size.0 / 2)
+  (left, columns, free_rows, side) = if app.is_in_cabinet {
+    (0, size.0 - panel_columns, size.1 - 1, F64(19.2))
+  } else {
+    (size.0 - panel_columns, panel_columns, size.1 - 9, 20.16)
+  }
+
+  rows = min(columns / 2, free_rows)
+  var frame = Frame.new(size), rim = List<RimPixel>()
+  draw(edit frame, app, :ansi256)
+  box = Picture.new(columns, rows, vec2(0.0, 0.0), side, :ansi256)
+  for spot in onlooker.spots_on(onlooker.as_shown(frame, :ansi256), left, box, columns) {
+    for (at, color) in spot.pixels(side / F64(rows)) {
+      dots: Char? = if spot.is_ink() { spot.char } else { none }
+      if 8.0 < at.length() < 9.6 { rim.push(RimPixel { color, dots }) }
+    }
+  }
+
+  expect rim.size >= rows * rows / 2
+  rim
+}
+
+fn is_bare_gray(pixel: RimPixel) -> Bool {
+  (red, green, blue) = onlooker.levels(pixel.color)
+  red == green and green == blue and pixel.dots is none
+}
+
+test "with 256 colors, a silver rim is all gray, at the landing and in the cabinet" {
+  set_time_limit(120s)
+  var app = just_won(:silver)
+  expect rim_on(app).all(is_bare_gray)
+  app.mark_saved(1, "somewhere", system.FileTime.from_seconds(0))
+  app.open_cabinet(app.shelf)
+  expect rim_on(app).all(is_bare_gray)
+}
+
 // How many characters in the garden's place have another background than this medallion would give
 // them: first on its face, and then on its rim.
 fn differences(app: App, won: Medallion) -> (Size, Size) {
