@@ -45,6 +45,14 @@ pub fn hovering_at(position: Point) -> Flight {
   Flight { ..new_flight(), bubble: Bubble { position } }
 }
 
+// A landing in name only, with the frost that flakes at these sites grow in this many ticks.
+pub fn landed_with(flakes: [lattice.Site], ticks: Size, chosen: Goal, post: Goal) -> Flight {
+  var flight = Flight { ..new_flight(), goal: chosen, outcome: :landed(post) }, rng = random.new(1)
+  for site in flakes { flight.bubble.shell.catch_flake(site) }
+  for _ in 0..ticks { flight.bubble.shell.chill(edit rng) }
+  flight
+}
+
 test "frost begins at once, even if the player puffs straight away" (weather: Int) {
   var flight = new_flight(weather)
   flight.blow(:puff)

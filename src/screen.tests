@@ -3,10 +3,13 @@ import unix { FileControl, FileInfo }
 import vectors { vec2 }
 import ./cabinet
 import ./flight
+import ./lattice
 import ./medallion { Metal }
 import ./onlooker
 import ./picture { Picture }
 import ./pilot
+import ./reading
+import ./shelf { Filed, Shelf }
 
 with Fs, Disk, FileInfo, FileControl = FakeDisk.new()
 
@@ -59,15 +62,17 @@ test "with 256 colors, a puff leaves a warm patch on the close-up's near side" {
   expect warmth_of_near_side(app) >= 20
 }
 
+// The post to choose, and the one to land on.
+table way_to_win(metal: Metal) -> (Goal, Goal) {
+  :pewter => (:far, :near)
+  :bronze => (:near, :near)
+  :silver => (:middle, :middle)
+  :gold   => (:far, :far)
+}
+
 // A game in which the pilot has just won this metal. Each has other snow, and so other frost.
 fn just_won(metal: Metal) -> App {
-  (chosen, post) = match metal {
-    :pewter => (Goal.far, Goal.near)
-    :bronze => (Goal.near, Goal.near)
-    :silver => (Goal.middle, Goal.middle)
-    :gold => (Goal.far, Goal.far)
-  }
-
+  (chosen, post) = way_to_win(metal)
   var app = App.new(2, Int(metal))
   while app.flight.outcome is not :landed(_) {
     app.choose(chosen)
@@ -167,6 +172,55 @@ test "with 256 colors, a silver rim is all gray, at the landing and in the cabin
   app.mark_saved(1, "somewhere", system.FileTime.from_seconds(0))
   app.open_cabinet(app.shelf)
   expect rim_on(app).all(is_bare_gray)
+}
+
+// The rim that this frost leaves in the landing's panel, and then in the cabinet.
+fn rims_beside(
+  metal: Metal,
+  flakes: [lattice.Site],
+  ticks: Size,
+  size: (Size, Size),
+) -> List<List<RimPixel>> {
+  (chosen, post) = way_to_win(metal)
+  var app = App.new(2, 1), shelf = Shelf.new()
+  app.flight = flight.landed_with(flakes, ticks, chosen, post)
+  app.launch()
+  at_landing = rim_on(app, size)
+
+  exhibit = Frozen.of(reading.exhibit_of(Medallion.of(app.flight) else panic("it has landed")))
+  shelf.put(Filed { number: 1, exhibit, written: system.FileTime.from_seconds(0) })
+  app.open_cabinet(shelf)
+  [at_landing, rim_on(app, size)]
+}
+
+fn expect_same_rim(metal: Metal, flakes: [lattice.Site], ticks: Size, size: (Size, Size)) {
+  rims = rims_beside(metal, flakes, ticks, size)
+  expect rims == rims_beside(metal, [lattice.site_at(vec2(0.0, 0.0))], 10, size)
+  for pixel in rims.join([]) {
+    (red, green, blue) = onlooker.levels(pixel.color)
+    expect red >= max(green, blue) and pixel.dots is none
+  }
+}
+
+test "with 256 colors, a rim is the same with ferns all round it as with frost in the middle" {
+  set_time_limit(120s)
+  all_round = List.filled_by(12, hour => lattice.site_at(flight.bearing(hour % 12).scale(0.8)))
+  expect_same_rim(each(Metal.all), all_round, 400, (80, 24))
+}
+
+type Flakes = List<u16> where 1 <= it.size <= 8
+type Ticks = Int where 0 <= it <= 250
+
+test "with 256 colors, a rim is the same whatever frost lies beside it, at any size" (
+  metal: Metal,
+  flakes: Flakes,
+  ticks: Ticks,
+  columns: Columns,
+  rows: Rows,
+) {
+  set_time_limit(120s)
+  sites = flakes.map(flake => lattice.shell_sites[Int(flake) % lattice.shell_sites.size])
+  expect_same_rim(metal, sites, ticks, (columns, rows))
 }
 
 // How many characters in the garden's place have another background than this medallion would give
