@@ -37,7 +37,7 @@
 - Under a low bubble the @ is drawn on the garden's bottom row, though I stand and puff as I would anywhere.
 - The screen always shows at least 84 cm of the garden's length. On a terminal that's tall for its width, the garden is drawn smaller, with blank rows under it.
 - With 256 colors, the sky and the hills are blue, and the bubble is painted flat: ice in blue-green, cold film in gray, and film that's too warm to freeze in red.
-- With 256 colors, a medallion's rim has sharp edges, and no blue on it or around it.
+- With 256 colors, a medallion's rim has sharp edges, and no blue or green on it or around it. It looks the same whatever frost lies beside it, so a character that has any of the rim shows no ferns or cracks.
 - With 16 colors, no word is blue, dark red or dark gray, and the snow and the caps are white. The words for bronze are yellow and those for pewter are white, though the rims keep their own colors.
 - The ▼ over the chosen post has a contrast of at least 3 to 1 with its own background, as WCAG measures it. In true color that background is dimmed only where it has to be, and with 256 colors it's always dark. The @ has the same contrast in both, and its background is dimmed only where it has to be.
 - A garden's number, from 1 to 999,999, fixes its twigs, posts and breeze. The snow is different for each bubble.

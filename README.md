@@ -83,7 +83,7 @@ The rules:
 - That every post can be landed on. A test pilot does it at five keys a second, in nine fixed gardens and in generated ones.
 - That the arc is a green line exactly when a landing would hold, and otherwise red crosses, and that you, the ice, the snow, the twigs and the posts are drawn where they are.
 - That the chosen post, the bubble and you stay in sight on a terminal of any shape, except past the garden's top and ends, and that each screen can be seen on a light terminal or a dark one.
-- That with 256 colors the sky is blue and warm film is red, and ice, twigs and snow stand out about as well as in true color. That with 256 no blue specks ring a medallion. That with 16 no word is blue, dark red or dark gray, and snow and caps are white. That the @ and the ▼ over your post have a contrast of at least 3 to 1, in true color and with 256.
+- That with 256 colors the sky is blue and warm film is red, and ice, twigs and snow stand out about as well as in true color. That with 256 a medallion's rim has no blue or green specks, and is the same beside any frost. That with 16 no word is blue, dark red or dark gray, and snow and caps are white. That the @ and the ▼ over your post have a contrast of at least 3 to 1, in true color and with 256.
 - That no twig can reach a bubble on a cap. A landing counts on that, and is judged by the cap alone.
 - The flight itself, the keys and the rest of the screen.
 

@@ -27,7 +27,7 @@ pub fn Exhibit.draw(self, edit picture: Picture, seconds: F64) {
   if radius / picture.dot_size >= portrait.dots_for_branches { ink(edit picture, @ferns.branches) }
   ink(edit picture, @ferns.stems)
   for crack in @ferns.cracks { picture.dot(point_of(crack), tint.amber) }
-  @label.metal.ink_rim(edit picture, origin)
+  @label.metal.finish_rim(edit picture, origin, seconds)
 }
 
 fn point_of(place: Place) -> Point { place.to_f64().scale(radius) }

@@ -123,7 +123,7 @@ pub fn Medallion.draw(self, edit picture: Picture, seconds: F64) {
     offset => enamel(@bubble.shell.cells[@bubble.site_at(offset)]),
   )
   portrait.ink_ferns(edit picture, @bubble, vec2(radius, radius), lattice.shell_sites)
-  @metal.ink_rim(edit picture, @bubble.position)
+  @metal.finish_rim(edit picture, @bubble.position, seconds)
 }
 
 // Paints a rim of this metal, and inside it the enamel for each offset from the center.
@@ -149,10 +149,20 @@ fn edge(depth: F64, dot_size: F64, palette: ColorSupport) -> F64 {
   if palette is :ansi256 { share.round() } else { share }
 }
 
-pub fn Metal.ink_rim(self, edit picture: Picture, center: Point) {
-  if picture.has_paint() { return }
-  for degrees in 0..360 {
-    picture.dot(center + lattice.heading(F64(degrees)).scale(rim_line_radius), hex(@color))
+// Draws what goes over the frost. With 256 colors that's the whole rim, or the frost would show as
+// specks on it.
+pub fn Metal.finish_rim(self, edit picture: Picture, center: Point, seconds: F64) {
+  if picture.palette is :ansi256 {
+    picture.cover(point => {
+      // At some sizes a pixel is right on the inner edge, and rounding mustn't decide its color.
+      offset = point - center
+      is_on_rim = radius - 1e-9 < offset.length() <= outer_radius
+      if is_on_rim { @rim_tint(offset, seconds) } else { none }
+    })
+  } else if not picture.has_paint() {
+    for degrees in 0..360 {
+      picture.dot(center + lattice.heading(F64(degrees)).scale(rim_line_radius), hex(@color))
+    }
   }
 }
 

@@ -60,14 +60,28 @@ fn Picture.character_at(self, x: Int, y: Int) -> Size? {
   if 0 <= x < @columns * 2 and 0 <= y < @rows * 4 { y / 4 * @columns + x / 2 } else { none }
 }
 
+fn Picture.pixel_center(self, x: Int, y: Int) -> Point {
+  vec2(@low.x + F64(x * 2 + 1) * @dot_size, @high.y - F64(y * 2 + 1) * @dot_size)
+}
+
 // Repaints each pixel in a box, given its center and its color so far.
 pub fn Picture.shade(edit self, low: Point, high: Point, shader: fn(Point, Tint) -> Tint) {
   (left, top) = @dot_at(vec2(low.x, high.y))
   (right, bottom) = @dot_at(vec2(high.x, low.y))
   for y in max(top, 0) / 2..min((bottom + 2) / 2, @rows * 2) {
     for x in max(left, 0) / 2..min((right + 2) / 2, @columns) {
-      point = vec2(@low.x + F64(x * 2 + 1) * @dot_size, @high.y - F64(y * 2 + 1) * @dot_size)
-      @paint[y * @columns + x] = shader(point, @paint[y * @columns + x])
+      @paint[y * @columns + x] = shader(@pixel_center(x, y), @paint[y * @columns + x])
+    }
+  }
+}
+
+// Paints each pixel that's given a color, and rubs out the ink of its character, since a character
+// with ink would blend its two pixels.
+pub fn Picture.cover(edit self, color_at: fn(Point) -> Tint?) {
+  for y in 0..@rows * 2 {
+    for x in 0..@columns {
+      @paint[y * @columns + x] = color_at(@pixel_center(x, y)) else continue
+      @ink[y / 2 * @columns + x] = Ink {}
     }
   }
 }

@@ -113,10 +113,9 @@ fn expect_no_blue_specks(app: App, left: Size, columns: Size, rows: Size, side: 
   height = side / F64(rows)
   var inside = 0
   for spot in onlooker.spots_on(shown(app, :ansi256), left, box, columns) {
-    // A fern's character has one background, and the outermost cells overlap the rim a little.
     for (at, color) in spot.pixels(height) {
       if not onlooker.is_blue(color) { continue }
-      expect at.length() < 8.3 or (spot.is_ink() and at.length() < 8.3 + height)
+      expect at.length() < 8.0
       inside += 1
     }
   }
@@ -205,7 +204,9 @@ fn expect_same_rim(metal: Metal, flakes: [lattice.Site], ticks: Size, size: (Siz
 test "with 256 colors, a rim is the same with ferns all round it as with frost in the middle" {
   set_time_limit(120s)
   all_round = List.filled_by(12, hour => lattice.site_at(flight.bearing(hour % 12).scale(0.8)))
-  expect_same_rim(each(Metal.all), all_round, 400, (80, 24))
+
+  // At 100 by 34, the rim's inner edge goes through the very center of some pixels.
+  expect_same_rim(each(Metal.all), all_round, 400, each((80, 24), (100, 34)))
 }
 
 type Flakes = List<u16> where 1 <= it.size <= 8
