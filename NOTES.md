@@ -1,8 +1,5 @@
 # Notes
 
-## Open questions
-- **Should a flight that doesn't land change where I start?** I asked to start where I last flew, but remembering a bubble that burst, sank or was abandoned would take a file, which rule 9 forbids. Rule 9 stands, so I start where I last landed. If I want those flights to count, rule 9 needs an exception.
-
 ## Rules that must always hold
 1. Ice never comes from nowhere. A cell freezes only where a snowflake touches it, or next to ice.
 2. Each frozen cell belongs to one crystal, which a snowflake started, and stays in it until it melts.
@@ -12,7 +9,7 @@
 6. A landing, and nothing else, saves a medallion. It shows the frost that I landed with, and never replaces an earlier one.
 7. Every post that I can choose can be reached and landed on.
 8. I'm warned before I fly exactly when the folder can't take a medallion. It can if I may list it and add files to it. One that's missing can if the nearest thing above it that exists is a folder that I may add to. The folder that I started the game in takes nothing once it has been removed, even if another is made in its place.
-9. Only a landing leaves anything on my disk, and no earlier medallion is ever changed or removed.
+9. Only a landing leaves anything on my disk, and no earlier medallion is ever changed or removed. So a flight that doesn't land never changes where I start.
 10. I can tell from the arc alone whether a landing would hold, with or without color.
 11. Each medallion is in the cabinet exactly once, with the frost, metal and caption that I won it with. The one exception is a save that fails but leaves its file, which the next try then can't read. That saves a second copy, and the cabinet shows both, since losing the medallion is worse.
 12. A best always belongs to a medallion in my cabinet, won on that post of that garden, and none that counts beats it.
