@@ -7,11 +7,12 @@ import extra/tui
 // `screen` is a terminal emulator, which the program's output is played on.
 pub type Player { child: exec.Child, screen: tui.Pane }
 
-pub fn Player.new() -> Player {
+pub fn Player.new(folder: Path = ".") -> Player {
   program = settings.program("PROGRAM") else panic("PROGRAM isn't set")
   options = exec.Start {
     input: :terminal,
     output: :terminal,
+    folder,
     rows: 24,
     columns: 80,
     input_permit: exec.any_input(),

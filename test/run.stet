@@ -16,4 +16,12 @@ fn main() {
   player.press("\r")
   player.wait_for("space puff")
   player.quit()
+
+  // A fake disk can't show what the system says of a working folder that has been removed.
+  io.make_folders("doomed")
+  player = Player.new("doomed")
+  player.wait_for("q quit")
+  io.remove("doomed")
+  player.wait_for("The working folder is gone")
+  player.quit()
 }
