@@ -15,8 +15,10 @@ pub fn show(
   read_shelf: fn() -> Shelf,
   try_saving: fn(edit App),
 ) {
-  // **q loses no medallion** without a y.
-  claim not ui.quit called or app.unsaved.is_empty() or ui.is_pressed(:char('y')) returned true
+  // **q loses no medallion** without a y that answers the question.
+  claim not ui.quit called
+    or app.unsaved.is_empty()
+    or ((old app).is_quitting and ui.is_pressed(:char('y')) returned true)
 
   match (app.stage, app.flight.outcome) {
     _ if app.is_quitting => question_keys(edit app)
