@@ -193,6 +193,27 @@ test "a terminal of any shape keeps the bubble and the player in sight, wherever
   }
 }
 
+// At 72 by 24, the picture shows as little of the garden's length as it ever does.
+test "the player stays in sight of a bubble that's puffed hard away from its post" {
+  set_time_limit(120s)
+  var game = Game.new((72, 24))
+  game.app = App.new(2169, 1)
+  game.app.choose(:near)
+  game.app.launch()
+  for _ in 0..183 {
+    pilot.make(pilot.next_move(game.app.flight, :far), edit game.app.flight)
+    for _ in 0..pilot.ticks_per_move { game.app.advance() }
+  }
+
+  for _ in 0..6 { game.app.advance() }
+  game.step_to(6)
+  for _ in 0..26 {
+    game.app.flight.blow(:puff)
+    game.app.advance()
+    game.expect_both_sides_in_sight()
+  }
+}
+
 test "a medallion is only said to be saved once it is, and under its own name" {
   var game = Game.new()
   for index, name in ["first.svg", "second.svg"] {
