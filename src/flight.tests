@@ -45,6 +45,13 @@ pub fn hovering_at(position: Point) -> Flight {
   Flight { ..new_flight(), bubble: Bubble { position } }
 }
 
+// A flight for this post, with no twigs to stop it.
+pub fn rushing(goal: Goal, position: Point, velocity: Point) -> Flight {
+  var flight = Flight { ..new_flight(), goal, bubble: Bubble { position, velocity } }
+  flight.garden.twigs = []
+  flight
+}
+
 // A landing in name only, with the frost that flakes at these sites grow in this many ticks.
 pub fn landed_with(flakes: [lattice.Site], ticks: Size, chosen: Goal, post: Goal) -> Flight {
   var flight = Flight { ..new_flight(), goal: chosen, outcome: :landed(post) }, rng = random.new(1)

@@ -1,5 +1,6 @@
 // A Session runs the view with no terminal.
 import system { FileTime }
+import vectors { vec2 }
 import ./flight
 import ./garden { Goal }
 import ./pilot
@@ -210,6 +211,27 @@ test "the player stays in sight of a bubble that's puffed hard away from its pos
   for _ in 0..26 {
     game.app.flight.blow(:puff)
     game.app.advance()
+    game.expect_both_sides_in_sight()
+  }
+}
+
+type Along = Int where 20 <= it <= 380
+
+// In centimeters a second, which is far more than any breath gives.
+type Speed = Int where -100 <= it <= 100
+
+test "the player stays in sight however fast the bubble goes" (
+  goal: Goal,
+  along: Along,
+  speed: Speed,
+) {
+  set_time_limit(120s)
+  var game = Game.new((42, 12))  // This too shows the least of the garden.
+  game.app.flight = flight.rushing(goal, vec2(F64(along), 65.0), vec2(F64(speed), 0.0))
+  game.app.launch()
+  for _ in 0..6 {
+    for _ in 0..4 { game.app.advance() }
+    expect game.app.flight.outcome is :flying
     game.expect_both_sides_in_sight()
   }
 }
