@@ -8,6 +8,7 @@ import ./flight { Flight }
 import ./garden { Garden, Goal }
 import ./medallion { Label, Medallion }
 import ./reading
+import ./scene
 import ./shelf { Filed, Shelf, is_newest }
 
 pub type Stage = choosing | playing | paused
@@ -150,6 +151,10 @@ pub fn App.advance(edit self) {
   }
 
   @camera_x += (@camera_target() - @camera_x) * 0.1
+  if @stage is not :choosing {
+    x = @flight.bubble.position.x
+    @camera_x = max(x - scene.camera_leash, min(@camera_x, x + scene.camera_leash))
+  }
 }
 
 // The oldest unsaved medallion is now in this file.

@@ -13,6 +13,9 @@ import ./tint { Tint, hex }
 // and lags by up to 10, and the player stands 16 from its center.
 const least_width = 2 * (16 + 10 + 16)
 
+// The camera has to stay this near to a bubble in flight, which keeps the player just inside that.
+pub const camera_leash: F64 = 25.9
+
 // The most rows that the garden can fill and still show that much. A row is two columns high.
 pub fn most_rows(columns: Size) -> Size {
   (F64(columns) / 2.0 * garden.height / F64(least_width)).to_int() else panic("a width is finite")
