@@ -62,7 +62,7 @@ The rules:
 - **Cracks.** Only ice can be cracked, only a gust cracks it, and it stays cracked until it melts. A breath shatters the shell exactly when it leaves 75 or more cells cracked.
 - **Survival.** A contact holds exactly when every touching cell is ice, and moves at no more than 50 mm/s, or 30 if it's cracked. A bubble that comes down on a cap lands if that contact holds, and bursts if it doesn't. It flies on past a twig or a post's side only if that contact holds, and bursts there only if it doesn't.
 - **Medallions.** Each landing wins one, with the ice that the bubble landed with, and nothing else wins one. The game keeps a medallion until its picture is in a file, or until the game ends: one that still can't be saved then is lost. When it's saved, and under what name, are only tested. So is the comparison by which a retry knows the file that a failed save left.
-- **Quitting.** Ctrl-C, signals and a lost terminal aside, the game quits with a medallion unsaved only on a y that follows your q. While it asks, time doesn't move the flight on or win anything. That q tries the save first, and what the other keys do, are only tested.
+- **Quitting.** Ctrl-C, signals and a lost terminal aside, the game quits with a medallion unsaved only on a y that answers its question. While it asks, time doesn't move the flight on or win anything. That q tries the save and then asks, and what the other keys do, are only tested.
 - **Your disk.** The game changes the disk only to save a medallion that you've won. It saves by a call that refuses to replace a file, and has no way to remove one.
 - **The cabinet.** It lists each file that the game has read or saved once, in order of number, and then each unsaved medallion once. Saving a medallion keeps it in the cabinet, and pushes out no file with another number. While the cabinet is open, time doesn't move the flight on or win anything. Finding all of the folder's files, and not showing one that a failed save left, are only tested.
 - **Bests.** A post has a best time and frost exactly when a medallion other than pewter was won there. Each best belongs to one of those medallions, and none of them beats it. A landing is compared with all that was in the cabinet before it, and earns a first win, a best time or a best frost exactly when it should. That the choosing screen asks for your post's bests, from the whole cabinet, is only tested.
