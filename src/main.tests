@@ -91,10 +91,10 @@ fn type_two_landings() -> Duration {
 fn type_a_flight(edit app: App, edit time: Duration, post: Goal) {
   app.launch()
   while app.flight.outcome is :flying {
-    move = pilot.next_move(app.flight, post)
-    if move is not :wait { Stdin.after(time, key_for(move)) }
-    pilot.make(move, edit app.flight)
-    for _ in 0..pilot.ticks_per_move { app.advance() }
+    pilot.take_watched_turn(edit app, post, (_, move) => {
+      if move is not :wait { Stdin.after(time, key_for(move)) }
+    })
+
     time += bubble.tick * pilot.ticks_per_move
   }
 }
@@ -191,18 +191,9 @@ test "however the game ends, an unsaved medallion gets a last try" {
   expect Stdout.out.ends_with("Saved medallions/medallion-001.svg\n")
 }
 
-fn win_a_medallion(edit app: App) {
-  app.launch()
-  while app.flight.outcome is :flying {
-    pilot.make(pilot.next_move(app.flight, :near), edit app.flight)
-    for _ in 0..pilot.ticks_per_move { app.advance() }
-  }
-}
-
 test "a medallion that couldn't be saved is kept until it can be" {
   Fs.free_bytes = 0
-  var app = App.new(2, 5)
-  win_a_medallion(edit app)
+  var app = pilot.game_with_bronzes(1)
   save_medallions(edit app, "medallions")
   app.change_garden()
   expect app.unsaved.size == 1 and app.save_problem is not none
@@ -213,10 +204,7 @@ test "a medallion that couldn't be saved is kept until it can be" {
 
 test "medallions that have waited are saved oldest first, under the first free numbers" {
   Fs.write_file("medallions/medallion-002.svg", "earlier")
-  var app = App.new(2, 5)
-  win_a_medallion(edit app)
-  app.choose(:near)
-  win_a_medallion(edit app)
+  var app = pilot.game_with_bronzes(2)
   pictures = app.unsaved.map(won => engraving.svg(won))
   save_medallions(edit app, "medallions")
   expect pictures.size == 2 and pictures[0] != pictures[1]
@@ -225,8 +213,7 @@ test "medallions that have waited are saved oldest first, under the first free n
 }
 
 test "whichever call to the disk fails, the medallion is saved once, and outlasts a power cut" {
-  var app = App.new(2, 5), failures = 0
-  win_a_medallion(edit app)
+  var app = pilot.game_with_bronzes(1), failures = 0
   picture = engraving.svg(app.unsaved[0])
   for calls in 0..40 {
     folder: Path = "prizes{calls}"
@@ -249,8 +236,7 @@ test "whichever call to the disk fails, the medallion is saved once, and outlast
 }
 
 test "a retry doesn't take another game's medallion for its own" {
-  var app = App.new(2, 5)
-  win_a_medallion(edit app)
+  var app = pilot.game_with_bronzes(1)
   picture = engraving.svg(app.unsaved[0])
   Fs.free_bytes = 0
   save_medallions(edit app, "medallions")
@@ -262,8 +248,7 @@ test "a retry doesn't take another game's medallion for its own" {
 }
 
 test "a retry doesn't wait on a named pipe that has taken its name" {
-  var app = App.new(2, 5)
-  win_a_medallion(edit app)
+  var app = pilot.game_with_bronzes(1)
   Fs.free_bytes = 0
   save_medallions(edit app, "medallions")
   Fs.free_bytes = 1_000_000
@@ -709,8 +694,7 @@ test "the first screen has the near post's best, just under the choice and any w
 
 test "a medallion is counted once, whichever call of its save fails" {
   set_time_limit(120s)
-  var app = App.new(2, 5), left_files = 0
-  win_a_medallion(edit app)
+  var app = pilot.game_with_bronzes(1), left_files = 0
   label = app.unsaved[0].label()
   for calls in 0..40 {
     folder: Path = "prizes{calls}"
@@ -732,8 +716,7 @@ test "a medallion is counted once, whichever call of its save fails" {
 
 test "if a failed save's file can't be read at the next try, there's a second copy" {
   set_time_limit(120s)
-  var app = App.new(2, 5), left_files = 0
-  win_a_medallion(edit app)
+  var app = pilot.game_with_bronzes(1), left_files = 0
   label = app.unsaved[0].label()
   for calls in 0..40 {
     folder: Path = "prizes{calls}"
@@ -759,8 +742,7 @@ test "a failed save's file is still its medallion, however it's wrapped before t
   wrapping: reading.Wrapping,
 ) {
   set_time_limit(120s)
-  var app = App.new(2, 5)
-  win_a_medallion(edit app)
+  var app = pilot.game_with_bronzes(1)
   (label, file) = (app.unsaved[0].label(), wrapping.around(engraving.svg(app.unsaved[0])))
   Fs.write_file("medallions/medallion-001.svg", file)
   app.tried_number = 1
@@ -771,8 +753,7 @@ test "a failed save's file is still its medallion, however it's wrapped before t
 }
 
 test "another game's medallion still counts, under the name that a failed save tried" {
-  var app = App.new(2, 5)
-  win_a_medallion(edit app)
+  var app = pilot.game_with_bronzes(1)
   Fs.free_bytes = 0
   save_medallions(edit app, "medallions")
   Fs.free_bytes = 1_000_000

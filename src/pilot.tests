@@ -1,6 +1,7 @@
 // A player for the tests. It follows the gaps between the twigs, and presses one key at a time, no
 // faster than a person could.
 import vectors { vec2 }
+import ./app { App }
 import ./bubble { Sense, radius }
 import ./flight { Flight, Station, bearing, down, station_count }
 import ./garden { Garden, Goal }
@@ -58,6 +59,37 @@ pub fn fly(edit flight: Flight, goal: Goal) {
     make(next_move(flight, goal), edit flight)
     for _ in 0..ticks_per_move { flight.advance() }
   }
+}
+
+// Makes one move in a game's flight, and lets the time pass until the next. `watch` sees the game
+// just after the move.
+pub fn take_watched_turn(edit app: App, goal: Goal, watch: fn(App, Move)) {
+  move = next_move(app.flight, goal)
+  make(move, edit app.flight)
+  watch(app, move)
+  for _ in 0..ticks_per_move { app.advance() }
+}
+
+pub fn take_turn(edit app: App, goal: Goal) {
+  take_watched_turn(edit app, goal, (_, _) => {})
+}
+
+// Plays a game's flight, which has been launched, until it's over.
+pub fn finish_flight(edit app: App, goal: Goal) {
+  while app.flight.outcome is :flying { take_turn(edit app, goal) }
+}
+
+// A game in garden 2 that has just won its last of this many bronzes, and has saved none.
+pub fn game_with_bronzes(count: Size) -> App {
+  var app = App.new(2, 5)
+  for won in 0..count {
+    if won > 0 { app.choose(:near) }
+    app.launch()
+    finish_flight(edit app, :near)
+  }
+
+  expect app.unsaved.size == count
+  app
 }
 
 // Returns a flight that has landed on its goal. Like anyone, the pilot may need a few bubbles.

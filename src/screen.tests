@@ -77,10 +77,7 @@ fn just_won(metal: Metal) -> App {
   while app.flight.outcome is not :landed(_) {
     app.choose(chosen)
     app.launch()
-    while app.flight.outcome is :flying {
-      pilot.make(pilot.next_move(app.flight, post), edit app.flight)
-      for _ in 0..pilot.ticks_per_move { app.advance() }
-    }
+    pilot.finish_flight(edit app, post)
   }
 
   expect app.unsaved[0].metal == metal
@@ -276,8 +273,7 @@ test "in true color, the player stands out all the way across the sun" {
 
   // The sun is behind the bubble's right side once it has overshot the chosen post. Then it sinks.
   while app.flight.bubble.position.x < Goal.near.x + 4.0 and app.flight.outcome is :flying {
-    pilot.make(pilot.next_move(app.flight, :middle), edit app.flight)
-    for _ in 0..pilot.ticks_per_move { app.advance() }
+    pilot.take_turn(edit app, :middle)
   }
 
   while app.flight.station != 0 { app.flight.circle(:clockwise) }
@@ -303,14 +299,13 @@ test "with 256 colors, the player stands out as they come down past a post's cap
   var app = App.new(2, 5), sightings = 0
   app.launch()
   while app.flight.outcome is :flying {
-    pilot.make(pilot.next_move(app.flight, :near), edit app.flight)
-    for run in shown(app, :ansi256).runs().join([]) {
-      if not run.text.contains("@") { continue }
-      expect onlooker.contrast(run.style) >= 3.0
-      sightings += 1
-    }
-
-    for _ in 0..pilot.ticks_per_move { app.advance() }
+    pilot.take_watched_turn(edit app, :near, (moved, _) => {
+      for run in shown(moved, :ansi256).runs().join([]) {
+        if not run.text.contains("@") { continue }
+        expect onlooker.contrast(run.style) >= 3.0
+        sightings += 1
+      }
+    })
   }
 
   expect app.flight.outcome == :landed(:near) and sightings > 150

@@ -44,6 +44,12 @@ fn Game.wait(edit self, ticks: Int) {
   }
 }
 
+fn Game.land_near(edit self) {
+  @press("\r")
+  pilot.finish_flight(edit @app, :near)
+  @render()
+}
+
 test "the first screen explains the game, and offers the posts" {
   var game = Game.new()
   expect game.screen.contains("Land the Frozen Bubble") and game.screen.contains("[near]")
@@ -127,8 +133,7 @@ test "the camera keeps the player in sight, all the way to the far post" {
       expect game.screen.count("@") == 2  // One is in the close-up.
     }
 
-    pilot.make(pilot.next_move(game.app.flight, :far), edit game.app.flight)
-    for _ in 0..pilot.ticks_per_move { game.app.advance() }
+    pilot.take_turn(edit game.app, :far)
   }
 
   expect game.app.flight.garden.post(:far).is_under(game.app.flight.bubble.position)
@@ -170,7 +175,8 @@ fn Game.expect_both_sides_in_sight(self) {
   }
 }
 
-// The pilot flies part of the way. Then come two gusts, which leave the camera furthest behind.
+// The pilot flies part of the way, and then the player gusts for as long as their breath lasts.
+// A run of puffs leaves the camera further behind, which the next two tests cover.
 test "a terminal of any shape keeps the bubble and the player in sight, wherever it's blown" (
   columns: Columns,
   rows: Rows,
@@ -180,11 +186,7 @@ test "a terminal of any shape keeps the bubble and the player in sight, wherever
   set_time_limit(120s)
   var game = Game.new((columns, rows))
   game.press("a\r")
-  for _ in 0..moves {
-    pilot.make(pilot.next_move(game.app.flight, :far), edit game.app.flight)
-    for _ in 0..pilot.ticks_per_move { game.app.advance() }
-  }
-
+  for _ in 0..moves { pilot.take_turn(edit game.app, :far) }
   for _ in 0..6 {
     if game.app.flight.outcome is not :flying { return }
     game.expect_both_sides_in_sight()
@@ -201,11 +203,7 @@ test "the player stays in sight of a bubble that's puffed hard away from its pos
   game.app = App.new(2169, 1)
   game.app.choose(:near)
   game.app.launch()
-  for _ in 0..183 {
-    pilot.make(pilot.next_move(game.app.flight, :far), edit game.app.flight)
-    for _ in 0..pilot.ticks_per_move { game.app.advance() }
-  }
-
+  for _ in 0..183 { pilot.take_turn(edit game.app, :far) }
   for _ in 0..6 { game.app.advance() }
   game.step_to(6)
   for _ in 0..26 {
@@ -261,16 +259,6 @@ test "every screen can be drawn at any size" {
   expect game.app.cabinet_position() == 0
   game.press("q")
   expect game.session.has_quit()
-}
-
-fn Game.land_near(edit self) {
-  @press("\r")
-  while @app.flight.outcome is :flying {
-    pilot.make(pilot.next_move(@app.flight, :near), edit @app.flight)
-    for _ in 0..pilot.ticks_per_move { @app.advance() }
-  }
-
-  @render()
 }
 
 test "a first win is praised, and is that post's best even before it's saved" {
