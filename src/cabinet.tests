@@ -44,6 +44,12 @@ pub fn put_clutter() {
   io.save("medallions/old.svg", first)
 }
 
+// Saves it with no earlier try to go by, and returns its number.
+pub fn save_afresh(folder: Path, won: Medallion) -> Size {
+  var tried_number: Size? = none
+  save(folder, won, edit tried_number)
+}
+
 fn numbers(shelf: Shelf) -> List<Size> { shelf.files.map(file => file.number) }
 
 test number_in {

@@ -24,8 +24,8 @@ fn read_tiles(picture: Str) -> List<(Point, Text)> {
 }
 
 test "the picture has each frozen cell once, where it lay at the landing, and no other" {
-  flight = pilot.land(each(1, 2), :near) else panic("the pilot lands")
-  tiles = read_tiles(svg(Medallion.of(flight) else panic("it has landed")))
+  flight = pilot.land(each(1, 2), :near)
+  tiles = read_tiles(svg(pilot.medallion_of(flight)))
   expect tiles.size == flight.bubble.shell.cells.count(cell => cell is :ice(_))
   for site in lattice.shell_sites {
     cell = flight.bubble.shell.cells[site]
@@ -52,7 +52,7 @@ fn read_strokes(picture: Str) -> List<Stroke> {
 test "the picture has each snowflake, vein and crack, and no other line" {
   set_time_limit(120s)
   flight = pilot.land_cracked()
-  strokes = read_strokes(svg(Medallion.of(flight) else panic("it has landed")))
+  strokes = read_strokes(svg(pilot.medallion_of(flight)))
   var count = 0
   for site in lattice.shell_sites {
     :ice(ice) = flight.bubble.shell.cells[site] else continue
@@ -76,6 +76,6 @@ fn is_at(a: Point, b: Point) -> Bool { (a - b).length() < 0.001 }
 
 test "the picture's rim is of the metal that was won" {
   (goal, color) = each((garden.Goal.near, "#cd8548"), (garden.Goal.far, "#f2c14e"))
-  won = Medallion.of(pilot.land(2, goal) else panic("the pilot lands")) else panic("it has landed")
+  won = pilot.win(2, goal)
   expect svg(won).contains("stop-color=\"{color}\"")
 }

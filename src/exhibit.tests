@@ -21,7 +21,7 @@ fn is_amber(spot: Spot) -> Bool { spot.style.color == tint.to_terminal(tint.ambe
 test "read from its file, a medallion has its ice, bare patches and cracks where they were" {
   set_time_limit(120s)
   flight = pilot.land_cracked(15)
-  won = Medallion.of(flight) else panic("it has landed")
+  won = pilot.medallion_of(flight)
   exhibit = reading.exhibit_in(engraving.svg(won))
   expect won.crystal_count() >= 3
 

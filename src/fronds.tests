@@ -1,7 +1,7 @@
 import ./pilot
 
 test "thinned ferns keep stems and branches, and each branch is joined to its stem" {
-  shell = (pilot.land(each(1, 2, 3), :near) else panic("the pilot lands")).bubble.shell
+  shell = pilot.land(each(1, 2, 3), :near).bubble.shell
   kept = thin(shell, 1.0 / 6.0)
   var stems = 0, branches = 0
   for site in kept {

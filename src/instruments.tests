@@ -26,7 +26,7 @@ test "a new bubble is wet and has far to go, and a gust uses breath" {
 }
 
 test "the gauges agree with a landing" {
-  text = text_of(pilot.land(1, :near) else panic("the pilot lands"))
+  text = text_of(pilot.land(1, :near))
   expect text.contains("Bottom  ice") and text.contains("gentle") and text.contains("right below")
 }
 

@@ -258,12 +258,8 @@ test "a retry doesn't wait on a named pipe that has taken its name" {
 }
 
 test "games that save at the same time each get a file of their own" {
-  won = any_medallion()
-  _ = tasks.map([1, 2, 3], _ => {
-    var tried_number: Size? = none
-    cabinet.save("medallions", won, edit tried_number)
-  })
-
+  won = pilot.win()
+  _ = tasks.map([1, 2, 3], _ => cabinet.save_afresh("medallions", won))
   expect io.list_names("medallions").size == 3
 }
 
@@ -352,13 +348,8 @@ fn expect_fair_warning(folder: Str, nearest: Thing, is_missing: Bool) {
   expect is_warned == not can_save_in(system.any_path(folder))
 }
 
-fn any_medallion() -> Medallion {
-  Medallion.of(pilot.land(2, :near) else panic("the pilot lands")) else panic("it has landed")
-}
-
 fn can_save_in(folder: Path) -> Bool {
-  var tried_number: Size? = none
-  _ = cabinet.save(folder, any_medallion(), edit tried_number) catch _ { return false }
+  _ = cabinet.save_afresh(folder, pilot.win()) catch _ { return false }
   true
 }
 
@@ -949,10 +940,9 @@ test "when a shut folder takes a save at last, the cabinet shows it among the ot
 }
 
 test "a cabinet that's read while other games save has each of their medallions whole, or not yet" {
-  won = any_medallion()
+  won = pilot.win()
   counts = tasks.map([1, 2, 3], _ => {
-    var tried_number: Size? = none
-    number = cabinet.save("medallions", won, edit tried_number)
+    number = cabinet.save_afresh("medallions", won)
     shelf = cabinet.read_shelf("medallions")
     expect shelf.unreadable.is_empty() and shelf.files.any(file => file.number == number)
     shelf.files.size

@@ -15,7 +15,7 @@ test "there's no medallion in flight or after a loss" {
 test "a further post wins a finer metal" {
   (goal, metal) =
     each((Goal.near, Metal.bronze), (Goal.middle, Metal.silver), (Goal.far, Metal.gold))
-  won = Medallion.of(pilot.land(2, goal) else panic("the pilot lands")) else panic("it has landed")
+  won = pilot.win(2, goal)
   expect won.metal == metal and won.post == goal and won.garden == 2
   expect won.crystal_count() >= 1 and won.time > 10s
 }
@@ -27,7 +27,7 @@ test "a post that wasn't chosen wins pewter" {
 }
 
 test "the snow that falls after a landing doesn't change the medallion" {
-  var flight = pilot.land(2, :near) else panic("the pilot lands")
+  var flight = pilot.land(2, :near)
   first = Medallion.of(flight)
   for _ in 0..200 { flight.advance() }
   flight.blow(:gust)
@@ -48,7 +48,7 @@ test "each of the first crystals has a color of its own, which isn't that of bar
 }
 
 test "the caption tells of the crystals that are left, the frost and the time aloft" {
-  flight = pilot.land(1, :middle) else panic("the pilot lands")
+  flight = pilot.land(1, :middle)
   cells = flight.bubble.shell.cells
   left = List
     .filled_by(flight.bubble.shell.crystal_count, crystal => crystal)
@@ -60,8 +60,8 @@ test "the caption tells of the crystals that are left, the frost and the time al
 }
 
 test "on the screen, each cell has its enamel where it lay at the landing" {
-  flight = pilot.land(2, :near) else panic("the pilot lands")
-  won = Medallion.of(flight) else panic("it has landed")
+  flight = pilot.land(2, :near)
+  won = pilot.medallion_of(flight)
   for site in lattice.shell_sites {
     if lattice.is_on_rim(site) { continue }
 

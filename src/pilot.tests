@@ -6,6 +6,7 @@ import ./bubble { Sense, radius }
 import ./flight { Flight, Station, bearing, down, station_count }
 import ./garden { Garden, Goal }
 import ./lattice { Point, heading }
+import ./medallion { Medallion }
 import ./referee
 import ./shell { Strength }
 
@@ -93,7 +94,7 @@ pub fn game_with_bronzes(count: Size) -> App {
 }
 
 // Returns a flight that has landed on its goal. Like anyone, the pilot may need a few bubbles.
-pub fn land(number: garden.Number, goal: Goal, bubbles: Size = 3) -> Flight? {
+fn try_to_land(number: garden.Number, goal: Goal, bubbles: Size) -> Flight? {
   for weather in 1..=bubbles {
     var flight = Flight.new(Garden.new(number), goal, number * 10 + weather)
     fly(edit flight, goal)
@@ -101,6 +102,18 @@ pub fn land(number: garden.Number, goal: Goal, bubbles: Size = 3) -> Flight? {
   }
 
   none
+}
+
+pub fn land(number: garden.Number, goal: Goal) -> Flight {
+  try_to_land(number, goal, bubbles: 3) else panic("the pilot lands")
+}
+
+pub fn medallion_of(landed: Flight) -> Medallion {
+  Medallion.of(landed) else panic("it has landed")
+}
+
+pub fn win(number: garden.Number = 2, goal: Goal = :near) -> Medallion {
+  medallion_of(land(number, goal))
 }
 
 // Returns a flight that has landed with at least this many cracks, from gusts on the way.
@@ -124,7 +137,7 @@ pub fn land_cracked(cracks: Size = 1) -> Flight {
 
 test "every post can be landed on, with at most three bubbles" {
   set_time_limit(120s)
-  expect land(each(1, 2, 3, 4, 5, 6, 7, 8, 999_999), each(Goal.all)) is not none
+  expect try_to_land(each(1, 2, 3, 4, 5, 6, 7, 8, 999_999), each(Goal.all), bubbles: 3) is not none
 }
 
 // In a sweep of 1,000 gardens, no post took more than four.
@@ -133,7 +146,7 @@ test "a post in any garden can be landed on, with at most eight bubbles" (
   goal: Goal,
 ) {
   set_time_limit(120s)
-  expect land(number, goal, bubbles: 8) is not none
+  expect try_to_land(number, goal, bubbles: 8) is not none
 }
 
 test "a whole flight keeps the rules, in every tick" {

@@ -124,6 +124,6 @@ fn ink_share(bubble: Bubble) -> F64 {
 
 // Unthinned, these ferns ink about two fifths of it.
 test "past half frost, the close-up's ferns are there, and leave most of the face clear" {
-  bubble = (pilot.land(each(1, 2, 3), each(:near, :middle)) else panic("the pilot lands")).bubble
+  bubble = pilot.land(each(1, 2, 3), each(:near, :middle)).bubble
   expect bubble.shell.stiffness() > 0.5 and 0.1 < ink_share(bubble) < 0.23
 }

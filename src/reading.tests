@@ -28,7 +28,7 @@ fn center(tile: Tile) -> Place {
 // The picture is read back with its label, and with each tile, vein and crack, in the shell's
 // order.
 fn expect_round_trip(flight: Flight) {
-  won = Medallion.of(flight) else panic("it has landed")
+  won = pilot.medallion_of(flight)
   Exhibit { label, tiles, ferns } = exhibit_in(engraving.svg(won))
   expect label == won.label()
 

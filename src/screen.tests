@@ -183,7 +183,7 @@ fn rims_beside(
   app.launch()
   at_landing = rim_on(app, size)
 
-  exhibit = Frozen.of(reading.exhibit_of(Medallion.of(app.flight) else panic("it has landed")))
+  exhibit = Frozen.of(reading.exhibit_of(pilot.medallion_of(app.flight)))
   shelf.put(Filed { number: 1, exhibit, written: system.FileTime.from_seconds(0) })
   app.open_cabinet(shelf)
   [at_landing, rim_on(app, size)]
@@ -240,10 +240,7 @@ fn differences(app: App, won: Medallion) -> (Size, Size) {
 test "at each place in the cabinet, the frost and the rim are those of the medallion that's named" {
   set_time_limit(120s)
   landings = Metal.all.map(metal => just_won(metal).unsaved[0])
-  for won in landings {
-    var tried_number: Size? = none
-    _ = cabinet.save("medallions", won, edit tried_number)
-  }
+  for won in landings { _ = cabinet.save_afresh("medallions", won) }
 
   var app = App.new(2, 1)
   app.open_cabinet(cabinet.read_shelf("medallions"))
