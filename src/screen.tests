@@ -3,9 +3,9 @@ import unix { FileControl, FileInfo }
 import vectors { vec2 }
 import ./cabinet
 import ./flight
-import ./lattice
+import ./lattice { Point }
 import ./medallion { Metal }
-import ./onlooker
+import ./onlooker { Spot }
 import ./picture { Picture }
 import ./pilot
 import ./reading
@@ -13,9 +13,9 @@ import ./shelf { Filed, Shelf }
 
 with Fs, Disk, FileInfo, FileControl = FakeDisk.new()
 
-// The screen at 80 by 24, as a terminal with these colors shows it.
-fn shown(app: App, palette: ColorSupport) -> Frame {
-  var frame = Frame.new((80, 24))
+// The screen, as a terminal with these colors shows it.
+fn shown(app: App, palette: ColorSupport, size: (Size, Size) = (80, 24)) -> Frame {
+  var frame = Frame.new(size)
   draw(edit frame, app, palette)
   onlooker.as_shown(frame, palette)
 }
@@ -104,15 +104,46 @@ test "with 16 colors, each metal's words are as bright as the first screen's" {
   expect word_colors(app).all(color => usual.has(color))
 }
 
-// Looks at the medallion that's drawn in this box, whose height shows `side` centimeters.
-fn expect_no_blue_specks(app: App, left: Size, columns: Size, rows: Size, side: F64) {
-  box = Picture.new(columns, rows, vec2(0.0, 0.0), side, :ansi256)
-  height = side / F64(rows)
+// A medallion's enamel reaches 8 cm from its center, and its rim 9.6. These numbers and the layout
+// below are written out, and not taken from the game, so that they check it.
+const enamel_radius: F64 = 8.0
+const rim_radius: F64 = 9.6
+
+// The part of the screen that a medallion is drawn in. It's at the top, `left` columns in, and its
+// height shows `side` centimeters.
+data MedallionBox { left: Size, columns: Size, rows: Size, side: F64 }
+
+// In the cabinet, a medallion fills the garden's place, above the row of keys. At a landing it's in
+// the panel, with a twentieth to spare, and has eight more rows of words under it.
+fn medallion_box(app: App, size: (Size, Size) = (80, 24)) -> MedallionBox {
+  panel_columns = min(max(size.0 / 3, 30), size.0 / 2)
+  (left, columns, free_rows, side) = if app.is_in_cabinet {
+    (0, size.0 - panel_columns, size.1 - 1, 2.0 * rim_radius)
+  } else {
+    (size.0 - panel_columns, panel_columns, size.1 - 1 - 8, 2.0 * rim_radius * 1.05)
+  }
+
+  MedallionBox { left, columns, rows: min(columns / 2, free_rows), side }
+}
+
+fn MedallionBox.blank(self, center: Point) -> Picture {
+  Picture.new(@columns, @rows, center, @side, :true_color)
+}
+
+// What the frame has in the box. Each spot's place is measured from the medallion's center.
+fn MedallionBox.spots_on(self, frame: Frame) -> List<Spot> {
+  onlooker.spots_on(frame, @left, @blank(vec2(0.0, 0.0)), @columns)
+}
+
+fn MedallionBox.row_height(self) -> F64 { @side / F64(@rows) }
+
+fn expect_no_blue_specks(app: App) {
+  box = medallion_box(app)
   var inside = 0
-  for spot in onlooker.spots_on(shown(app, :ansi256), left, box, columns) {
-    for (at, color) in spot.pixels(height) {
+  for spot in box.spots_on(shown(app, :ansi256)) {
+    for (at, color) in spot.pixels(box.row_height()) {
       if not onlooker.is_blue(color) { continue }
-      expect at.length() < 8.0
+      expect at.length() < enamel_radius
       inside += 1
     }
   }
@@ -124,7 +155,7 @@ test "with 256 colors, a landing's medallion has no blue specks around its rim" 
   set_time_limit(120s)
   var app = just_won(each(Metal.all))
   for _ in 0..9 {
-    expect_no_blue_specks(app, 50, 30, 15, 20.16)
+    expect_no_blue_specks(app)
     for _ in 0..14 { app.advance() }
   }
 }
@@ -134,25 +165,16 @@ data RimPixel { color: tui.Color, dots: Char? }
 
 // With 256 colors, the rim of the medallion in the landing's panel or in the cabinet.
 fn rim_on(app: App, size: (Size, Size) = (80, 24)) -> List<RimPixel> {
-  panel_columns = min(max(size.0 / 3, 30), size.0 / 2)
-  (left, columns, free_rows, side) = if app.is_in_cabinet {
-    (0, size.0 - panel_columns, size.1 - 1, F64(19.2))
-  } else {
-    (size.0 - panel_columns, panel_columns, size.1 - 9, 20.16)
-  }
-
-  rows = min(columns / 2, free_rows)
-  var frame = Frame.new(size), rim = List<RimPixel>()
-  draw(edit frame, app, :ansi256)
-  box = Picture.new(columns, rows, vec2(0.0, 0.0), side, :ansi256)
-  for spot in onlooker.spots_on(onlooker.as_shown(frame, :ansi256), left, box, columns) {
-    for (at, color) in spot.pixels(side / F64(rows)) {
+  box = medallion_box(app, size)
+  var rim = List<RimPixel>()
+  for spot in box.spots_on(shown(app, :ansi256, size)) {
+    for (at, color) in spot.pixels(box.row_height()) {
       dots: Char? = if spot.is_ink() { spot.char } else { none }
-      if 8.0 < at.length() < 9.6 { rim.push(RimPixel { color, dots }) }
+      if enamel_radius < at.length() < rim_radius { rim.push(RimPixel { color, dots }) }
     }
   }
 
-  expect rim.size >= rows * rows / 2
+  expect rim.size >= box.rows * box.rows / 2
   rim
 }
 
@@ -224,10 +246,11 @@ test "with 256 colors, a rim is the same whatever frost lies beside it, at any s
 // How many characters in the garden's place have another background than this medallion would give
 // them: first on its face, and then on its rim.
 fn differences(app: App, won: Medallion) -> (Size, Size) {
-  var picture = Picture.new(50, 23, won.bubble.position, 19.2, :true_color), face = 0, rim = 0
+  box = medallion_box(app)
+  var picture = box.blank(won.bubble.position), face = 0, rim = 0
   won.draw(edit picture, 0.0)
-  seen = onlooker.spots_on(shown(app, :true_color), 0, picture, 50)
-  for index, spot in onlooker.spots(picture, 50) {
+  seen = box.spots_on(shown(app, :true_color))
+  for index, spot in onlooker.spots(picture, box.columns) {
     if spot.style.background == seen[index].style.background { continue }
     distance = (spot.at - won.bubble.position).length()
     if distance < 7.4 { face += 1 }
@@ -257,7 +280,7 @@ test "at each place in the cabinet, the frost and the rim are those of the medal
       }
     }
 
-    expect_no_blue_specks(app, 0, 50, 23, 19.2)
+    expect_no_blue_specks(app)
     expect word_colors(app).all(color => color is not :red | :numbered(1 | 8))
     app.browse(-1)
   }
