@@ -54,38 +54,40 @@ test "a garden's number is checked" {
   expect main() == 2
 }
 
-// Rehearses a flight, and types its keys between the ticks of the game that main is about to start.
-// Returns the medallion that it should win, and the time of the landing.
-fn type_a_landing(
+// Rehearses this many flights, one straight after another, and types their keys between the ticks
+// of the game that main is about to start. Returns the medallion that each should win, and the time
+// of its landing.
+fn type_landings(
+  count: Size,
   options: List<Text> = [],
   number: garden.Number = 2,
   chosen: Goal = :near,
   post: Goal = :near,
-) -> (Medallion, Duration) {
+) -> List<(Medallion, Duration)> {
   run_as_written()
   Env.arguments = options + ["--garden", "{number}"]
   Random.below.answer_next(5)
-  var app = App.new(number, 5), time = bubble.tick / 2
-  Stdin.after(time, "d".repeat(Int(chosen)) + "\r")
-  for _ in 0..Int(chosen) { app.shift_goal(1) }
-  type_a_flight(edit app, edit time, post)
-  expect app.unsaved.size == 1
-  (app.unsaved[0], time)
+  var app = App.new(number, 5), time = bubble.tick / 2, landings = List<(Medallion, Duration)>()
+  for index in 0..count {
+    if index == 0 {
+      Stdin.after(time, "d".repeat(Int(chosen)) + "\r")
+      for _ in 0..Int(chosen) { app.shift_goal(1) }
+    } else {
+      Stdin.after(time, "\r\r")
+      app.choose(chosen)
+    }
+
+    type_a_flight(edit app, edit time, post)
+    expect app.unsaved.size == index + 1
+    landings.push((app.unsaved[index], time))
+  }
+
+  landings
 }
 
-// The same for two landings on garden 2's near post. Returns the time of the second.
-fn type_two_landings() -> Duration {
-  run_as_written()
-  Env.arguments = ["--garden", "2"]
-  Random.below.answer_next(5)
-  var app = App.new(2, 5), time = bubble.tick / 2
-  Stdin.after(time, "\r")
-  type_a_flight(edit app, edit time, :near)
-  Stdin.after(time, "\r\r")
-  app.choose(:near)
-  type_a_flight(edit app, edit time, :near)
-  expect app.unsaved.size == 2
-  time
+// The same for one bronze in garden 2.
+fn type_a_landing(options: List<Text> = []) -> (Medallion, Duration) {
+  type_landings(1, options)[0]
 }
 
 fn type_a_flight(edit app: App, edit time: Duration, post: Goal) {
@@ -954,7 +956,7 @@ test "a cabinet that's read while other games save has each of their medallions 
 // Plays main to a landing on `post`, and quits.
 fn win_in(number: garden.Number, chosen: Goal, post: Goal) -> Label {
   sim.set_max_delay(0ms)  // The keys are timed from the start, so reading mustn't delay the game.
-  (won, landing) = type_a_landing([], number, chosen, post)
+  (won, landing) = type_landings(1, [], number, chosen, post)[0]
   expect play_main((edit player) => player.wait(landing)) == 0
   won.label()
 }
@@ -1135,7 +1137,7 @@ test "the question waits for its own keys: n goes back to the landing, and y qui
 test "the tries go on during the question, and the game quits once everything is saved" {
   set_time_limit(120s)
   Fs.write_file("medallions", "mine")
-  landing = type_two_landings()
+  (_, landing) = type_landings(2)[1]
   expect play_main((edit player) => {
     player.wait(landing)
     player.press("cq")
