@@ -22,26 +22,96 @@ with Env = FakeEnv.new(),
   Stdout, Console = FakeStdout.new(),
   Terminal = FakeTerminal.new()
 
+// Someone at a terminal of 80 by 24. They look at it at the end of each wait.
+type Player {
+  screen: tui.Pane = tui.Pane.new(80, 24, 0),
+  // What they saw when they last looked.
+  text: Text = "",
+  // All that the game wrote during that wait, including frames that it has since drawn over.
+  latest_output: List<u8> = [],
+  bytes_seen: Size,
+  started: MonotonicTime,
+}
+
+// Runs main, hands it to `play` at its first frame, and then presses q. Returns the exit code.
+fn play_main(play: concurrent fn(edit Player)) -> u8 {
+  run_as_written()  // If a key or a signal were lost, the program would rightly keep running.
+  (bytes_seen, started) = (Stdout.out.size, Clock.monotonic())
+  tasks.all(
+    () => main(),
+    () => {
+      var player = Player { bytes_seen, started }
+      while not player.text.contains("q quit") {
+        expect player.time() < 300ms
+        player.wait(1ms)
+      }
+
+      play(edit player)
+      Stdin.after(0ms, "q")
+    },
+  ).0
+}
+
+fn has_ended() -> Bool { Terminal.mode is :normal }
+
+// How long main has been running.
+fn Player.time(self) -> Duration { Clock.monotonic() - @started }
+
+fn Player.wait(edit self, time: Duration) {
+  _ = tasks.sleep(time)
+  @latest_output = copy Stdout.out[@bytes_seen..]
+  @bytes_seen += @latest_output.size
+  _ = @screen.push(@latest_output)
+  @text = @screen.frame(0).text()
+}
+
+fn Player.wait_until(edit self, time: Duration) { @wait(time - @time()) }
+
+// This is long enough for the game to answer a key, or to show a landing and try to save it.
+const a_moment = 150ms
+
+fn Player.watch_landing(edit self, landing: Duration) { @wait_until(landing + a_moment) }
+
+// The fake terminal hands these keys over at the game's next tick.
+fn Player.press(edit self, keys: Str, then_wait: Duration = a_moment) {
+  Stdin.after(0ms, keys)
+  @wait(then_wait)
+}
+
+// These arrive at just that time, if it's more than a tick away.
+fn Player.press_at(edit self, time: Duration, keys: Str) {
+  Stdin.after(time - @time(), keys)
+  @wait_until(time)
+}
+
+fn Player.expect_to_see(self, phrases: [Str]) {
+  for phrase in phrases { expect @text.contains(phrase) }
+}
+
 test "q quits, and the terminal is put back" {
-  // If the q were lost, the program would rightly keep running.
-  run_as_written()
-  Stdin.after(100ms, "\r")
-  Stdin.after(300ms, "q")
-  expect main() == 0 and Terminal.mode is :normal
-  expect Stdout.out.contains("circle")
+  expect play_main((edit player) => {
+    player.press("\r")
+    player.expect_to_see(["circle"])
+    player.press("q")
+    expect has_ended()
+  }) == 0
 }
 
 test "Ctrl-C isn't a success" {
-  run_as_written()
-  Stdin.after(100ms, "\x03")
-  expect main() == 130
+  expect play_main((edit player) => {
+    player.press("\x03")
+    expect has_ended()
+  }) == 130
 }
 
 test "the terminal is put back after SIGTERM" {
-  run_as_written()  // If the signal were lost, the program would rightly keep running.
-  Signals.after(100ms, :term)
-  _ = main()
-  expect Terminal.mode is :normal and Signals.exit_signal == :term
+  _ = play_main((edit player) => {
+    Signals.after(100ms, :term)
+    player.wait(200ms)
+    expect has_ended()
+  })
+
+  expect Signals.exit_signal == :term
 }
 
 test "it says so if there's no terminal" {
@@ -114,13 +184,15 @@ test "a landing saves its medallion once, beside the earlier ones" {
   set_time_limit(120s)
   Fs.write_file("prizes/medallion-001.svg", "earlier")
   (won, landing) = type_a_landing(["--medallions", "prizes"])
-  Stdin.after(landing + 1s, "\r")
-  Stdin.after(landing + 2s, "q")
-  expect main() == 0
+  expect play_main((edit player) => {
+    player.wait_until(landing + 1s)
+    player.expect_to_see(["A bronze medallion", "Saved as"])
+    player.press("\r", then_wait: 1s)
+  }) == 0
+
   expect io.list_names("prizes") == ["medallion-001.svg", "medallion-002.svg"]
   expect io.read_text("prizes/medallion-001.svg") == "earlier"
   expect io.read_text("prizes/medallion-002.svg") == engraving.svg(won)
-  expect Stdout.out.contains("A bronze medallion") and Stdout.out.contains("Saved as")
   expect Stdout.out.ends_with("Saved prizes/medallion-002.svg\n")
 }
 
@@ -128,15 +200,16 @@ test "a full disk is reported, on the screen and at the end" {
   set_time_limit(120s)
   Fs.free_bytes = 0
   (_, landing) = type_a_landing()
-  Stdin.after(landing + 1s, "q")
-  Stdin.after(landing + 2s, "y")
-  expect main() == 1 and Stdout.out.contains("Not saved yet")
+  expect play_main((edit player) => {
+    player.wait_until(landing + 1s)
+    player.expect_to_see(["Not saved yet"])
+    player.press("q", then_wait: 1s)
+    player.press("y")
+  }) == 1
+
   expect Log.lines.any(line => line.contains("couldn't save 1 medallion"))
   expect io.list_names("medallions").is_empty()
 }
-
-// Runs main, and `meanwhile` beside it. Returns the exit code.
-fn main_beside(meanwhile: concurrent fn()) -> u8 { tasks.all(() => main(), meanwhile).0 }
 
 fn saved_names() -> List<Text> {
   if io.exists("medallions") { io.list_names("medallions") } else { [] }
@@ -145,11 +218,10 @@ fn saved_names() -> List<Text> {
 test "a medallion is saved at the landing, and not left until the end" {
   set_time_limit(120s)
   (_, landing) = type_a_landing()
-  Stdin.after(landing + 1s, "q")
-  expect main_beside(() => {
-    _ = tasks.sleep(landing - 500ms)
+  expect play_main((edit player) => {
+    player.wait_until(landing - 500ms)
     expect saved_names().is_empty()
-    _ = tasks.sleep(600ms)
+    player.wait(600ms)
     expect saved_names() == ["medallion-001.svg"]
   }) == 0
 }
@@ -158,15 +230,16 @@ test "a failed save is tried again every two seconds, even once the next bubble 
   set_time_limit(120s)
   Fs.free_bytes = 0
   (won, landing) = type_a_landing()
-  Stdin.after(landing + 1s, "\r\r")
-  Stdin.after(landing + 7s, "q")
-  expect main_beside(() => {
+  expect play_main((edit player) => {
+    player.wait_until(landing + 1s)
+    player.press("\r\r")
+
     // The tries at 0, 2 and 4 seconds fail, and the one at 6 finds room.
-    _ = tasks.sleep(landing + 4.5s)
+    player.wait_until(landing + 4.5s)
     Fs.free_bytes = 1_000_000
-    _ = tasks.sleep(1s)
+    player.wait(1s)
     expect saved_names().is_empty()
-    _ = tasks.sleep(1s)
+    player.wait(1s)
     expect io.read_text("medallions/medallion-001.svg") == engraving.svg(won)
   }) == 0
 
@@ -178,15 +251,13 @@ test "however the game ends, an unsaved medallion gets a last try" {
   Fs.free_bytes = 0
   (won, landing) = type_a_landing()
   ending = each("q", "\x03", "hangup")
-  if ending == "hangup" {
-    Signals.after(landing + 1s, :hup)
-  } else {
-    Stdin.after(landing + 1s, ending)
-  }
-
-  _ = main_beside(() => {
-    _ = tasks.sleep(landing + 500ms)
+  _ = play_main((edit player) => {
+    player.wait_until(landing + 500ms)
     Fs.free_bytes = 1_000_000
+    player.wait(500ms)
+    if ending == "hangup" { Signals.after(0ms, :hup) } else { player.press(ending) }
+    player.wait(500ms)
+    expect has_ended()
   })
 
   expect io.read_text("medallions/medallion-001.svg") == engraving.svg(won)
@@ -267,42 +338,22 @@ test "games that save at the same time each get a file of their own" {
 
 test "a lost bubble saves nothing" {
   set_time_limit(120s)
-  run_as_written()
-  Stdin.after(100ms, "\r")
-  Stdin.after(20s, "q")
-  expect main() == 0 and Stdout.out.contains("It sank") and not io.exists("medallions")
-}
+  expect play_main((edit player) => {
+    player.press("\r", then_wait: 20s)
+    player.expect_to_see(["It sank"])
+  }) == 0
 
-// Plays main's latest output on a terminal emulator, and returns the text that it then shows.
-fn look_at(edit screen: tui.Pane) -> Text {
-  _ = screen.push(Stdout.out)
-  Stdout.out = []
-  screen.frame(0).text()
-}
-
-// Runs main, and quits before the game's first tick.
-fn first_screen() -> Text {
-  run_as_written()
-  Stdin.after(20ms, "q")
-  (exit_code, text) = tasks.all(
-    () => main(),
-    () => {
-      var screen = tui.Pane.new(80, 24, 0)
-      _ = tasks.sleep(10ms)
-      look_at(edit screen)
-    },
-  )
-
-  expect exit_code == 0 and text.contains("[near]") and text.contains("q quit")
-  text
+  expect not io.exists("medallions")
 }
 
 const warning = "Medallions can't be saved"
 
 test "a plain file in the folder's place is warned of on the first screen, and left alone" {
   Fs.write_file("medallions", "mine")
-  text = first_screen()
-  expect text.contains(warning) and text.contains("medallions") and text.contains("isn't a folder")
+  expect play_main((edit player) => {
+    player.expect_to_see(["[near]", warning, "medallions", "isn't a folder"])
+  }) == 0
+
   expect io.read_text("medallions") == "mine"
 }
 
@@ -337,17 +388,20 @@ fn Thing.put_at(self, path: Path) {
 // Compares the first screen with the rule in NOTES.md, and with what a save then does. `nearest` is
 // what has the folder's name, or if that's missing, the nearest thing above it.
 fn expect_fair_warning(folder: Str, nearest: Thing, is_missing: Bool) {
-  Env.arguments = ["--medallions", "{folder}"]
-  changes = Fs.changes_tried
-  is_warned = first_screen().contains(warning)
-  expect Fs.changes_tried == changes
-
   can_take = nearest is :folder(rights) | :link_to_folder(rights)
     and rights.may_write
     and rights.may_enter
     and (rights.may_list or is_missing)
-  expect is_warned == not can_take
-  expect is_warned == not can_save_in(system.any_path(folder))
+
+  Env.arguments = ["--medallions", "{folder}"]
+  changes = Fs.changes_tried
+  expect play_main((edit player) => {
+    player.expect_to_see(["[near]"])
+    expect player.text.contains(warning) == not can_take
+  }) == 0
+
+  expect Fs.changes_tried == changes
+  expect can_save_in(system.any_path(folder)) == can_take
 }
 
 fn can_save_in(folder: Path) -> Bool {
@@ -445,19 +499,15 @@ test "whatever befalls the working folder, the warning is there exactly when a s
 
 test "the warning goes and comes back within two seconds of a change, and nothing is made" {
   set_time_limit(120s)
-  run_as_written()
   Fs.write_file("medallions", "mine")
-  Stdin.after(5s, "q")
-  expect main_beside(() => {
-    var screen = tui.Pane.new(80, 24, 0)
-    _ = tasks.sleep(10ms)
-    expect look_at(edit screen).contains(warning)
+  expect play_main((edit player) => {
+    player.expect_to_see([warning])
     io.remove("medallions")
-    _ = tasks.sleep(2s)
-    expect not look_at(edit screen).contains(warning) and io.list_names(".").is_empty()
+    player.wait(2s)
+    expect not player.text.contains(warning) and io.list_names(".").is_empty()
     io.save("medallions", "mine")
-    _ = tasks.sleep(2s)
-    expect look_at(edit screen).contains(warning)
+    player.wait(2s)
+    player.expect_to_see([warning])
   }) == 0
 }
 
@@ -478,7 +528,7 @@ test "a folder that's given by its full path takes a medallion without the worki
   (won, landing) = type_a_landing(["--medallions", "/prizes"])
   expect play_main((edit player) => {
     io.remove("/here")
-    player.wait(landing)
+    player.watch_landing(landing)
     player.press("\r")
     player.wait(2s)
     expect player.text.contains("Which post?") and not player.text.contains(warning)
@@ -489,12 +539,14 @@ test "a folder that's given by its full path takes a medallion without the worki
 
 test "a player who never lands gets no warning of a missing folder, and no folder" {
   set_time_limit(120s)
-  run_as_written()
   Env.arguments = ["--medallions", "a/b/c"]
-  Stdin.after(1.5s, "\r")
-  Stdin.after(20s, "q")
-  expect main() == 0 and Stdout.out.contains("It sank") and not Stdout.out.contains("be saved")
-  expect io.list_names(".").is_empty()
+  expect play_main((edit player) => {
+    player.wait(1.5s)
+    player.press("\r", then_wait: 18.5s)
+    player.expect_to_see(["It sank"])
+  }) == 0
+
+  expect not Stdout.out.contains("be saved") and io.list_names(".").is_empty()
 }
 
 test "the warning gives the reason and the folder, just under the choice of post" {
@@ -510,31 +562,37 @@ test "the warning gives the reason and the folder, just under the choice of post
   )
 
   Env.arguments = ["--medallions", folder]
-  rows = first_screen().lines().map(line => "{line}")
-  choice = rows.find_where(row => row.contains("[near]")) else panic("there's a choice")
-  for index, wanted in [warning, reason, folder] {
-    expect rows[choice + 1 + index].trim_end().ends_with(" {wanted}")
-  }
+  expect play_main((edit player) => {
+    rows = player.text.lines()
+    choice = rows.find_where(row => row.contains("[near]")) else panic("there's a choice")
+    for index, wanted in [warning, reason, folder] {
+      expect rows[choice + 1 + index].trim_end().ends_with(" {wanted}")
+    }
+  }) == 0
 }
 
 test "a folder's long name pushes the instructions out of sight, and not the reason" {
   Thing.file.put_at("a")
   Env.arguments = ["--medallions", "a{"/deeper".repeat(500)}"]
-  text = first_screen()
-  expect text.contains(warning) and text.contains("isn't a folder") and text.contains("a/deeper/")
-  expect not text.contains("Circle the bubble")
+  expect play_main((edit player) => {
+    player.expect_to_see(["[near]", warning, "isn't a folder", "a/deeper/"])
+    expect not player.text.contains("Circle the bubble")
+  }) == 0
 }
 
 test "a missing folder that .. follows is warned of, since a save can't make it" {
   Env.arguments = ["--medallions", "a/../b"]
-  expect first_screen().contains("no such") and not can_save_in(system.any_path("a/../b"))
+  expect play_main((edit player) => player.expect_to_see(["[near]", "no such"])) == 0
+  expect not can_save_in(system.any_path("a/../b"))
 }
 
 test "a read-only disk is warned of, but not a system that can't be asked" {
   is_read_only = each(true, false)
   FileInfo.check_access.answer_next(if is_read_only { :failed(:read_only) } else { :unsupported })
-  text = first_screen()
-  expect text.contains(warning) == is_read_only and text.contains("only") == is_read_only
+  expect play_main((edit player) => {
+    player.expect_to_see(["[near]"])
+    for phrase in [warning, "only"] { expect player.text.contains(phrase) == is_read_only }
+  }) == 0
 }
 
 test "the warning stops nothing, and the next choosing screen goes by the folder as it is then" {
@@ -542,37 +600,35 @@ test "the warning stops nothing, and the next choosing screen goes by the folder
   Fs.write_file("medallions/medallion-001.svg", "earlier")
   file_details.chmod("medallions", 0o555)
   (won, landing) = type_a_landing()
-  for (delay, key) in [(3.1s, "\r"), (3.3s, "\r"), (3.4s, "p"), (3.5s, "r"), (4s, "q")] {
-    Stdin.after(landing + delay, key)
-  }
-
-  expect main_beside(() => {
-    var screen = tui.Pane.new(80, 24, 0)
-    _ = tasks.sleep(10ms)
-    expect look_at(edit screen).contains(warning)
-    _ = tasks.sleep(landing + 1s - 10ms)
-    expect look_at(edit screen).contains("Not saved yet")
+  expect play_main((edit player) => {
+    player.expect_to_see([warning])
+    player.wait_until(landing + 1s)
+    player.expect_to_see(["Not saved yet"])
     file_details.chmod("medallions", 0o755)
-    _ = tasks.sleep(2s)
+    player.wait(2s)
+    expect not player.latest_output.contains("be saved")
     expect saved_names().map(name => io.read_text("medallions/{name}"))
       == ["earlier", engraving.svg(won)]
 
     // Not even the first frame has the old warning.
-    _ = tasks.sleep(200ms)
-    expect not Stdout.out.contains("be saved") and look_at(edit screen).contains("Which post?")
+    player.press("\r")
+    player.expect_to_see(["Which post?"])
+    expect not player.latest_output.contains("be saved")
 
-    // The folder is shut again during the next flight, and the player starts over at 3.5 seconds.
-    _ = tasks.sleep(150ms)
+    // The folder is shut again during the next flight, and the player starts over.
+    player.press("\r")
     file_details.chmod("medallions", 0o555)
-    _ = tasks.sleep(160ms)
-    expect look_at(edit screen).contains(warning)
+    player.press("p")
+    player.press_at(landing + 3.6s, "r")
+    player.wait(10ms)
+    player.expect_to_see([warning])
   }) == 0
 }
 
 // Checks the colors of each character that's on the screen now.
-fn expect_legible(edit screen: tui.Pane, heading: Str) {
-  expect look_at(edit screen).contains(heading)
-  for runs in screen.frame(0).runs() {
+fn expect_legible(player: Player, heading: Str) {
+  player.expect_to_see([heading])
+  for runs in player.screen.frame(0).runs() {
     for run in runs {
       if run.text.is_blank() { continue }
 
@@ -599,78 +655,38 @@ test "each screen can be seen on a light or a dark terminal, however many colors
   Env.vars["TERM"] = "xterm"
   Env.vars[name] = value
   (_, landing) = type_a_landing()
-  for (delay, key) in [(1s, "\r"), (2s, "\r"), (3s, "p"), (4s, "q")] {
-    Stdin.after(landing + delay, key)
-  }
-
-  _ = main_beside(() => {
-    var screen = tui.Pane.new(80, 24, 0)
-    _ = tasks.sleep(landing - 500ms)
-    for heading in ["Breath", "Landed on", "Which post?", "Breath", "Paused"] {
-      expect_legible(edit screen, heading)
-      _ = tasks.sleep(1s)
+  expect play_main((edit player) => {
+    player.wait_until(landing - 500ms)
+    expect_legible(player, "Breath")
+    player.wait(1s)
+    expect_legible(player, "Landed on")
+    for (key, heading) in [("\r", "Which post?"), ("\r", "Breath"), ("p", "Paused")] {
+      player.press(key, then_wait: 500ms)
+      expect_legible(player, heading)
     }
-  })
+  }) == 0
 }
 
 test "with 16 colors, the warning and a loss can be read too" {
   set_time_limit(120s)
-  run_as_written()
   Env.vars["TERM"] = "xterm"
   Fs.write_file("medallions", "mine")
-  Stdin.after(100ms, "\r")
-  Stdin.after(20s, "q")
-  _ = main_beside(() => {
-    var screen = tui.Pane.new(80, 24, 0)
-    _ = tasks.sleep(10ms)
-    expect_legible(edit screen, warning)
-    _ = tasks.sleep(19.5s)
-    expect_legible(edit screen, "It sank")
-  })
+  expect play_main((edit player) => {
+    expect_legible(player, warning)
+    player.press("\r", then_wait: 19.5s)
+    expect_legible(player, "It sank")
+  }) == 0
 }
 
 test "with 16 colors, the words aren't blue and the snowflakes are white" {
-  run_as_written()
   Env.vars["TERM"] = "xterm"
-  Stdin.after(10ms, "\r")
-  Stdin.after(30ms, "q")
-  _ = main_beside(() => {
-    var screen = tui.Pane.new(80, 24, 0)
-    _ = tasks.sleep(20ms)
-    _ = look_at(edit screen)
-    runs = screen.frame(0).runs().join([])
+  expect play_main((edit player) => {
+    player.press("\r")
+    runs = player.screen.frame(0).runs().join([])
     name = runs.first_where(run => run.text.contains("Breath")) else panic("there are gauges")
     flake = runs.first_where(run => run.text.contains("*")) else panic("it's snowing")
     expect (name.style.color, flake.style.color) == (:white, :numbered(15))
-  })
-}
-
-// Someone at a terminal of 80 by 24. `text` is what they saw when they last looked.
-type Player { screen: tui.Pane = tui.Pane.new(80, 24, 0), text: Text = "" }
-
-fn Player.wait(edit self, time: Duration) {
-  _ = tasks.sleep(time)
-  @text = look_at(edit @screen)
-}
-
-fn Player.press(edit self, keys: Str) {
-  Stdin.after(0ms, keys)
-  @wait(150ms)
-}
-
-fn Player.expect_to_see(self, phrases: [Str]) {
-  for phrase in phrases { expect @text.contains(phrase) }
-}
-
-// Runs main, hands it to `play` at its first screen, and then quits. Returns the exit code.
-fn play_main(play: concurrent fn(edit Player)) -> u8 {
-  run_as_written()
-  main_beside(() => {
-    var player = Player {}
-    player.wait(150ms)
-    play(edit player)
-    Stdin.after(0ms, "q")
-  })
+  }) == 0
 }
 
 test "the first screen has the near post's best, just under the choice and any warning" {
@@ -837,7 +853,7 @@ test "a landing says what it has beaten, and the cabinet opens on it and returns
   (won, landing) = type_a_landing()
   put_four_with_bests(won.label().seconds + faster, won.label().frost - frostier)
   expect play_main((edit player) => {
-    player.wait(landing)
+    player.watch_landing(landing)
     changes = Fs.changes_tried
     for _ in 0..2 {
       player.expect_to_see([
@@ -874,9 +890,8 @@ test "a medallion from an earlier game fills the garden's place, however many co
   Fs.write_file("medallions/medallion-010.svg", reading.old_picture)
   expect play_main((edit player) => {
     player.wait(150ms)
-    player.press("c")
-    player.wait(150ms)
-    expect_legible(edit player.screen, "Medallion 5 of 5")
+    player.press("c", then_wait: 300ms)
+    expect_legible(player, "Medallion 5 of 5")
     player.expect_to_see(["A bronze medallion", "4 crystals, 64% frost, 21 s", "1 pewter"])
     rows = player.text.lines()[..23]
       .map(line => line.char_list().first_items(50).count(char => char != ' '))
@@ -912,7 +927,7 @@ test "an unsaved medallion is in the cabinet once, before its save succeeds and 
   Fs.write_file("medallions", "mine")
   (won, landing) = type_a_landing()
   expect play_main((edit player) => {
-    player.wait(landing)
+    player.watch_landing(landing)
     player.expect_to_see(["First win here!", "Not saved yet"])
     player.press("c")
     player.expect_to_see(["Medallion 1 of 1", "A bronze medallion", won.caption(), "Not saved yet"])
@@ -932,7 +947,7 @@ test "when a shut folder takes a save at last, the cabinet shows it among the ot
   file_details.chmod("medallions", 0o000)
   (won, landing) = type_a_landing()
   expect play_main((edit player) => {
-    player.wait(landing)
+    player.watch_landing(landing)
     player.press("c")
     player.expect_to_see(["Medallion 1 of 1", "can't be listed"])
     file_details.chmod("medallions", 0o755)
@@ -957,7 +972,7 @@ test "a cabinet that's read while other games save has each of their medallions 
 fn win_in(number: garden.Number, chosen: Goal, post: Goal) -> Label {
   sim.set_max_delay(0ms)  // The keys are timed from the start, so reading mustn't delay the game.
   (won, landing) = type_landings(1, [], number, chosen, post)[0]
-  expect play_main((edit player) => player.wait(landing)) == 0
+  expect play_main((edit player) => player.watch_landing(landing)) == 0
   won.label()
 }
 
@@ -1055,8 +1070,10 @@ test "with nothing to go by, it's a random garden and the near post" {
   expect numbers[0] != numbers[1]
   for index, number in numbers {
     Random.below.answer_next(index + 1)
-    text = first_screen()
-    expect text.contains("Garden {number}. ") and text.contains(warning) == (there == "file")
+    expect play_main((edit player) => {
+      player.expect_to_see(["Garden {number}. ", "[near]"])
+      expect player.text.contains(warning) == (there == "file")
+    }) == 0
   }
 }
 
@@ -1089,14 +1106,12 @@ test "--help says where the game starts" {
 
 const ask_for_one = ["1 medallion isn't saved.", "Quit and lose it?", "y quit", "n or esc go back"]
 
-fn has_ended() -> Bool { Terminal.mode is :normal }
-
 test "q alone doesn't lose a medallion that could still be saved" {
   set_time_limit(120s)
   Fs.write_file("medallions", "mine")
   (won, landing) = type_a_landing()
   expect play_main((edit player) => {
-    player.wait(landing)
+    player.watch_landing(landing)
     player.press("q")
     expect not has_ended()
     player.expect_to_see(ask_for_one)
@@ -1117,7 +1132,7 @@ test "the question waits for its own keys: n goes back to the landing, and y qui
   Fs.write_file("medallions", "mine")
   (_, landing) = type_a_landing()
   expect play_main((edit player) => {
-    player.wait(landing)
+    player.watch_landing(landing)
     for key in ["q", "q", "\r", "c"] {
       player.press(key)
       player.expect_to_see(ask_for_one)
@@ -1139,12 +1154,12 @@ test "the tries go on during the question, and the game quits once everything is
   Fs.write_file("medallions", "mine")
   (_, landing) = type_landings(2)[1]
   expect play_main((edit player) => {
-    player.wait(landing)
+    player.watch_landing(landing)
     player.press("cq")
     player.expect_to_see(["2 medallions aren't saved.", "Quit and lose them?"])
     io.remove("medallions")
-    _ = tasks.sleep(2.1s)
-    expect has_ended() and not Stdout.out.contains("n't saved")
+    player.wait(2.1s)
+    expect has_ended() and not player.latest_output.contains("n't saved")
   }) == 0
 
   expect saved_names() == ["medallion-001.svg", "medallion-002.svg"]
@@ -1155,7 +1170,7 @@ test "a flight stands still during the question and comes back paused, and Ctrl-
   Fs.write_file("medallions", "mine")
   (_, landing) = type_a_landing()
   expect play_main((edit player) => {
-    player.wait(landing)
+    player.watch_landing(landing)
     player.press("\r\rq")
     player.expect_to_see(ask_for_one)
     player.wait(20s)
@@ -1173,11 +1188,16 @@ test "a signal ends the game during the question" {
   set_time_limit(120s)
   Fs.write_file("medallions", "mine")
   (_, landing) = type_a_landing()
-  Stdin.after(landing + 1s, "q")
-  Signals.after(landing + 2s, :term)
-  _ = main()
-  expect Stdout.out.contains("lose it?") and Signals.exit_signal == :term
-  expect_one_lost()
+  _ = play_main((edit player) => {
+    player.watch_landing(landing)
+    player.press("q")
+    player.expect_to_see(ask_for_one)
+    Signals.after(1s, :term)
+    player.wait(1.5s)
+    expect_one_lost()
+  })
+
+  expect Signals.exit_signal == :term
 }
 
 test "q and y each try the save at once, and quit with 0 if that works" {
@@ -1186,12 +1206,11 @@ test "q and y each try the save at once, and quit with 0 if that works" {
   (won, landing) = type_a_landing()
   is_asked = each(false, true)
   expect play_main((edit player) => {
-    player.wait(landing)
+    player.watch_landing(landing)
     if is_asked { player.press("q") }
     io.remove("medallions")
-    Stdin.after(0ms, if is_asked { "y" } else { "q" })
-    _ = tasks.sleep(500ms)
-    expect has_ended() and (is_asked or not Stdout.out.contains("n't saved"))
+    player.press(if is_asked { "y" } else { "q" }, then_wait: 500ms)
+    expect has_ended() and (is_asked or not player.latest_output.contains("n't saved"))
   }) == 0
 
   expect io.read_text("medallions/medallion-001.svg") == engraving.svg(won)
@@ -1227,8 +1246,7 @@ test "cut off just before its last >, that medallion couldn't be read" {
   whole = cabinet.picture_of(bests.the_four()[0]).replace("\n", "\r\n")
   Fs.write_file("medallions/medallion-001.svg", whole.trim_suffix(">\r\n"))
   expect play_main((edit player) => {
-    player.press("c")
-    player.wait(150ms)
+    player.press("c", then_wait: 300ms)
     player.expect_to_see(["No medallions yet", "1 couldn't be read"])
   }) == 0
 }
