@@ -5,13 +5,12 @@ import sockets { FakeSignals }
 import system { FakeDisk, FakeEnv, FakeLog, FakeStdin, FakeStdout }
 import tasks
 import unix { FakeTerminal, FileControl, FileInfo }
-import extra/tui
 import ./bests
-import ./bubble
 import ./engraving
 import ./garden { Goal }
 import ./medallion { Label, Medallion }
 import ./pilot
+import ./player { Player, has_ended, play_main, saved_names, type_a_landing, type_landings }
 import ./reading
 
 with Env = FakeEnv.new(),
@@ -21,72 +20,6 @@ with Env = FakeEnv.new(),
   Stdin = FakeStdin { input: [], stays_open: true },
   Stdout, Console = FakeStdout.new(),
   Terminal = FakeTerminal.new()
-
-// Someone at a terminal of 80 by 24. They look at it at the end of each wait.
-type Player {
-  screen: tui.Pane = tui.Pane.new(80, 24, 0),
-  // What they saw when they last looked.
-  text: Text = "",
-  // All that the game wrote during that wait, including frames that it has since drawn over.
-  latest_output: List<u8> = [],
-  bytes_seen: Size,
-  started: MonotonicTime,
-}
-
-// Runs main, hands it to `play` at its first frame, and then presses q. Returns the exit code.
-fn play_main(play: concurrent fn(edit Player)) -> u8 {
-  run_as_written()  // If a key or a signal were lost, the program would rightly keep running.
-  (bytes_seen, started) = (Stdout.out.size, Clock.monotonic())
-  tasks.all(
-    () => main(),
-    () => {
-      var player = Player { bytes_seen, started }
-      while not player.text.contains("q quit") {
-        expect player.time() < 300ms
-        player.wait(1ms)
-      }
-
-      play(edit player)
-      Stdin.after(0ms, "q")
-    },
-  ).0
-}
-
-fn has_ended() -> Bool { Terminal.mode is :normal }
-
-// How long main has been running.
-fn Player.time(self) -> Duration { Clock.monotonic() - @started }
-
-fn Player.wait(edit self, time: Duration) {
-  _ = tasks.sleep(time)
-  @latest_output = copy Stdout.out[@bytes_seen..]
-  @bytes_seen += @latest_output.size
-  _ = @screen.push(@latest_output)
-  @text = @screen.frame(0).text()
-}
-
-fn Player.wait_until(edit self, time: Duration) { @wait(time - @time()) }
-
-// This is long enough for the game to answer a key, or to show a landing and try to save it.
-const a_moment = 150ms
-
-fn Player.watch_landing(edit self, landing: Duration) { @wait_until(landing + a_moment) }
-
-// The fake terminal hands these keys over at the game's next tick.
-fn Player.press(edit self, keys: Str, then_wait: Duration = a_moment) {
-  Stdin.after(0ms, keys)
-  @wait(then_wait)
-}
-
-// These arrive at just that time, if it's more than a tick away.
-fn Player.press_at(edit self, time: Duration, keys: Str) {
-  Stdin.after(time - @time(), keys)
-  @wait_until(time)
-}
-
-fn Player.expect_to_see(self, phrases: [Str]) {
-  for phrase in phrases { expect @text.contains(phrase) }
-}
 
 test "q quits, and the terminal is put back" {
   expect play_main((edit player) => {
@@ -124,62 +57,6 @@ test "a garden's number is checked" {
   expect main() == 2
 }
 
-// Rehearses this many flights, one straight after another, and types their keys between the ticks
-// of the game that main is about to start. Returns the medallion that each should win, and the time
-// of its landing.
-fn type_landings(
-  count: Size,
-  options: List<Text> = [],
-  number: garden.Number = 2,
-  chosen: Goal = :near,
-  post: Goal = :near,
-) -> List<(Medallion, Duration)> {
-  run_as_written()
-  Env.arguments = options + ["--garden", "{number}"]
-  Random.below.answer_next(5)
-  var app = App.new(number, 5), time = bubble.tick / 2, landings = List<(Medallion, Duration)>()
-  for index in 0..count {
-    if index == 0 {
-      Stdin.after(time, "d".repeat(Int(chosen)) + "\r")
-      for _ in 0..Int(chosen) { app.shift_goal(1) }
-    } else {
-      Stdin.after(time, "\r\r")
-      app.choose(chosen)
-    }
-
-    type_a_flight(edit app, edit time, post)
-    expect app.unsaved.size == index + 1
-    landings.push((app.unsaved[index], time))
-  }
-
-  landings
-}
-
-// The same for one bronze in garden 2.
-fn type_a_landing(options: List<Text> = []) -> (Medallion, Duration) {
-  type_landings(1, options)[0]
-}
-
-fn type_a_flight(edit app: App, edit time: Duration, post: Goal) {
-  app.launch()
-  while app.flight.outcome is :flying {
-    pilot.take_watched_turn(edit app, post, (_, move) => {
-      if move is not :wait { Stdin.after(time, key_for(move)) }
-    })
-
-    time += bubble.tick * pilot.ticks_per_move
-  }
-}
-
-table key_for(move: pilot.Move) -> Str {
-  :step(:clockwise)        => "a"
-  :step(:counterclockwise) => "d"
-  :blow(:sigh)             => "s"
-  :blow(:puff)             => " "
-  :blow(:gust)             => "w"
-  :wait                    => ""
-}
-
 test "a landing saves its medallion once, beside the earlier ones" {
   set_time_limit(120s)
   Fs.write_file("prizes/medallion-001.svg", "earlier")
@@ -209,10 +86,6 @@ test "a full disk is reported, on the screen and at the end" {
 
   expect Log.lines.any(line => line.contains("couldn't save 1 medallion"))
   expect io.list_names("medallions").is_empty()
-}
-
-fn saved_names() -> List<Text> {
-  if io.exists("medallions") { io.list_names("medallions") } else { [] }
 }
 
 test "a medallion is saved at the landing, and not left until the end" {
