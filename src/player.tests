@@ -23,6 +23,14 @@ with Env = FakeEnv.new(),
   Stdout, Console = FakeStdout.new(),
   Terminal = FakeTerminal.new()
 
+pub const left = "\x1b[D"
+pub const right = "\x1b[C"
+pub const up = "\x1b[A"
+pub const down = "\x1b[B"
+pub const escape = "\x1b"
+
+pub const warning = "Medallions can't be saved"
+
 // Someone at a terminal of 80 by 24. They look at it at the end of each wait.
 pub type Player {
   pub readonly screen: tui.Pane = tui.Pane.new(80, 24, 0),
