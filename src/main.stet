@@ -46,7 +46,7 @@ const retry_interval = 2s
 // The warning has to follow a change to the folder within two seconds.
 const look_interval = 1s
 
-fn save_medallions(edit app: App, folder: Path) {
+pub fn save_medallions(edit app: App, folder: Path) {
   // **No medallion is lost.** One leaves the queue only when it has just been saved.
   claim before App.mark_saved(game, _, _, _) {
     last cabinet.save(won: saved) returned _ and identical(saved, game.unsaved[0])
