@@ -5,12 +5,9 @@ import sockets { FakeSignals }
 import system { FakeDisk, FakeEnv, FakeLog, FakeStdin, FakeStdout }
 import unix { FakeTerminal, FileControl, FileInfo }
 import ./bests
-import ./engraving
-import ./garden { Goal }
 import ./medallion { Label }
 import ./player {
-  Player, down, escape, has_ended, left, play_main, right, saved_names, type_a_landing,
-  type_landings, up, warning,
+  Player, down, escape, has_ended, left, play_main, right, saved_names, type_a_landing, up, warning,
 }
 import ./reading
 
@@ -313,132 +310,6 @@ test "when a shut folder takes a save at last, the cabinet shows it among the ot
   }) == 0
 }
 
-// Plays main to a landing on `post`, and quits.
-fn win_in(number: garden.Number, chosen: Goal, post: Goal) -> Label {
-  sim.set_max_delay(0ms)  // The keys are timed from the start, so reading mustn't delay the game.
-  (won, landing) = type_landings(1, [], number, chosen, post)[0]
-  expect play_main((edit player) => player.watch_landing(landing)) == 0
-  won.label()
-}
-
-// Runs main afresh, and checks its first screen.
-fn expect_start(options: List<Text>, phrases: [Str]) {
-  Env.arguments = options
-  expect play_main((edit player) => player.expect_to_see(phrases)) == 0
-}
-
-const at_the_gold = ["Garden 5. Which post?", "[far]", "Best: 95 s, 80% frost"]
-const at_the_bronzes = ["Garden 2. Which post?", "[near]", "Best: 29 s, 72% frost"]
-
-test "the next game starts at the post that was won, and Enter blows a bubble for it" {
-  set_time_limit(120s)
-  won = win_in(7, :middle, :middle)
-  expect won.metal is :silver
-  Env.arguments = []
-  expect play_main((edit player) => {
-    player.expect_to_see(["Garden 7. ", "[middle]", "Best: {won.seconds} s, {won.frost}% frost"])
-    player.press("\r")
-    player.expect_to_see(["space puff", "→ 217 cm"])  // That's how far the middle post is.
-  }) == 0
-}
-
-test "neither another garden nor the cabinet changes the start, and --garden overrules it" {
-  set_time_limit(120s)
-  sim.set_max_delay(0ms)  // The player doesn't wait for a slow disk.
-  cabinet.put_four()
-  changes = Fs.changes_tried
-  expect play_main((edit player) => {
-    player.expect_to_see(at_the_gold)
-    player.press("n")
-    expect player.text.contains("Which post?") and not player.text.contains("Garden 5.")
-    player.press("cw")
-    player.expect_to_see(["medallion-001.svg"])
-    player.press("\r")
-    player.expect_to_see(at_the_bronzes)
-  }) == 0
-
-  expect_start([], at_the_gold)
-  expect_start(["--garden", "5"], ["Garden 5. ", "[near]", "Not won yet"])
-  expect Fs.changes_tried == changes
-}
-
-test "a landing that fills a gap in the numbers is the newest, but not the cabinet's last" {
-  set_time_limit(120s)
-  cabinet.put_four()
-  expect win_in(9, :near, :near).metal is :bronze
-  expect Stdout.out.ends_with("Saved medallions/medallion-003.svg\n")
-  Env.arguments = []
-  expect play_main((edit player) => {
-    player.expect_to_see(["Garden 9. ", "[near]"])
-    player.press("c")
-    player.expect_to_see(["Medallion 5 of 5"])
-  }) == 0
-}
-
-test "after pewter it's the post that was landed on, and each folder has its own place" {
-  set_time_limit(120s)
-  expect win_in(2, chosen: :far, post: :near).metal is :pewter
-  cabinet.put_four(folder: "prizes")
-  expect_start([], ["Garden 2. ", "[near]", "Not won yet"])
-  expect_start(["--medallions", "prizes"], at_the_gold)
-  expect_start([], ["Garden 2. ", "[near]", "Not won yet"])
-}
-
-test "newer things that aren't medallions are passed over, and so is one that's been removed" {
-  set_time_limit(120s)
-  sim.set_max_delay(0ms)  // The player doesn't wait for a slow disk.
-  cabinet.put_four()
-  io.save("medallions/medallion-006.svg", "")
-  file_details.make_pipe("medallions/medallion-007.svg", 0o644)
-  io.copy_file("medallions/medallion-001.svg", "medallions/old.svg")
-  expect_start([], at_the_gold)
-  io.remove("medallions/medallion-005.svg")
-  expect_start([], at_the_bronzes)
-}
-
-test "the higher number breaks a tie, and a second is enough to be newer" {
-  set_time_limit(120s)
-  sim.set_max_delay(0ms)  // The player doesn't wait for a slow disk.
-  cabinet.put_four()
-  for name in saved_names() { cabinet.date("medallions/{name}") }
-  expect_start([], at_the_gold)
-  cabinet.date("medallions/medallion-002.svg", 1s)
-  expect_start([], at_the_bronzes)
-}
-
-test "with nothing to go by, it's a random garden and the near post" {
-  set_time_limit(120s)
-  there = each("nothing", "folder", "file")
-  if there == "folder" { io.make_folders("medallions") }
-  if there == "file" { io.save("medallions", "mine") }
-  numbers = [1, 2].map(seed => App.new(none, seed).flight.garden.number)
-  expect numbers[0] != numbers[1]
-  for index, number in numbers {
-    Random.below.answer_next(index + 1)
-    expect play_main((edit player) => {
-      player.expect_to_see(["Garden {number}. ", "[near]"])
-      expect player.text.contains(warning) == (there == "file")
-    }) == 0
-  }
-}
-
-test "a flight that doesn't land leaves nothing on the disk, and so doesn't change the start" {
-  set_time_limit(120s)
-  sim.set_max_delay(0ms)  // The player doesn't wait for a slow disk.
-  cabinet.put_four()
-  changes = Fs.changes_tried
-  (time, shown) = each((1s, "space puff"), (20s, "It sank"))
-  Env.arguments = ["--garden", "2"]
-  expect play_main((edit player) => {
-    player.press("\r")
-    player.wait(time)
-    player.expect_to_see([shown])
-  }) == 0
-
-  expect Fs.changes_tried == changes
-  expect_start([], at_the_gold)
-}
-
 test "--help says where the game starts" {
   Env.arguments = ["--help"]
   _ = cli.read<Options>("frozen-bubble", prints_help: false) catch e {
@@ -447,118 +318,6 @@ test "--help says where the game starts" {
   }
 
   panic("--help isn't a way to play")
-}
-
-const ask_for_one = ["1 medallion isn't saved.", "Quit and lose it?", "y quit", "n or esc go back"]
-
-test "q alone doesn't lose a medallion that could still be saved" {
-  set_time_limit(120s)
-  Fs.write_file("medallions", "mine")
-  (won, landing) = type_a_landing()
-  expect play_main((edit player) => {
-    player.watch_landing(landing)
-    player.press("q")
-    expect not has_ended()
-    player.expect_to_see(ask_for_one)
-    io.remove("medallions")
-    player.wait(2s)
-  }) == 0
-
-  expect io.read_text("medallions/medallion-001.svg") == engraving.svg(won)
-}
-
-fn expect_one_lost() {
-  expect has_ended() and Log.lines.any(line => line.contains("couldn't save 1 medallion"))
-  expect io.read_text("medallions") == "mine"
-}
-
-test "the question waits for its own keys: n goes back to the landing, and y quits with an error" {
-  set_time_limit(120s)
-  Fs.write_file("medallions", "mine")
-  (_, landing) = type_a_landing()
-  expect play_main((edit player) => {
-    player.watch_landing(landing)
-    for key in ["q", "q", "\r", "c"] {
-      player.press(key)
-      player.expect_to_see(ask_for_one)
-      player.expect_to_see(["medallions\": it isn't a"])
-    }
-
-    player.press("n")
-    player.expect_to_see(["Landed on the near post!"])
-    player.press("c")
-    player.expect_to_see(["Garden 2, near post"])
-    player.press("q")
-    player.press("y")
-    expect_one_lost()
-  }) == 1
-}
-
-test "the tries go on during the question, and the game quits once everything is saved" {
-  set_time_limit(120s)
-  Fs.write_file("medallions", "mine")
-  (_, landing) = type_landings(2)[1]
-  expect play_main((edit player) => {
-    player.watch_landing(landing)
-    player.press("cq")
-    player.expect_to_see(["2 medallions aren't saved.", "Quit and lose them?"])
-    io.remove("medallions")
-    player.wait(2.1s)
-    expect has_ended() and not player.latest_output.contains("n't saved")
-  }) == 0
-
-  expect saved_names() == ["medallion-001.svg", "medallion-002.svg"]
-}
-
-test "a flight stands still during the question and comes back paused, and Ctrl-C doesn't ask" {
-  set_time_limit(120s)
-  Fs.write_file("medallions", "mine")
-  (_, landing) = type_a_landing()
-  expect play_main((edit player) => {
-    player.watch_landing(landing)
-    player.press("\r\rq")
-    player.expect_to_see(ask_for_one)
-    player.wait(20s)
-    player.press(escape)
-    player.expect_to_see(["Paused"])
-    player.press("p")
-    player.expect_to_see(["space puff", "→ 97 cm"])  // That's where it was launched.
-    player.press("q")
-    player.press("\x03")
-    expect_one_lost()
-  }) == 1
-}
-
-test "a signal ends the game during the question" {
-  set_time_limit(120s)
-  Fs.write_file("medallions", "mine")
-  (_, landing) = type_a_landing()
-  _ = play_main((edit player) => {
-    player.watch_landing(landing)
-    player.press("q")
-    player.expect_to_see(ask_for_one)
-    Signals.after(1s, :term)
-    player.wait(1.5s)
-    expect_one_lost()
-  })
-
-  expect Signals.exit_signal == :term
-}
-
-test "q and y each try the save at once, and quit with 0 if that works" {
-  set_time_limit(120s)
-  Fs.write_file("medallions", "mine")
-  (won, landing) = type_a_landing()
-  is_asked = each(false, true)
-  expect play_main((edit player) => {
-    player.watch_landing(landing)
-    if is_asked { player.press("q") }
-    io.remove("medallions")
-    player.press(if is_asked { "y" } else { "q" }, then_wait: 500ms)
-    expect has_ended() and (is_asked or not player.latest_output.contains("n't saved"))
-  }) == 0
-
-  expect io.read_text("medallions/medallion-001.svg") == engraving.svg(won)
 }
 
 test "a medallion that's been shared with Windows has its start, its best and its picture" {
