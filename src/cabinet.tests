@@ -1,9 +1,18 @@
-import system { FakeDisk, FileTime }
-import unix { FileControl }
+import sim
+import sockets { FakeSignals }
+import system { FakeDisk, FakeEnv, FakeLog, FakeStdin, FakeStdout, FileTime }
+import unix { FakeTerminal, FileControl }
 import ./bests
 import ./medallion { Label }
+import ./player { play_main }
 
-with Fs, Disk, FileInfo, FileControl = FakeDisk.new()
+with Env = FakeEnv.new(),
+  Fs, Disk, FileInfo, FileControl = FakeDisk.new(),
+  Log = FakeLog.new(),
+  Signals = FakeSignals.new(),
+  Stdin = FakeStdin { input: [], stays_open: true },
+  Stdout, Console = FakeStdout.new(),
+  Terminal = FakeTerminal.new()
 
 // A real medallion's picture, with other words and another rim.
 pub fn picture_of(label: Label) -> Text {
@@ -157,4 +166,39 @@ test "a link is as new as the file that it leads to" {
   expect read_shelf("medallions").newest() == bests.the_four()[3]
   date("medallions/old.svg", 100h)
   expect read_shelf("medallions").newest() == bests.the_four()[0]
+}
+
+test "a medallion that's been shared with Windows has its start, its best and its picture" {
+  set_time_limit(120s)
+  sim.set_max_delay(0ms)  // The player doesn't wait for a slow disk.
+  saved = picture_of(bests.the_four()[0])
+  (mark, declaration) = ("\u{feff}", "<?xml version=\"1.0\"?>\n")
+  changed = each(
+    saved.replace("\n", "\r\n"),
+    "{mark}{saved}",
+    "{declaration}{saved}",
+    "{saved}\n",
+    "{saved.trim_end()}",
+    "{mark}{declaration}{saved}\n".replace("\n", "\r\n"),
+  )
+
+  Fs.write_file("medallions/medallion-001.svg", changed)
+  expect play_main((edit player) => {
+    player.expect_to_see(["Garden 2. ", "Best: 29 s, 60% frost"])
+    player.press("c")
+    expect player.text.contains("Medallion 1 of 1") and not player.text.contains("couldn't")
+  }) == 0
+
+  expect io.read_text("medallions/medallion-001.svg") == changed
+  expect read_shelf("medallions").files[0].exhibit.value == reading.exhibit_in(saved)
+}
+
+test "cut off just before its last >, that medallion couldn't be read" {
+  set_time_limit(120s)
+  whole = picture_of(bests.the_four()[0]).replace("\n", "\r\n")
+  Fs.write_file("medallions/medallion-001.svg", whole.trim_suffix(">\r\n"))
+  expect play_main((edit player) => {
+    player.press("c", then_wait: 300ms)
+    player.expect_to_see(["No medallions yet", "1 couldn't be read"])
+  }) == 0
 }
