@@ -59,6 +59,15 @@ pub fn save_afresh(folder: Path, won: Medallion) -> Size {
   save(folder, won, edit tried_number)
 }
 
+// The last name in each path that has been opened or read whole, in order.
+fn names_opened() -> List<Text> {
+  places = Disk.open.calls.map(call => call.args.at) + Fs.read.calls.map(call => call.args.at)
+  places.map(place => match place {
+    :path(path) | :in_parent(_, path) => "{path.display().cut_last('/').1 else path.display()}"
+    :below(_, names) => "{names.utf8_lossy()}"
+  })
+}
+
 fn numbers(shelf: Shelf) -> List<Size> { shelf.files.map(file => file.number) }
 
 test number_in {
@@ -199,6 +208,58 @@ test "cut off just before its last >, that medallion couldn't be read" {
   Fs.write_file("medallions/medallion-001.svg", whole.trim_suffix(">\r\n"))
   expect play_main((edit player) => {
     player.press("c", then_wait: 300ms)
+    player.expect_to_see(["No medallions yet", "1 couldn't be read"])
+  }) == 0
+}
+
+test "newer medallions under other names are neither opened nor counted" {
+  set_time_limit(120s)
+  sim.set_max_delay(0ms)  // The player doesn't wait for a slow disk.
+  [bronze, _, _, gold] = bests.the_four() else panic("there are four")
+  Fs.write_file("medallions/medallion-001.svg", picture_of(bronze))
+  date("medallions/medallion-001.svg")
+  for name in ["old.svg", "medallion-7.svg", "medallion-000.svg"] {
+    Fs.write_file("medallions/{name}", picture_of(gold))
+    date("medallions/{name}", 24h)
+  }
+
+  expect play_main((edit player) => {
+    player.expect_to_see(["Garden 2. Which post?"])
+    player.press("c")
+    player.expect_to_see(["Medallion 1 of 1", "medallion-001.svg"])
+    expect not player.text.contains("couldn't be read")
+  }) == 0
+
+  // That's once at the start, and once for the cabinet.
+  expect names_opened() == ["medallion-001.svg", "medallion-001.svg"]
+}
+
+test "a medallion of 1,000,000 bytes is read, and one with a space more isn't" {
+  set_time_limit(120s)
+  sim.set_max_delay(0ms)  // The player doesn't wait for a slow disk.
+  size = each(1_000_000, 1_000_001)
+  padding = " ".repeat(size - reading.old_picture.size)
+  Fs.write_file("medallions/medallion-001.svg", "{reading.old_picture}{padding}")
+  expect io.stat("medallions/medallion-001.svg")?.size == size
+  expect play_main((edit player) => {
+    player.press("c")
+    if size == 1_000_000 {
+      expect player.text.contains("Medallion 1 of 1") and not player.text.contains("couldn't")
+    } else {
+      player.expect_to_see(["No medallions yet", "1 couldn't be read"])
+    }
+  }) == 0
+}
+
+test "a link that leads out of the folder couldn't be read, and holds no best" {
+  set_time_limit(120s)
+  Fs.write_file("outside.svg", picture_of(bests.the_four()[0]))
+  io.make_folders("medallions")
+  file_details.make_symlink("../outside.svg", "medallions/medallion-001.svg")
+  Env.arguments = ["--garden", "2"]
+  expect play_main((edit player) => {
+    player.expect_to_see(["Garden 2. ", "[near]", "Not won yet"])
+    player.press("c")
     player.expect_to_see(["No medallions yet", "1 couldn't be read"])
   }) == 0
 }
