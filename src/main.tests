@@ -1,8 +1,9 @@
-// How the program starts and ends. AGENTS.md says where the other tests that run main are.
+// How the program and a flight begin, and how the program ends.
+// AGENTS.md says where the other tests that run main are.
 import sockets { FakeSignals }
 import system { FakeDisk, FakeEnv, FakeLog, FakeStdin, FakeStdout }
 import unix { FakeTerminal, FileControl, FileInfo }
-import ./player { has_ended, play_main }
+import ./player { escape, has_ended, play_main }
 
 with Env = FakeEnv.new(),
   Fs, Disk, FileInfo, FileControl = FakeDisk.new(),
@@ -11,6 +12,21 @@ with Env = FakeEnv.new(),
   Stdin = FakeStdin { input: [], stays_open: true },
   Stdout, Console = FakeStdout.new(),
   Terminal = FakeTerminal.new()
+
+test "Space blows the bubble without puffing it, and Esc pauses the flight and resumes it" {
+  set_time_limit(120s)
+  Env.arguments = ["--garden", "2"]
+  expect play_main((edit player) => {
+    player.press(" ")
+    player.expect_to_see(["space puff", "Breath  {"█".repeat(20)}", " 0°/s"])
+    player.press(escape)
+    player.expect_to_see(["Paused"])
+    player.press(escape)
+    expect player.text.contains("space puff") and not player.text.contains("Paused")
+    player.wait(20s)
+    player.expect_to_see(["It sank"])
+  }) == 0
+}
 
 test "q quits, and the terminal is put back" {
   expect play_main((edit player) => {

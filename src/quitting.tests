@@ -59,6 +59,26 @@ test "the question waits for its own keys: n goes back to the landing, and y qui
   }) == 1
 }
 
+test "with one medallion saved and two that can't be, y reports each and exits with 1" {
+  set_time_limit(120s)
+  [(won, first), _, (_, third)] = type_landings(3) else panic("there are three")
+  expect play_main((edit player) => {
+    player.watch_landing(first)
+    expect saved_names() == ["medallion-001.svg"]
+    io.rename("medallions", "moved")
+    io.save("medallions", "mine")
+    player.watch_landing(third)
+    player.press("q")
+    player.expect_to_see(["2 medallions aren't saved.", "Quit and lose them?"])
+    player.press("y")
+    expect has_ended() and player.latest_output.utf8_lossy().count("Saved ") == 1
+  }) == 1
+
+  expect Stdout.out.ends_with("Saved medallions/medallion-001.svg\n")
+  expect Log.lines == [`frozen-bubble: couldn't save 2 medallions: "medallions": it isn't a folder`]
+  expect io.read_text("moved/medallion-001.svg") == engraving.svg(won)
+}
+
 test "the tries go on during the question, and the game quits once everything is saved" {
   set_time_limit(120s)
   Fs.write_file("medallions", "mine")

@@ -2,7 +2,7 @@ import system { FakeDisk }
 import unix { FileControl, FileInfo }
 import vectors { vec2 }
 import ./cabinet
-import ./flight
+import ./flight { Flight }
 import ./lattice { Point }
 import ./medallion { Metal }
 import ./onlooker { Spot }
@@ -34,6 +34,34 @@ test "the marker over garden 5's far post stands out from the sun's glow" {
   }
 
   expect sightings > 60
+}
+
+test "with 256 colors, the marker bobs in a dark box, even where the sky is dark enough without it" {
+  set_time_limit(120s)
+  var app = App.new(2, 1), over_dark_sky = 0
+  for (number, goal) in [(2, Goal.near), (2, Goal.middle), (5, Goal.far)] {
+    if number != app.flight.garden.number { app = App.new(number, 1) }
+    app.choose(goal)
+    for _ in 0..100 { app.advance() }
+
+    // With another post chosen, the marker is out of sight, and what's behind it shows.
+    var unmarked = scene.new_picture(50, 23, app.camera_x, :ansi256)
+    elsewhere = Flight.new(app.flight.garden, if goal is :far { :near } else { :far }, 1)
+    scene.draw_garden(edit unmarked, elsewhere, 0.0)
+    sky = onlooker.spots(unmarked, 50, :ansi256)
+
+    // It takes 32 ticks to bob up and down.
+    for _ in 0..32 {
+      app.advance()
+      seen = onlooker.spots_on(shown(app, :ansi256), 0, unmarked, 50)
+      at = seen.find_where(spot => spot.char == '▼') else panic("the marker is in sight")
+      expect (seen[at].style.color, seen[at].style.background) == (:numbered(215), :numbered(234))
+      unboxed = tui.Style { ..seen[at].style, background: sky[at].style.background }
+      if unboxed != seen[at].style and onlooker.contrast(unboxed) >= 3.0 { over_dark_sky += 1 }
+    }
+  }
+
+  expect over_dark_sky > 0
 }
 
 // The background of each character in a box, which includes its corners.
