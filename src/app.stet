@@ -4,14 +4,25 @@ import random { Rng }
 import system { FileTime }
 import ./bests { Best, Feat }
 import ./cabinet { Snag }
-import ./flight { Flight }
+import ./flight { Flight, Loss }
 import ./garden { Garden, Goal }
 import ./medallion { Label, Medallion }
 import ./reading
 import ./scene
 import ./shelf { Filed, Shelf, is_newest }
 
+// How far the flight has got. The cabinet and the question cover its screen, and leave it as it is.
 pub type Stage = choosing | playing | paused
+
+// What the player sees, which also decides what their keys do and whether time moves the flight.
+pub type Screen =
+  | choosing
+  | flying
+  | paused
+  | landed
+  | lost(Loss)
+  | cabinet
+  | question  // whether to quit and lose what's unsaved
 
 // The folder can't take a medallion.
 pub data Warning { folder: Text, snag: Snag }
@@ -37,11 +48,10 @@ pub type App {
   pub tried_number: Size? = none,
   // This is only kept up to date while the player chooses.
   pub warning: Warning? = none,
-  // The cabinet covers the stage's screen, which is as it was when the cabinet closes.
   pub readonly is_in_cabinet: Bool = false,
   shown: Slot? = none,
   // The player has pressed q. While a medallion is unsaved, the game waits for their answer.
-  pub readonly is_quitting: Bool = false,
+  is_quitting: Bool = false,
   rng: Rng,
 }
   // Choosing a post, pausing, starting over and the cabinet neither win a medallion nor lose one.
@@ -84,6 +94,18 @@ pub fn App.new(number: garden.Number?, seed: Int, take shelf: Shelf = Shelf.new(
 fn any_number(edit rng: Rng) -> garden.Number { rng.between(1, 999_999) }
 fn any_weather(edit rng: Rng) -> Int { rng.below(Int.max_value()) }
 
+pub fn App.screen(self) -> Screen {
+  match (@stage, @flight.outcome) {
+    _ if @is_quitting and not @unsaved.is_empty() => :question
+    _ if @is_in_cabinet => :cabinet
+    (:choosing, _) => :choosing
+    (:paused, _) => :paused
+    (:playing, :flying) => :flying
+    (:playing, :landed(_)) => :landed
+    (:playing, :lost(loss)) => :lost(loss)
+  }
+}
+
 pub fn App.choose(edit self, goal: Goal) {
   @flight = Flight.new(@flight.garden, goal, any_weather(edit @rng))
   @stage = :choosing
@@ -109,11 +131,13 @@ pub fn App.resume(edit self) { @stage = :playing }
 
 pub fn App.start_quitting(edit self) { @is_quitting = true }
 
-pub fn App.is_asking_to_quit(self) -> Bool { @is_quitting and not @unsaved.is_empty() }
+// The player has pressed q, and all is saved. That isn't a screen: with nothing left to ask, the
+// last frame shows the one that they were on, but no key or tick may act on it.
+pub fn App.has_quit(self) -> Bool { @is_quitting and @unsaved.is_empty() }
 
 pub fn App.cancel_quitting(edit self) {
   @is_quitting = false
-  if @stage is :playing and @flight.outcome is :flying { @pause() }
+  if @screen() is :flying { @pause() }
 }
 
 pub fn App.advance(edit self) {
@@ -142,7 +166,7 @@ pub fn App.advance(edit self) {
 
   @ticks += 1
   was_flying = @flight.outcome is :flying
-  if @stage is :playing and not @is_in_cabinet and not @is_quitting {
+  if @screen() is :flying | :landed | :lost(_) and not @has_quit() {
     @flight.advance()
     if was_flying and Medallion.of(@flight) is some(won) {
       @feat = bests.feat(won.label(), @labels())
@@ -218,11 +242,7 @@ pub fn App.labels(self) -> List<Label> {
 // The bests of the chosen post.
 pub fn App.best(self) -> Best? { bests.best(@labels(), @flight.garden.number, @flight.goal) }
 
-pub fn App.can_open_cabinet(self) -> Bool {
-  not @is_in_cabinet
-    and not @is_quitting
-    and (@stage is :choosing or @flight.outcome is not :flying)
-}
+pub fn App.can_open_cabinet(self) -> Bool { @screen() is :choosing | :landed | :lost(_) }
 
 pub fn App.open_cabinet(edit self, take shelf: Shelf) {
   @restock(shelf)

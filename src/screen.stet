@@ -17,6 +17,7 @@ pub fn draw(edit frame: Frame, app: App, palette: ColorSupport) {
   panel_columns = min(max(frame.columns / 3, 30), frame.columns / 2)
   scene_columns = frame.columns - panel_columns
 
+  // The question takes only the panel, so this side goes by what it interrupted.
   if app.is_in_cabinet {
     var area = Panel.new(scene_columns, rows, palette)
     showcase.draw_medallion(edit area, app)
@@ -46,22 +47,22 @@ fn draw_scene(edit frame: Frame, columns: Size, rows: Size, app: App, palette: C
 }
 
 fn fill_panel(edit side: Panel, app: App) {
-  match (app.stage, app.flight.outcome) {
-    _ if app.is_asking_to_quit() => ask_to_quit(edit side, app)
-    _ if app.is_in_cabinet => showcase.fill_panel(edit side, app)
-    (:choosing, _) => welcome(edit side, app)
-    (:paused, _) => {
+  match app.screen() {
+    :choosing => welcome(edit side, app)
+    :flying => instruments.show(edit side, app.flight)
+    :paused => {
       side.headline("Paused")
       instructions(edit side)
     }
-    (:playing, :flying) => instruments.show(edit side, app.flight)
-    (:playing, :landed(_)) => award(edit side, app)
-    (:playing, :lost(loss)) => {
+    :landed => award(edit side, app)
+    :lost(loss) => {
       (what, advice) = words.explain(loss)
       instruments.close_up(edit side, app.flight, 5)
       side.say(what, tint.coral, true)
       side.say(advice)
     }
+    :cabinet => showcase.fill_panel(edit side, app)
+    :question => ask_to_quit(edit side, app)
   }
 }
 
@@ -121,18 +122,15 @@ fn key_hint(key: Str, action: Str) -> List<(Text, tint.Tint)> {
 }
 
 fn keys(app: App) -> List<(Str, Str)> {
-  if app.is_asking_to_quit() { return [("y", "quit"), ("n or esc", "go back")] }
-  if app.is_in_cabinet { return cabinet_keys(app) }
-  match (app.stage, app.flight.outcome) {
-    (:choosing, _) => [
+  match app.screen() {
+    :choosing => [
       ("← →", "choose"),
       ("enter", "blow a bubble"),
       ("n", "new garden"),
       ("c", "cabinet"),
       ("q", "quit"),
     ]
-    (:paused, _) => [("p", "resume"), ("r", "start over"), ("q", "quit")]
-    (:playing, :flying) => [
+    :flying => [
       ("← →", "circle"),
       ("↓", "sigh"),
       ("space", "puff"),
@@ -140,12 +138,15 @@ fn keys(app: App) -> List<(Str, Str)> {
       ("p", "pause"),
       ("q", "quit"),
     ]
-    (:playing, _) => [
+    :paused => [("p", "resume"), ("r", "start over"), ("q", "quit")]
+    :landed | :lost(_) => [
       ("enter", "another bubble"),
       ("n", "new garden"),
       ("c", "cabinet"),
       ("q", "quit"),
     ]
+    :cabinet => cabinet_keys(app)
+    :question => [("y", "quit"), ("n or esc", "go back")]
   }
 }
 

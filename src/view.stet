@@ -18,25 +18,27 @@ pub fn show(
   // **q loses no medallion** without a y that answers the question.
   claim not ui.quit called
     or app.unsaved.is_empty()
-    or ((old app).is_quitting and ui.is_pressed(:char('y')) returned true)
+    or ((old app).screen() is :question and ui.is_pressed(:char('y')) returned true)
 
-  match (app.stage, app.flight.outcome) {
-    _ if app.is_quitting => question_keys(edit app)
-    _ if app.is_in_cabinet => cabinet_keys(edit app)
-    (:choosing, _) => choosing_keys(edit app)
-    (:paused, _) => paused_keys(edit app)
-    (:playing, :flying) => flying_keys(edit app)
-    (:playing, _) => finished_keys(edit app)
-  }
+  if not app.has_quit() {
+    match app.screen() {
+      :choosing => choosing_keys(edit app)
+      :flying => flying_keys(edit app)
+      :paused => paused_keys(edit app)
+      :landed | :lost(_) => finished_keys(edit app)
+      :cabinet => cabinet_keys(edit app)
+      :question => question_keys(edit app)
+    }
 
-  if app.can_open_cabinet() and ui.is_pressed(:char('c')) { app.open_cabinet(read_shelf()) }
-  if not app.is_quitting and ui.is_pressed(:char('q')) {
-    try_saving(edit app)
-    app.start_quitting()
+    if app.can_open_cabinet() and ui.is_pressed(:char('c')) { app.open_cabinet(read_shelf()) }
+    if app.screen() is not :question and ui.is_pressed(:char('q')) {
+      try_saving(edit app)
+      app.start_quitting()
+    }
   }
 
   if ui.every("tick", bubble.tick) { app.advance() }
-  if app.is_quitting and app.unsaved.is_empty() { ui.quit() }
+  if app.has_quit() { ui.quit() }
   ui.canvas((edit frame) => screen.draw(edit frame, app, palette))
 }
 
