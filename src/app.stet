@@ -106,10 +106,13 @@ pub fn App.screen(self) -> Screen {
   }
 }
 
-pub fn App.choose(edit self, goal: Goal) {
-  @flight = Flight.new(@flight.garden, goal, any_weather(edit @rng))
+// Goes back to the choice of post, with a new bubble and new snow.
+fn App.return_to_choice(edit self, take garden: Garden, goal: Goal) {
+  @flight = Flight.new(garden, goal, any_weather(edit @rng))
   @stage = :choosing
 }
+
+pub fn App.choose(edit self, goal: Goal) { @return_to_choice(@flight.garden, goal) }
 
 // Moves the choice by this many posts, round and round.
 pub fn App.shift_goal(edit self, posts: i8) {
@@ -117,8 +120,8 @@ pub fn App.shift_goal(edit self, posts: i8) {
 }
 
 pub fn App.change_garden(edit self) {
-  @flight = Flight.new(Garden.new(any_number(edit @rng)), @flight.goal, any_weather(edit @rng))
-  @stage = :choosing
+  number = any_number(edit @rng)
+  @return_to_choice(Garden.new(number), @flight.goal)
 }
 
 pub fn App.launch(edit self) {
@@ -280,8 +283,7 @@ pub fn App.browse(edit self, steps: i8) {
 
 pub fn App.go_to_shown_post(edit self) {
   label = @labels()[@cabinet_position() else return]
-  @flight = Flight.new(Garden.new(label.garden), label.post, any_weather(edit @rng))
-  @stage = :choosing
+  @return_to_choice(Garden.new(label.garden), label.post)
   @close_cabinet()
 }
 
