@@ -3,13 +3,13 @@
 import random { Rng }
 import system { FileTime }
 import ./bests { Best, Feat }
-import ./cabinet { Snag }
 import ./flight { Flight, Loss }
 import ./garden { Garden, Goal }
 import ./medallion { Label, Medallion }
 import ./reading
 import ./scene
 import ./shelf { Filed, Shelf, is_newest }
+import ./snags { Snag }
 
 // How far the flight has got. The cabinet and the question cover its screen, and leave it as it is.
 pub type Stage = choosing | playing | paused

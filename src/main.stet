@@ -13,6 +13,7 @@ import ./flight
 import ./garden
 import ./shell
 import ./view
+import ./snags
 
 // Only a flight's own snow starts a crystal, and only the App moves a flight on, so it sees every
 // landing.
@@ -21,7 +22,7 @@ claim never uses flight.Flight.advance except [App.advance]
 
 // Apart from looking at the folder and reading it, the only files that the game touches are those
 // of the medallions in the App's queue.
-claim never uses files except [cabinet.save, cabinet.find_snag, cabinet.read_shelf]
+claim never uses files except [cabinet.save, snags.find_snag, cabinet.read_shelf]
 claim never uses cabinet.save except [save_medallions]
 claim never uses App.mark_saved except [save_medallions]
 
@@ -85,7 +86,7 @@ fn autosave(edit app: App, folder: Path) {
 }
 
 fn look_at_folder(edit app: App, folder: Path) {
-  app.warning = cabinet.find_snag(folder).map(snag => Warning { folder: folder.display(), snag })
+  app.warning = snags.find_snag(folder).map(snag => Warning { folder: folder.display(), snag })
 }
 
 // Looks as soon as the player is back at the choice of post, and then for as long as they stay.

@@ -43,7 +43,7 @@ pub fn fill_panel(edit side: Panel, app: App) {
   unreadable = app.shelf.unreadable.size
   if unreadable > 0 { side.say("{unreadable} couldn't be read", tint.coral) }
   if app.shelf.problem is some(reason) {
-    side.say(words.cant_list, tint.coral, true)
+    side.say(words.listing_failed, tint.coral, true)
     side.say("{reason}", tint.coral)
   }
 }

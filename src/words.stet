@@ -1,7 +1,7 @@
 // What the game tells the player.
 import ./bests { Best, Feat }
-import ./cabinet { Snag }
 import ./flight { Loss }
+import ./snags { Snag }
 
 pub const title = "Land the Frozen Bubble"
 
@@ -14,10 +14,10 @@ pub const how_to_play = [
 
 pub const cant_save = "Medallions can't be saved"
 
-// The reason follows this.
-pub const cant_list = "The folder can't be listed:"
+// The cabinet says this of a folder that it couldn't read, and then gives the reason.
+pub const listing_failed = "The folder can't be listed:"
 
-// The folder's name follows this.
+// The warning's reason, which the folder's name follows.
 pub fn explain_snag(snag: Snag) -> Text {
   match snag {
     :not_folder => "This isn't a folder:"
