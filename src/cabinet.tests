@@ -1,9 +1,11 @@
+import file_details
 import sim
 import sockets { FakeSignals }
 import system { FakeDisk, FakeEnv, FakeLog, FakeStdin, FakeStdout, FileTime }
-import unix { FakeTerminal, FileControl }
+import unix { FakeTerminal, FileControl, FileInfo }
 import ./bests
 import ./medallion { Label }
+import ./medallion_file { name_of }
 import ./player { play_main }
 
 with Env = FakeEnv.new(),
@@ -53,12 +55,6 @@ pub fn put_clutter() {
   io.save("medallions/old.svg", first)
 }
 
-// Saves it with no earlier try to go by, and returns its number.
-pub fn save_afresh(folder: Path, won: Medallion) -> Size {
-  var tried_number: Size? = none
-  save(folder, won, edit tried_number)
-}
-
 // The last name in each path that has been opened or read whole, in order.
 fn names_opened() -> List<Text> {
   places = Disk.open.calls.map(call => call.args.at) + Fs.read.calls.map(call => call.args.at)
@@ -69,20 +65,6 @@ fn names_opened() -> List<Text> {
 }
 
 fn numbers(shelf: Shelf) -> List<Size> { shelf.files.map(file => file.number) }
-
-test number_in {
-  "medallion-001.svg"                  => 1
-  "medallion-1000.svg"                 => 1000
-  "medallion-000.svg"                  => none
-  "medallion-7.svg"                    => none
-  "medallion-0007.svg"                 => none
-  "medallion-+07.svg"                  => none
-  "medallion--07.svg"                  => none
-  "medallion-007.SVG"                  => none
-  "medallion-007.svg.tmp"              => none
-  "medallion-99999999999999999999.svg" => none
-  "007"                                => none
-}
 
 test "a missing folder is an empty one, and isn't made" {
   shelf = read_shelf(each("medallions", "a/b/c"))

@@ -14,6 +14,7 @@ import ./garden
 import ./shell
 import ./view
 import ./snags
+import ./saving
 
 // Only a flight's own snow starts a crystal, and only the App moves a flight on, so it sees every
 // landing.
@@ -22,9 +23,9 @@ claim never uses flight.Flight.advance except [App.advance]
 
 // Apart from looking at the folder and reading it, the only files that the game touches are those
 // of the medallions in the App's queue.
-claim never uses files except [cabinet.save, snags.find_snag, cabinet.read_shelf]
-claim never uses cabinet.save except [save_medallions]
-claim never uses App.mark_saved except [save_medallions]
+claim never uses files except [saving.save, snags.find_snag, cabinet.read_shelf]
+claim never uses saving.save except [saving.save_medallions]
+claim never uses App.mark_saved except [saving.save_medallions]
 
 // Only the view quits, so its claim covers every way but Ctrl-C and signals.
 claim never uses ui.quit except [view.show]
@@ -47,32 +48,8 @@ const retry_interval = 2s
 // The warning has to follow a change to the folder within two seconds.
 const look_interval = 1s
 
-pub fn save_medallions(edit app: App, folder: Path) {
-  // **No medallion is lost.** One leaves the queue only when it has just been saved.
-  claim before App.mark_saved(game, _, _, _) {
-    last cabinet.save(won: saved) returned _ and identical(saved, game.unsaved[0])
-  }
-
-  claim before cabinet.save(_, won, _) {
-    any waiting in old app.unsaved { identical(waiting, won) }
-  }
-
-  // If any is left, there's a problem to report.
-  claim app.unsaved.is_empty() or app.save_problem is not none
-
-  while app.unsaved.first() is some(won) {
-    number = cabinet.save(folder, won, edit app.tried_number) catch e {
-      app.save_problem = "{e}"
-      return
-    }
-
-    path: Path = "{folder}/{cabinet.name_of(number)}"
-    app.mark_saved(number, path.display(), FileTime.of(Clock.now()))
-  }
-}
-
 fn try_saving(edit app: App, folder: Path) {
-  save_medallions(edit app, folder)
+  saving.save_medallions(edit app, folder)
 
   // Or the cabinet could show a medallion's new file, and still say that there's no listing it.
   if app.is_in_cabinet and app.shelf.problem is not none { app.restock(cabinet.read_shelf(folder)) }
@@ -147,7 +124,7 @@ fn main() -> u8 {
   exit_code = play(edit app, folder)
 
   // However the game ended, there's one last try for each medallion.
-  save_medallions(edit app, folder)
+  saving.save_medallions(edit app, folder)
   for path in app.saved_paths { Console.print("Saved {path}") }
   problem = app.save_problem else return exit_code
   lost = app.unsaved.size.with_noun("medallion", "medallions")

@@ -1,17 +1,13 @@
 // Saving a medallion: at the landing, again after a failure, and beside other games.
 import file_details
-import io
 import sockets { FakeSignals }
 import system { FakeDisk, FakeEnv, FakeLog, FakeStdin, FakeStdout }
 import tasks
 import unix { FakeTerminal, FileControl, FileInfo }
 import ./bests
 import ./cabinet
-import ./engraving
-import ./main { save_medallions }
 import ./pilot
 import ./player { has_ended, play_main, saved_names, type_a_landing }
-import ./reading
 
 with Env = FakeEnv.new(),
   Fs, Disk, FileInfo, FileControl = FakeDisk.new(),
@@ -20,6 +16,12 @@ with Env = FakeEnv.new(),
   Stdin = FakeStdin { input: [], stays_open: true },
   Stdout, Console = FakeStdout.new(),
   Terminal = FakeTerminal.new()
+
+// Saves it with no earlier try to go by, and returns its number.
+pub fn save_afresh(folder: Path, won: Medallion) -> Size {
+  var tried_number: Size? = none
+  save(folder, won, edit tried_number)
+}
 
 test "a landing saves its medallion once, beside the earlier ones" {
   set_time_limit(120s)
@@ -249,14 +251,14 @@ test "another game's medallion still counts, under the name that a failed save t
 
 test "games that save at the same time each get a file of their own" {
   won = pilot.win()
-  _ = tasks.map([1, 2, 3], _ => cabinet.save_afresh("medallions", won))
+  _ = tasks.map([1, 2, 3], _ => save_afresh("medallions", won))
   expect io.list_names("medallions").size == 3
 }
 
 test "a cabinet that's read while other games save has each of their medallions whole, or not yet" {
   won = pilot.win()
   counts = tasks.map([1, 2, 3], _ => {
-    number = cabinet.save_afresh("medallions", won)
+    number = save_afresh("medallions", won)
     shelf = cabinet.read_shelf("medallions")
     expect shelf.unreadable.is_empty() and shelf.files.any(file => file.number == number)
     shelf.files.size

@@ -9,6 +9,7 @@ import ./onlooker { Spot }
 import ./picture { Picture }
 import ./pilot
 import ./reading
+import ./saving
 import ./shelf { Filed, Shelf }
 
 with Fs, Disk, FileInfo, FileControl = FakeDisk.new()
@@ -291,7 +292,7 @@ fn differences(app: App, won: Medallion) -> (Size, Size) {
 test "at each place in the cabinet, the frost and the rim are those of the medallion that's named" {
   set_time_limit(120s)
   landings = Metal.all.map(metal => just_won(metal).unsaved[0])
-  for won in landings { _ = cabinet.save_afresh("medallions", won) }
+  for won in landings { _ = saving.save_afresh("medallions", won) }
 
   var app = App.new(2, 1)
   app.open_cabinet(cabinet.read_shelf("medallions"))

@@ -7,6 +7,7 @@ import ./medallion { Label, Metal }
 import ./panel { Panel }
 import ./tint
 import ./words
+import ./medallion_file
 
 pub fn draw_medallion(edit area: Panel, app: App) {
   position = app.cabinet_position() else return
@@ -29,7 +30,7 @@ pub fn fill_panel(edit side: Panel, app: App) {
     side.headline("Medallion {position + 1} of {labels.size}")
     describe(edit side, labels[position])
     match app.shelf.files.get(position) {
-      some(file) => side.say(cabinet.name_of(file.number), tint.mist)
+      some(file) => side.say(medallion_file.name_of(file.number), tint.mist)
       none => side.say("Not saved yet", tint.coral)
     }
 

@@ -4,10 +4,10 @@ import io
 import sockets { FakeSignals }
 import system { FakeDisk, FakeEnv, FakeLog, FakeStdin, FakeStdout }
 import unix { FakeTerminal, FileControl, FileInfo }
-import ./cabinet
 import ./engraving
 import ./pilot
 import ./player { play_main, saved_names, type_a_landing, warning }
+import ./saving
 
 with Env = FakeEnv.new(),
   Fs, Disk, FileInfo, FileControl = FakeDisk.new(),
@@ -46,7 +46,7 @@ fn Thing.put_at(self, path: Path) {
 }
 
 fn can_save_in(folder: Path) -> Bool {
-  _ = cabinet.save_afresh(folder, pilot.win()) catch _ { return false }
+  _ = saving.save_afresh(folder, pilot.win()) catch _ { return false }
   true
 }
 
