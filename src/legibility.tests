@@ -2,9 +2,9 @@
 import sockets { FakeSignals }
 import system { FakeDisk, FakeEnv, FakeLog, FakeStdin, FakeStdout }
 import unix { FakeTerminal, FileControl, FileInfo }
-import ./cabinet
 import ./player { Player, play_main, type_a_landing, warning }
 import ./reading
+import ./samples
 
 with Env = FakeEnv.new(),
   Fs, Disk, FileInfo, FileControl = FakeDisk.new(),
@@ -64,8 +64,8 @@ test "each screen can be seen on a light or a dark terminal, however many colors
 test "a medallion from an earlier game fills the garden's place, however many colors there are" {
   set_time_limit(120s)
   use_each_terminal()
-  cabinet.put_four()
-  cabinet.put_clutter()
+  samples.put_four()
+  samples.put_clutter()
   Fs.write_file("medallions/medallion-010.svg", reading.old_picture)
   expect play_main((edit player) => {
     player.wait(150ms)

@@ -4,17 +4,17 @@
 import cli
 import io
 import screen_io { ScreenIo }
-import system { FileTime }
+import system
 import terminal
 import extra/term_ui as ui
 import ./app { App, Warning }
-import ./cabinet
 import ./flight
 import ./garden
-import ./shell
-import ./view
-import ./snags
+import ./loading
 import ./saving
+import ./shell
+import ./snags
+import ./view
 
 // Only a flight's own snow starts a crystal, and only the App moves a flight on, so it sees every
 // landing.
@@ -23,7 +23,7 @@ claim never uses flight.Flight.advance except [App.advance]
 
 // Apart from looking at the folder and reading it, the only files that the game touches are those
 // of the medallions in the App's queue.
-claim never uses files except [saving.save, snags.find_snag, cabinet.read_shelf]
+claim never uses files except [saving.save, snags.find_snag, loading.read_shelf]
 claim never uses saving.save except [saving.save_medallions]
 claim never uses App.mark_saved except [saving.save_medallions]
 
@@ -52,7 +52,7 @@ fn try_saving(edit app: App, folder: Path) {
   saving.save_medallions(edit app, folder)
 
   // Or the cabinet could show a medallion's new file, and still say that there's no listing it.
-  if app.is_in_cabinet and app.shelf.problem is not none { app.restock(cabinet.read_shelf(folder)) }
+  if app.is_in_cabinet and app.shelf.problem is not none { app.restock(loading.read_shelf(folder)) }
 }
 
 fn autosave(edit app: App, folder: Path) {
@@ -84,7 +84,7 @@ fn run_on_screen(edit app: App, folder: Path) -> ui.Ending {
         view.show(
           edit draft,
           palette,
-          () => cabinet.read_shelf(folder),
+          () => loading.read_shelf(folder),
           (edit game) => try_saving(edit game, folder),
         )
         autosave(edit draft, folder)
@@ -119,7 +119,7 @@ fn main() -> u8 {
 
   options = cli.read<Options>("frozen-bubble") catch e { return cli.report(e) }
   folder: Path = options.medallions?.path() else "medallions"
-  var app = App.new(options.garden, Random.below(Int.max_value()), cabinet.read_shelf(folder))
+  var app = App.new(options.garden, Random.below(Int.max_value()), loading.read_shelf(folder))
   look_at_folder(edit app, folder)
   exit_code = play(edit app, folder)
 

@@ -5,9 +5,10 @@ import system { FakeDisk, FakeEnv, FakeLog, FakeStdin, FakeStdout }
 import tasks
 import unix { FakeTerminal, FileControl, FileInfo }
 import ./bests
-import ./cabinet
+import ./loading
 import ./pilot
 import ./player { has_ended, play_main, saved_names, type_a_landing }
+import ./samples
 
 with Env = FakeEnv.new(),
   Fs, Disk, FileInfo, FileControl = FakeDisk.new(),
@@ -170,7 +171,7 @@ test "a medallion is counted once, whichever call of its save fails" {
     if game.unsaved.size == 1 and io.exists("{folder}/medallion-001.svg") { left_files += 1 }
     for _ in 0..2 {
       expect game.labels() == [label]
-      game.restock(cabinet.read_shelf(folder))
+      game.restock(loading.read_shelf(folder))
       expect game.labels() == [label]
       save_medallions(edit game, folder)
     }
@@ -196,7 +197,7 @@ test "if a failed save's file can't be read at the next try, there's a second co
     file_details.chmod(left_file, 0o200)
     save_medallions(edit game, folder)
     file_details.chmod(left_file, 0o644)
-    game.restock(cabinet.read_shelf(folder))
+    game.restock(loading.read_shelf(folder))
     expect game.unsaved.is_empty() and game.labels() == [label, label]
   }
 
@@ -212,7 +213,7 @@ test "a failed save's file is still its medallion, however it's wrapped before t
   Fs.write_file("medallions/medallion-001.svg", file)
   app.tried_number = 1
   save_medallions(edit app, "medallions")
-  app.restock(cabinet.read_shelf("medallions"))
+  app.restock(loading.read_shelf("medallions"))
   expect saved_names() == ["medallion-001.svg"] and app.labels() == [label]
   expect io.read_text("medallions/medallion-001.svg") == file
 }
@@ -244,8 +245,8 @@ test "another game's medallion still counts, under the name that a failed save t
   Fs.free_bytes = 0
   save_medallions(edit app, "medallions")
   Fs.free_bytes = 1_000_000
-  cabinet.put_four()
-  app.restock(cabinet.read_shelf("medallions"))
+  samples.put_four()
+  app.restock(loading.read_shelf("medallions"))
   expect app.tried_number == 1 and app.labels() == bests.the_four() + [app.unsaved[0].label()]
 }
 
@@ -259,7 +260,7 @@ test "a cabinet that's read while other games save has each of their medallions 
   won = pilot.win()
   counts = tasks.map([1, 2, 3], _ => {
     number = save_afresh("medallions", won)
-    shelf = cabinet.read_shelf("medallions")
+    shelf = loading.read_shelf("medallions")
     expect shelf.unreadable.is_empty() and shelf.files.any(file => file.number == number)
     shelf.files.size
   })

@@ -1,9 +1,9 @@
 import system { FakeDisk }
 import unix { FileControl, FileInfo }
 import vectors { vec2 }
-import ./cabinet
 import ./flight { Flight }
 import ./lattice { Point }
+import ./loading
 import ./medallion { Metal }
 import ./onlooker { Spot }
 import ./picture { Picture }
@@ -295,7 +295,7 @@ test "at each place in the cabinet, the frost and the rim are those of the medal
   for won in landings { _ = saving.save_afresh("medallions", won) }
 
   var app = App.new(2, 1)
-  app.open_cabinet(cabinet.read_shelf("medallions"))
+  app.open_cabinet(loading.read_shelf("medallions"))
   for named in reverse landings {
     text = shown(app, :true_color).text()
     expect text.contains("A {named.metal.name} medallion") and text.contains(named.caption())

@@ -2,12 +2,11 @@
 import vectors { vec2 }
 import ./app { App }
 import ./bubble { tick_seconds }
-import ./cabinet
 import ./medallion { Label, Metal }
+import ./medallion_file
 import ./panel { Panel }
 import ./tint
 import ./words
-import ./medallion_file
 
 pub fn draw_medallion(edit area: Panel, app: App) {
   position = app.cabinet_position() else return

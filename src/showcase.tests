@@ -7,6 +7,7 @@ import system { FakeDisk, FakeEnv, FakeLog, FakeStdin, FakeStdout }
 import unix { FakeTerminal, FileControl, FileInfo }
 import ./bests
 import ./player { down, escape, left, play_main, right, saved_names, type_a_landing, up }
+import ./samples
 
 with Env = FakeEnv.new(),
   Fs, Disk, FileInfo, FileControl = FakeDisk.new(),
@@ -19,7 +20,7 @@ with Env = FakeEnv.new(),
 // The four, with other figures that give garden 2's near post these bests.
 fn put_four_with_bests(seconds: Size, frost: medallion.Percent) {
   [fast, frosty, pewter, gold] = bests.the_four() else panic("there are four")
-  cabinet.put_four([
+  samples.put_four([
     Label { ..fast, seconds, frost: frost - 12 },
     Label { ..frosty, seconds: seconds + 12, frost },
     Label { ..pewter, seconds: 1, frost: 100 },
@@ -51,7 +52,7 @@ test "with no folder, the cabinet is empty, and looking makes none" {
 
 test "the four give their bests and fill the cabinet, and stay as they were" {
   set_time_limit(120s)
-  cabinet.put_four()
+  samples.put_four()
   changes = Fs.changes_tried
   Env.arguments = ["--garden", "2"]
   expect play_main((edit player) => {
@@ -86,8 +87,8 @@ test "the four give their bests and fill the cabinet, and stay as they were" {
 test "what can't be read is counted, and each opening reads the folder afresh" {
   set_time_limit(120s)
   sim.set_max_delay(0ms)  // The player doesn't wait for a slow disk.
-  cabinet.put_four()
-  cabinet.put_clutter()
+  samples.put_four()
+  samples.put_clutter()
   Env.arguments = ["--garden", "2"]
   expect play_main((edit player) => {
     player.press("c")
@@ -127,7 +128,7 @@ test "an unsaved medallion is in the cabinet once, before its save succeeds and 
 
 test "when a shut folder takes a save at last, the cabinet shows it among the others" {
   set_time_limit(120s)
-  cabinet.put_four()
+  samples.put_four()
   file_details.chmod("medallions", 0o000)
   (won, landing) = type_a_landing()
   expect play_main((edit player) => {
@@ -141,7 +142,7 @@ test "when a shut folder takes a save at last, the cabinet shows it among the ot
 }
 
 test "the first screen has the near post's best, just under the choice and any warning" {
-  cabinet.put_four()
+  samples.put_four()
   is_shut = each(false, true)
   if is_shut { file_details.chmod("medallions", 0o555) }
   Env.arguments = ["--garden", "2"]

@@ -6,10 +6,10 @@ import sockets { FakeSignals }
 import system { FakeDisk, FakeEnv, FakeLog, FakeStdin, FakeStdout }
 import unix { FakeTerminal, FileControl, FileInfo }
 import ./app { App }
-import ./cabinet
 import ./garden { Goal }
 import ./medallion { Label }
 import ./player { play_main, saved_names, type_landings, warning }
+import ./samples
 
 with Env = FakeEnv.new(),
   Fs, Disk, FileInfo, FileControl = FakeDisk.new(),
@@ -51,7 +51,7 @@ test "the next game starts at the post that was won, and Enter blows a bubble fo
 test "after pewter it's the post that was landed on, and each folder has its own place" {
   set_time_limit(120s)
   expect win_in(2, chosen: :far, post: :near).metal is :pewter
-  cabinet.put_four(folder: "prizes")
+  samples.put_four(folder: "prizes")
   expect_start([], ["Garden 2. ", "[near]", "Not won yet"])
   expect_start(["--medallions", "prizes"], at_the_gold)
   expect_start([], ["Garden 2. ", "[near]", "Not won yet"])
@@ -59,7 +59,7 @@ test "after pewter it's the post that was landed on, and each folder has its own
 
 test "a landing that fills a gap in the numbers is the newest, but not the cabinet's last" {
   set_time_limit(120s)
-  cabinet.put_four()
+  samples.put_four()
   expect win_in(9, :near, :near).metal is :bronze
   expect Stdout.out.ends_with("Saved medallions/medallion-003.svg\n")
   Env.arguments = []
@@ -73,17 +73,17 @@ test "a landing that fills a gap in the numbers is the newest, but not the cabin
 test "the higher number breaks a tie, and a second is enough to be newer" {
   set_time_limit(120s)
   sim.set_max_delay(0ms)  // The player doesn't wait for a slow disk.
-  cabinet.put_four()
-  for name in saved_names() { cabinet.date("medallions/{name}") }
+  samples.put_four()
+  for name in saved_names() { samples.date("medallions/{name}") }
   expect_start([], at_the_gold)
-  cabinet.date("medallions/medallion-002.svg", 1s)
+  samples.date("medallions/medallion-002.svg", 1s)
   expect_start([], at_the_bronzes)
 }
 
 test "newer things that aren't medallions are passed over, and so is one that's been removed" {
   set_time_limit(120s)
   sim.set_max_delay(0ms)  // The player doesn't wait for a slow disk.
-  cabinet.put_four()
+  samples.put_four()
   io.save("medallions/medallion-006.svg", "")
   file_details.make_pipe("medallions/medallion-007.svg", 0o644)
   io.copy_file("medallions/medallion-001.svg", "medallions/old.svg")
@@ -111,7 +111,7 @@ test "with nothing to go by, it's a random garden and the near post" {
 test "neither another garden nor the cabinet changes the start, and --garden overrules it" {
   set_time_limit(120s)
   sim.set_max_delay(0ms)  // The player doesn't wait for a slow disk.
-  cabinet.put_four()
+  samples.put_four()
   changes = Fs.changes_tried
   expect play_main((edit player) => {
     player.expect_to_see(at_the_gold)
@@ -131,7 +131,7 @@ test "neither another garden nor the cabinet changes the start, and --garden ove
 test "a flight that doesn't land leaves nothing on the disk, and so doesn't change the start" {
   set_time_limit(120s)
   sim.set_max_delay(0ms)  // The player doesn't wait for a slow disk.
-  cabinet.put_four()
+  samples.put_four()
   changes = Fs.changes_tried
   (time, shown) = each((1s, "space puff"), (20s, "It sank"))
   Env.arguments = ["--garden", "2"]
