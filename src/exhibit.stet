@@ -21,13 +21,20 @@ pub data Exhibit { label: Label, tiles: List<Tile>, ferns: Ferns }
 
 // Draws it around the origin, at the bubble's size. `seconds` moves the light on its rim.
 pub fn Exhibit.draw(self, edit picture: Picture, seconds: F64) {
-  origin: Point = vec2(0.0, 0.0)
-  @label.metal.paint_disc(edit picture, origin, seconds, _ => medallion.bare_enamel)
+  @label.metal.draw_disc(
+    edit picture,
+    vec2(0.0, 0.0),
+    seconds,
+    _ => medallion.bare_enamel,
+    (edit face) => @draw_frost(edit face),
+  )
+}
+
+fn Exhibit.draw_frost(self, edit picture: Picture) {
   for tile in @tiles { tile.paint(edit picture) }
   if radius / picture.dot_size >= portrait.dots_for_branches { ink(edit picture, @ferns.branches) }
   ink(edit picture, @ferns.stems)
   for crack in @ferns.cracks { picture.dot(point_of(crack), tint.amber) }
-  @label.metal.finish_rim(edit picture, origin, seconds)
 }
 
 fn point_of(place: Place) -> Point { place.to_f64().scale(radius) }

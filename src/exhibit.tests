@@ -1,6 +1,6 @@
 import colors { ColorSupport }
 import ./engraving
-import ./medallion { Medallion }
+import ./medallion
 import ./onlooker { Spot }
 import ./pilot
 import ./reading

@@ -116,53 +116,89 @@ pub fn diameter(palette: ColorSupport) -> F64 {
 
 // Draws it around the bubble's position. `seconds` moves the light on its rim.
 pub fn Medallion.draw(self, edit picture: Picture, seconds: F64) {
-  @metal.paint_disc(
+  @metal.draw_disc(
     edit picture,
     @bubble.position,
     seconds,
     offset => enamel(@bubble.shell.cells[@bubble.site_at(offset)]),
+    (edit face) => portrait.ink_ferns(
+      edit face,
+      @bubble,
+      vec2(radius, radius),
+      lattice.shell_sites,
+    ),
   )
-  portrait.ink_ferns(edit picture, @bubble, vec2(radius, radius), lattice.shell_sites)
-  @metal.finish_rim(edit picture, @bubble.position, seconds)
 }
 
-// Paints a rim of this metal, and inside it the enamel for each offset from the center.
-pub fn Metal.paint_disc(
+// Draws a rim of this metal, in the way that suits the palette. Inside it goes the enamel for each
+// offset from the center, and then whatever `draw_frost` adds.
+pub fn Metal.draw_disc(
+  self,
+  edit picture: Picture,
+  center: Point,
+  seconds: F64,
+  enamel_at: fn(Point) -> Tint,
+  draw_frost: fn(edit Picture),
+) {
+  match picture.palette {
+    :true_color => {
+      @paint_soft_disc(edit picture, center, seconds, enamel_at)
+      draw_frost(edit picture)
+    }
+    // Here metal that's mixed with anything comes out in specks of blue or green. So each pixel is
+    // in just one zone, and the rim goes on last, over any frost that has strayed onto it.
+    :ansi256 => {
+      paint_sharp_face(edit picture, center, enamel_at)
+      draw_frost(edit picture)
+      @paint_sharp_rim(edit picture, center, seconds)
+    }
+    :ansi16 | :no_color | :plain => {
+      draw_frost(edit picture)
+      @ink_line_rim(edit picture, center)
+    }
+  }
+}
+
+// A pixel on either edge of the rim is a mix of the two sides.
+fn Metal.paint_soft_disc(
   self,
   edit picture: Picture,
   center: Point,
   seconds: F64,
   enamel_at: fn(Point) -> Tint,
 ) {
-  (dot_size, palette) = (picture.dot_size, picture.palette)
+  dot_size = picture.dot_size
   picture.shade(picture.low, picture.high, (point, behind) => {
     offset = point - center
     behind
-      .mix(@rim_tint(offset, seconds), edge(outer_radius - offset.length(), dot_size, palette))
-      .mix(enamel_at(offset), edge(radius - offset.length(), dot_size, palette))
+      .mix(@rim_tint(offset, seconds), coverage(outer_radius - offset.length(), dot_size))
+      .mix(enamel_at(offset), coverage(radius - offset.length(), dot_size))
   })
 }
 
-// With 256 colors the rim's edges are sharp, since metal that's mixed with the dark comes out blue.
-fn edge(depth: F64, dot_size: F64, palette: ColorSupport) -> F64 {
-  share = coverage(depth, dot_size)
-  if palette is :ansi256 { share.round() } else { share }
+type Zone = face | rim | outside
+
+fn zone_at(offset: Point) -> Zone {
+  // At some sizes a pixel is right on the inner edge, and rounding mustn't decide its color.
+  distance = offset.length()
+  if distance <= radius - 1e-9 { :face } else if distance <= outer_radius { :rim } else { :outside }
 }
 
-// Draws what goes over the frost. With 256 colors that's the whole rim, or the frost would show as
-// specks on it.
-pub fn Metal.finish_rim(self, edit picture: Picture, center: Point, seconds: F64) {
-  if picture.palette is :ansi256 {
-    picture.cover(point => {
-      // At some sizes a pixel is right on the inner edge, and rounding mustn't decide its color.
-      offset = point - center
-      is_on_rim = radius - 1e-9 < offset.length() <= outer_radius
-      if is_on_rim { @rim_tint(offset, seconds) } else { none }
-    })
-  } else if not picture.has_paint() {
-    for degrees in 0..360 {
-      picture.dot(center + lattice.heading(F64(degrees)).scale(rim_line_radius), hex(@color))
-    }
+fn paint_sharp_face(edit picture: Picture, center: Point, enamel_at: fn(Point) -> Tint) {
+  picture.shade(picture.low, picture.high, (point, behind) => {
+    if zone_at(point - center) is :face { enamel_at(point - center) } else { behind }
+  })
+}
+
+fn Metal.paint_sharp_rim(self, edit picture: Picture, center: Point, seconds: F64) {
+  picture.cover(point => {
+    if zone_at(point - center) is :rim { @rim_tint(point - center, seconds) } else { none }
+  })
+}
+
+fn Metal.ink_line_rim(self, edit picture: Picture, center: Point) {
+  for degrees in 0..360 {
+    picture.dot(center + lattice.heading(F64(degrees)).scale(rim_line_radius), hex(@color))
   }
 }
 

@@ -84,7 +84,8 @@ test "with 256 colors, nothing past the enamel is blue, at any size and in any l
 ) {
   set_time_limit(120s)
   var picture = Picture.new(2 * rows, rows, vec2(0.0, 0.0), 20.0, :ansi256)
-  metal.paint_disc(edit picture, vec2(0.0, 0.0), F64(ticks) / 20.0, _ => bare_enamel)
+  seconds = F64(ticks) / 20.0
+  metal.draw_disc(edit picture, vec2(0.0, 0.0), seconds, _ => bare_enamel, (edit _face) => {})
   for spot in onlooker.spots(picture, 2 * rows, :ansi256) {
     for (at, color) in spot.pixels(20.0 / F64(rows)) {
       if at.length() > 8.001 { expect not onlooker.is_blue(color) }

@@ -1,5 +1,5 @@
 import ./flight { Flight }
-import ./medallion { Medallion }
+import ./medallion
 import ./pilot
 import ./referee
 import ./tint
