@@ -7,7 +7,13 @@ import extra/tui { Frame, Style }
 import ./lattice { Point }
 import ./tint { Tint }
 
-type Mark = blank | dots(u8) | glyph(Char) | beacon(Char) | boxed(Char)
+// What a glyph is shown on. It applies to whatever is painted there, now or later.
+pub type Backing =
+  | paint     // the paint as it is
+  | dimmed    // the paint, dimmed just enough for the glyph to stand out
+  | dark_box  // the night's color, whatever the paint
+
+type Mark = blank | dots(u8) | glyph(Char, Backing)
 data Ink { mark: Mark = :blank, tint: Tint = tint.white }
 
 pub type Picture {
@@ -109,21 +115,9 @@ pub fn Picture.line(edit self, from: Point, to: Point, color: Tint) {
   for step in 0..=steps { @dot(from.mix(to, F64(step) / F64(steps)), color) }
 }
 
-pub fn Picture.glyph(edit self, point: Point, glyph: Char, color: Tint) {
+pub fn Picture.glyph(edit self, point: Point, glyph: Char, color: Tint, backing: Backing = :paint) {
   (x, y) = @dot_at(point)
-  @ink[@character_at(x, y) else return] = Ink { mark: :glyph(glyph), tint: color }
-}
-
-// A glyph that stands out from whatever is painted behind it, now or later.
-pub fn Picture.beacon(edit self, point: Point, glyph: Char, color: Tint) {
-  (x, y) = @dot_at(point)
-  @ink[@character_at(x, y) else return] = Ink { mark: :beacon(glyph), tint: color }
-}
-
-// A glyph in a dark box, whatever is painted behind it.
-pub fn Picture.boxed(edit self, point: Point, glyph: Char, color: Tint) {
-  (x, y) = @dot_at(point)
-  @ink[@character_at(x, y) else return] = Ink { mark: :boxed(glyph), tint: color }
+  @ink[@character_at(x, y) else return] = Ink { mark: :glyph(glyph, backing), tint: color }
 }
 
 // Rubs out the ink within a circle.
@@ -147,13 +141,17 @@ fn Picture.character(self, column: Size, row: Size) -> (Char, Style) {
   upper = @paint[row * 2 * @columns + column]
   lower = @paint[(row * 2 + 1) * @columns + column]
   ink = @ink[row * @columns + column]
-  var behind = upper.mix(lower, 0.5)
-  if ink.mark is :beacon(_) { behind = tint.dimmed_behind(ink.tint, behind, @palette) }
-  if ink.mark is :boxed(_) { behind = tint.night }
+  paint = upper.mix(lower, 0.5)
+  behind = match ink.mark {
+    :glyph(_, :dimmed) => tint.dimmed_behind(ink.tint, paint, @palette)
+    :glyph(_, :dark_box) => tint.night
+    :glyph(_, :paint) | :dots(_) | :blank => paint
+  }
+
   background = tint.to_paint(behind, @palette)
   style = Style { color: tint.to_terminal(ink.tint), background }
   match ink.mark {
-    :glyph(glyph) | :beacon(glyph) | :boxed(glyph) => (glyph, Style { ..style, bold: true })
+    :glyph(glyph, _) => (glyph, Style { ..style, bold: true })
     :dots(bits) => (Char.of(0x2800 + u32(bits)) else panic("braille has every pattern"), style)
     // A space is much cheaper to send than a block with two colors.
     :blank if not @has_paint() or (upper - lower).length() < 7.0 => (' ', Style { background })

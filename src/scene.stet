@@ -5,7 +5,7 @@ import ./bubble { radius, tick_seconds }
 import ./flight { Flight, bearing }
 import ./garden { Post, Twig, post_half_width, snow_depth }
 import ./lattice { Point }
-import ./picture { Picture, coverage }
+import ./picture { Backing, Picture, coverage }
 import ./portrait
 import ./tint { Tint, hex }
 
@@ -41,11 +41,13 @@ pub fn draw_garden(edit picture: Picture, flight: Flight, seconds: F64) {
 
   bob = 1.5 * (seconds * 4.0).sin()
   marker = flight.garden.post(flight.goal).cap() + vec2(0.0, 6.0 + bob)
-  if picture.palette is :ansi256 {
-    picture.boxed(marker, '▼', tint.amber)
-  } else {
-    picture.beacon(marker, '▼', tint.amber)
-  }
+  picture.glyph(marker, '▼', tint.amber, marker_backing(picture.palette))
+}
+
+// The nearest of 256 colors can be much lighter than the sky's own, so there the marker has a box.
+// Dimming would give it the contrast too, as it does the @, but NOTES.md makes the box a rule.
+fn marker_backing(palette: ColorSupport) -> Backing {
+  if palette is :ansi256 { :dark_box } else { :dimmed }
 }
 
 pub fn draw_flight(edit picture: Picture, flight: Flight) {
@@ -86,7 +88,8 @@ pub fn draw_player(edit picture: Picture, flight: Flight, distance: F64) {
 
   // Under a low bubble they'd be below the picture, so they stay on its bottom row.
   place = center + outward.scale(radius + distance)
-  picture.beacon(vec2(place.x, max(place.y, picture.low.y + picture.dot_size)), '@', tint.amber)
+  in_sight = vec2(place.x, max(place.y, picture.low.y + picture.dot_size))
+  picture.glyph(in_sight, '@', tint.amber, :dimmed)
 }
 
 // The sky, the sun and two rows of far trees, which slide by more slowly than the garden.
