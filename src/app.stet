@@ -3,11 +3,11 @@
 import random { Rng }
 import system { FileTime }
 import ./bests { Best, Feat }
+import ./camera
 import ./flight { Flight, Loss }
 import ./garden { Garden, Goal }
 import ./medallion { Label, Medallion }
 import ./reading
-import ./scene
 import ./shelf { Filed, Shelf, is_newest }
 import ./snags { Snag }
 
@@ -126,7 +126,7 @@ pub fn App.change_garden(edit self) {
 
 pub fn App.launch(edit self) {
   @stage = :playing
-  @camera_x = @camera_target()
+  @camera_x = camera.target(@flight)
 }
 
 pub fn App.pause(edit self) { @stage = :paused }
@@ -177,10 +177,14 @@ pub fn App.advance(edit self) {
     }
   }
 
-  @camera_x += (@camera_target() - @camera_x) * 0.1
-  if @stage is not :choosing {
-    x = @flight.bubble.position.x
-    @camera_x = max(x - scene.camera_leash, min(@camera_x, x + scene.camera_leash))
+  @move_camera()
+}
+
+fn App.move_camera(edit self) {
+  @camera_x = if @stage is :choosing {
+    camera.pan_to_post(@camera_x, @flight.goal)
+  } else {
+    camera.follow(@camera_x, @flight)
   }
 }
 
@@ -285,11 +289,4 @@ pub fn App.go_to_shown_post(edit self) {
   label = @labels()[@cabinet_position() else return]
   @return_to_choice(Garden.new(label.garden), label.post)
   @close_cabinet()
-}
-
-// In flight, the camera looks a little way ahead, toward the chosen post.
-fn App.camera_target(self) -> F64 {
-  if @stage is :choosing { return @flight.goal.x - 20.0 }
-  x = @flight.bubble.position.x
-  x + (@flight.goal.x - x).clamp(-16.0, 16.0)
 }

@@ -9,24 +9,8 @@ import ./picture { Backing, Picture, coverage }
 import ./portrait
 import ./tint { Tint, hex }
 
-// The scene is at least this wide, in centimeters. The camera looks up to 16 ahead of the bubble
-// and lags by up to 10, and the player stands 16 from its center.
-const least_width = 2 * (16 + 10 + 16)
-
-// The camera has to stay this near to a bubble in flight, which keeps the player just inside that.
-pub const camera_leash: F64 = 25.9
-
-// The most rows that the garden can fill and still show that much. A row is two columns high.
-pub fn most_rows(columns: Size) -> Size {
-  (F64(columns) / 2.0 * garden.height / F64(least_width)).to_int() else panic("a width is finite")
-}
-
-// Keeps the camera from showing more than it must beyond the garden's ends.
-pub fn new_picture(columns: Size, rows: Size, camera_x: F64, palette: ColorSupport) -> Picture {
-  half_width = min(garden.height * F64(columns) / F64(max(rows, 1) * 4), garden.length / 2.0)
-  center = vec2(camera_x.clamp(half_width, garden.length - half_width), garden.height / 2.0)
-  Picture.new(columns, rows, center, garden.height, palette)
-}
+// How far from the shell the player is drawn in the garden, in centimeters.
+pub const player_distance: F64 = 8.0
 
 // `seconds` moves whatever is only for show.
 pub fn draw_garden(edit picture: Picture, flight: Flight, seconds: F64) {
@@ -59,8 +43,8 @@ pub fn draw_flight(edit picture: Picture, flight: Flight) {
 
   portrait.draw(edit picture, flight.bubble, flight.seconds())
   if flight.outcome is not :flying { return }
-  draw_breath(edit picture, flight, 8.0)
-  draw_player(edit picture, flight, 8.0)
+  draw_breath(edit picture, flight, player_distance)
+  draw_player(edit picture, flight, player_distance)
 }
 
 // The cloud of a breath that has just been blown, from `distance` away.

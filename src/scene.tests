@@ -1,5 +1,6 @@
 import vectors { vec3 }
 import extra/tui { Frame, Style }
+import ./camera { new_picture }
 import ./flight
 import ./garden { Garden, Goal }
 import ./onlooker { Spot }
@@ -17,11 +18,6 @@ test "the camera shows the player at the start, and the marker over the chosen p
   flight = Flight.new(Garden.new(1), :far, 1)
   expect text_of(flight, 0.0).contains("@") and not text_of(flight, 0.0).contains("▼")
   expect text_of(flight, 365.0).contains("▼") and not text_of(flight, 365.0).contains("@")
-}
-
-test "the camera stops at the garden's ends" {
-  expect new_picture(60, 20, -50.0, :true_color).low.x == 0.0
-  expect new_picture(60, 20, 900.0, :true_color).high.x == garden.length
 }
 
 // A line drawing in which each character is 1 cm wide and 2 cm high.

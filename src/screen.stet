@@ -3,6 +3,7 @@ import colors { ColorSupport }
 import extra/tui { Frame }
 import ./app { App, Warning }
 import ./bubble { tick_seconds }
+import ./camera
 import ./garden { Goal }
 import ./instruments
 import ./medallion { Medallion }
@@ -37,10 +38,10 @@ pub fn draw(edit frame: Frame, app: App, palette: ColorSupport) {
 
 fn draw_scene(edit frame: Frame, columns: Size, rows: Size, app: App, palette: ColorSupport) {
   // A terminal that's tall for its width has blank rows under the garden.
-  scene_rows = min(rows, scene.most_rows(columns))
+  scene_rows = min(rows, camera.most_rows(columns))
   frame.put_frame(0, scene_rows, Panel.new(columns, rows - scene_rows, palette).frame)
 
-  var picture = scene.new_picture(columns, scene_rows, app.camera_x, palette)
+  var picture = camera.new_picture(columns, scene_rows, app.camera_x, palette)
   scene.draw_garden(edit picture, app.flight, F64(app.ticks) * tick_seconds)
   if app.stage is not :choosing { scene.draw_flight(edit picture, app.flight) }
   picture.put_on(edit frame, 0, 0)

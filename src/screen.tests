@@ -46,7 +46,7 @@ test "with 256 colors, the marker bobs in a dark box, even where the sky is dark
     for _ in 0..100 { app.advance() }
 
     // With another post chosen, the marker is out of sight, and what's behind it shows.
-    var unmarked = scene.new_picture(50, 23, app.camera_x, :ansi256)
+    var unmarked = camera.new_picture(50, 23, app.camera_x, :ansi256)
     elsewhere = Flight.new(app.flight.garden, if goal is :far { :near } else { :far }, 1)
     scene.draw_garden(edit unmarked, elsewhere, 0.0)
     sky = onlooker.spots(unmarked, 50, :ansi256)
@@ -327,7 +327,7 @@ test "in true color, the player stands out all the way across the sun" {
 
   while app.flight.station != 0 { app.flight.circle(:clockwise) }
   while app.flight.outcome is :flying {
-    var garden_alone = scene.new_picture(50, 23, app.camera_x, :true_color)
+    var garden_alone = camera.new_picture(50, 23, app.camera_x, :true_color)
     scene.draw_garden(edit garden_alone, app.flight, 0.0)
     seen = onlooker.spots_on(shown(app, :true_color), 0, garden_alone, 50)
     at = seen.find_where(spot => spot.char == '@') else panic("the player is in sight")
