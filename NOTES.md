@@ -22,15 +22,15 @@
 
 ### The flight
 - A garden's number, from 1 to 999,999, fixes its twigs, posts and breeze. The snow is different for each bubble.
-- At the choice of post, Space blows the bubble as Enter does, and isn't a puff.
+- The Space that blows the bubble isn't a puff.
 - The bubble is a disc seen from the side. Snowflakes can settle anywhere on its face, but only its rim touches things.
 - A snowflake starts a crystal only on cold film. Film that was just breathed on stays too warm to freeze for up to two seconds.
-- Ice thickens for ten seconds, and thicker ice takes more breath to melt.
+- Ice thickens for ten seconds, and thicker ice takes more breath to melt. Thick ice outlasts a sigh.
 - The more of the shell is frozen, the faster it sinks, the less it wobbles, the further a puff pushes it and the further its cracks run.
 - Breath refills in five seconds. A key does nothing if there's too little breath for it, or within a fifth of a second of the last breath.
 - A bubble that touches several twigs or posts at once has to bear them all. The snow on the ground always ends the flight.
 - "Only on ice" means the bubble's own ice. The posts' caps are the only places to land, and a touch counts as a landing when the bubble's center is over one.
-- A landing on a post that I didn't choose wins pewter, and that medallion's post is the one that it landed on.
+- A pewter medallion's post is the one that it landed on.
 - The air turns the bubble back at the top and the ends of the garden. Hard blowing can lift its top above the picture, and the most that has been measured, in 6,000 flights, is 7.1 cm.
 
 ### The screen
@@ -46,11 +46,12 @@
 - The @, and the ▼ over the chosen post, have a contrast of at least 3 to 1 with their own backgrounds, as WCAG measures it, in true color and with 256 colors. A background is dimmed only where it has to be, except that with 256 colors the ▼ always has a dark box.
 - With 256 colors, the sky and the hills are blue, and the bubble is painted flat: ice in blue-green, cold film in gray, and film that's too warm to freeze in red.
 - With 256 colors, a medallion's rim has sharp edges, and no blue or green on it or around it. It looks the same whatever frost lies beside it, so a character that has any of the rim shows no ferns or cracks.
+- With 16 colors the game is drawn on black, and with none it's in the terminal's own colors.
 - With 16 colors, no word is blue, dark red or dark gray, and the snow and the caps are white. The words for bronze are yellow, and those for pewter are white.
 
 ### The folder
 - A medallion is saved as medallion-NNN.svg, under the first free number, and only a name that a save could give is a medallion's. So medallion-007.svg and medallion-1000.svg are, and medallion-7.svg, medallion-0007.svg and medallion-000.svg aren't. Other names aren't counted as unreadable.
-- Each such file is a medallion of its own, even if it's a copy of another.
+- Each such file is a medallion of its own, even if it's a copy of another. The bests go by the whole numbers in its caption.
 - A file that a failed save left is still that medallion's, even with the changes that README.md says leave a medallion the same. The next try keeps it, and until then the cabinet shows only the medallion, as "Not saved yet".
 - If a medallion is still unsaved when the game ends, the program says so and exits with 1.
 - Any run of CRs and LFs counts as one line ending.

@@ -1,93 +1,69 @@
 # Land the Frozen Bubble
 
-Puff a soap bubble through a winter garden while ferns of frost spread over it, and set it down on a fence post. The breath that keeps it up also melts it, and it can land only on ice. A landing saves its frost as a colored medallion, in an SVG file, and the game keeps those in a cabinet, with bests to beat.
+This is a game for the terminal. You puff a soap bubble through a winter garden while frost spreads over it, and try to set it down on a fence post. It can land only on ice, and the breath that keeps it up also melts it. A landing wins a medallion, which is an SVG picture of that bubble's frost.
+
+## How to run it
 
     stet build
-    tmp/main                                    # where you left off. Medallions go in ./medallions
-    tmp/main --garden 2 --medallions prizes     # a garden by its number, and another folder
+    tmp/main --garden 2 --medallions prizes
 
-It needs a UTF-8 terminal, and looks best in true color at 80 by 24 or larger. With 16 colors it's a line drawing on black, and with none it's in the terminal's own colors.
+The screen asks "Garden 2. Which post?". If you win and then press q, the game prints `Saved prizes/medallion-001.svg`. With no options, it starts where you last landed, and saves in ./medallions.
 
-While the folder can't take a medallion, the choosing screen says "Medallions can't be saved", and why. The warning follows a change to the folder within two seconds, and you can fly anyway. It goes by what's there and by your rights, so it can't foresee a full disk, or anything else that only a real save would show. One such case is a link inside ./medallions that leads out of it, which the game won't save through. If the folder that you started the game in is removed, you're warned, but making it again doesn't help that game.
+It needs a UTF-8 terminal, and looks best in true color at 80 by 24 or larger. With 16 colors or none, it's a line drawing.
 
-A save that fails is tried again every two seconds, and when you press q. If that try fails too, the game asks before it quits: y quits and loses what's unsaved, and n or Esc goes back, with any flight paused. Mend the folder while it's asking, and it saves and quits by itself. Ctrl-C and signals don't ask.
+## How to win a medallion
+1. Choose a post with ← and →, and press Enter or Space to blow the bubble. The near post wins bronze, the middle one silver and the far one gold. A post that you didn't choose wins pewter.
+2. You are the `@`, and the bubble moves away from you. Puff from below and behind it, and steer clear of the twigs. Snowflakes start its frost.
+3. Each breath spins the shell the way that you last stepped. Over the post, use that to bring ice round to the bottom.
+4. Let the spin die down, and brake with a sigh. The arc under the close-up is a green line when a landing would hold, and red crosses (`××××`) when it wouldn't. "Drift" shows which way the bubble is moving, and over your post, "Post" gives the gap under it.
 
-## How to play
-Choose a post with ← and →, and press Enter. The near one wins bronze, the middle one silver and the far one gold. You are the `@`, and the bubble moves away from you.
-
-| Key | |
+| Key | What it does |
 |-|-|
-| ← → or a d | Step around the bubble, clockwise or counterclockwise |
-| ↓ or s | Sigh: a nudge, which thick ice outlasts |
-| Space | Puff |
-| ↑ or w | Gust: a hard shove, which cracks ice |
-| p or Esc | Pause. Then r starts over |
-| n | Another garden, between flights |
-| c | The cabinet, between flights |
-| q | Quit. If a medallion isn't saved, it asks first |
+| ← → or a d | Step around the bubble, clockwise or counterclockwise. |
+| ↓ or s | Sigh, which only nudges the bubble. |
+| Space | Puff. |
+| ↑ or w | Gust, which shoves the bubble and cracks ice. |
+| p or Esc | Pause or resume. In a pause, r starts over. |
+| n | Go to another garden, between flights. |
+| c | Open the cabinet, between flights. |
+| q | Quit. |
 
-Each breath spins the shell the way that you last stepped. Over the post, use that to bring ice round to the bottom, let the spin die down, and brake with a sigh. The arc under the close-up is a green line whenever a landing would hold, and red crosses (`××××`) when it wouldn't. "Drift" shows which way the bubble is moving, and once it's over your post, "Post" gives the gap under it.
+## Your medallions
+**The cabinet** shows them. There ← and → (or a and d) move by one, ↑ and ↓ (or w and s) move by ten, Enter goes to that medallion's post, and c or Esc returns. Each post of each garden has a best time and a best frost. Pewter never counts, and a tie beats nothing.
 
-## Where you start
-The game opens in the garden of your last landing, with the post that you came down on already chosen. Each medallions folder has its own place. With no medallion to go by, it's a random garden and the near post, and `--garden N` always gives garden N and the near post.
+**The folder is the game's only memory.** It's read at the start and whenever you open the cabinet, so you can copy medallions in or remove them. The game opens only names such as medallion-007.svg, and counts the files that it can't read. A medallion is the same with any mix of line endings, a byte order mark, an XML declaration as its first line, or other white space at its end, so long as it stays within a megabyte. Other rewriting, such as a drawing program's, may make it unreadable. The game can't spot a forgery, so an edited caption, metal or garden is believed, and can hold a best.
 
-**It goes by the newest medallion that it can read,** which is the file last written, and the higher number on a tie. So copying medallions in, removing them or changing their times can move your start, and one that's dated in the future stays the newest until the clock passes it. A flight that doesn't land leaves nothing on your disk, so it isn't remembered, and nor is a landing that couldn't be saved.
+**You start** at the garden and post of the folder's newest readable medallion, which is the file last written, or the higher number on a tie. So copying, removing or redating files can move your start, and one that's dated in the future stays the newest until then. A flight that doesn't land or can't be saved isn't remembered. With no medallion, you get a random garden's near post, and `--garden N` always gives garden N's.
 
-## The cabinet and your bests
-The cabinet shows your folder's medallions in order of number, and then any that aren't saved yet.
+**If the folder can't take a medallion,** the choosing screen says so, and why, within two seconds, and you can fly anyway. It can't foresee what only a real save would show, such as a full disk, or a link inside ./medallions that leads out of it, which the game won't save through. If the folder that you started the game in is removed, making it again doesn't help that game.
 
-| Key | |
-|-|-|
-| ← → or a d | Back or on by one |
-| ↑ ↓ or w s | Back or on by ten |
-| Enter | Go to that medallion's garden, with its post chosen |
-| c or Esc | Return |
-
-Each post of each garden has a best time and a best frost, which go by the captions of the medallions won there. Pewter never counts, and a tie beats nothing.
-
-The medallions are the game's only memory. It reads the folder at the start and whenever you open the cabinet, so you can copy them in or remove them. It opens only files that are named as it names them, such as medallion-007.svg, and counts those that are unreadable, cut short or not medallions. A medallion is the same with any line endings, a UTF-8 byte order mark, an XML declaration as its first line, and more or less white space after its last tag, so long as the file stays within a megabyte. **Other rewriting may make it unreadable,** as saving it again in a drawing program probably will. **It can't spot a forgery:** a file whose caption, metal or garden has been edited is believed, and can hold a best.
-
-If a failed save leaves its file, and the next try can't read that file either, the game saves a second copy, and the cabinet shows both. Losing the medallion would be worse.
+**A save that fails** is tried again every two seconds, when you press q and at the end. If it fails at q, the game asks: y quits and loses what's unsaved, and n or Esc goes back, with any flight paused. If you mend the folder meanwhile, it saves and quits. Ctrl-C and signals don't ask. If a failed save leaves a file that the next try can't read, you get a second copy.
 
 ## What's proved
-These hold in any garden and any flight. Three gaps run through them, and are only tested:
-- **Geometry:** which cells face you, a snowflake, a twig or a post once the shell has turned, how fast those cells move, and which point of a twig or a post is nearest.
-- **A medallion's details:** that its metal, garden, post, time and frost figure are those of your flight, that its picture shows your ice, and that all of this is read back from its file. The cabinet, the bests and the start go by those details.
-- **The screen:** everything that's drawn or said there.
+These rules are proved for any garden and any flight. Three things that they rest on are only tested:
+- **The geometry** decides which cells face you, a snowflake, a twig or a post, how fast those cells move, and which point of a twig or a post is nearest.
+- **A medallion's details** are its metal, garden, post, time, frost figure and picture, as they're won and as they're read back from its file.
+- **The screen** is all that's drawn or said.
 
-The rules:
-- **Where ice comes from.** A bubble starts with none, and breath freezes nothing. A cell freezes only next to ice, whose crystal it joins, or as a new crystal where a snowflake touched. A snowflake touches exactly when it's within 8 cm of the bubble's center.
-- **One crystal.** Each frozen cell is in one crystal that a snowflake started, and stays in it until it melts.
-- **The near side.** Only breath warms a cell, and it leaves the half that faces away from you exactly as cold as it was.
-- **Cracks.** Only ice can be cracked, only a gust cracks it, and it stays cracked until it melts. A breath shatters the shell exactly when it leaves 75 or more cells cracked.
-- **Survival.** A contact holds exactly when every touching cell is ice, and moves at no more than 50 mm/s, or 30 if it's cracked. A bubble that comes down on a cap lands if that contact holds, and bursts if it doesn't. It flies on past a twig or a post's side only if that contact holds, and bursts there only if it doesn't.
-- **Medallions.** Each landing wins one, with the ice that the bubble landed with, and nothing else wins one. The game keeps a medallion until its picture is in a file, or until the game ends: one that still can't be saved then is lost. When it's saved, and under what name, are only tested. So is the comparison by which a retry knows the file that a failed save left.
-- **Quitting.** Ctrl-C, signals and a lost terminal aside, the game quits with a medallion unsaved only on a y that answers its question. While it asks, time doesn't move the flight on or win anything. That q tries the save and then asks, and what the other keys do, are only tested.
-- **Your disk.** The game changes the disk only to save a medallion that you've won. It saves by a call that refuses to replace a file, and has no way to remove one.
-- **The cabinet.** It lists each file that the game has read or saved once, in order of number, and then each unsaved medallion once. Saving a medallion keeps it in the cabinet, and pushes out no file with another number. While the cabinet is open, time doesn't move the flight on or win anything. Finding all of the folder's files, and not showing one that a failed save left, are only tested.
-- **Bests.** A post has a best time and frost exactly when a medallion other than pewter was won there. Each best belongs to one of those medallions, and none of them beats it. A landing is compared with all that was in the cabinet before it, and earns a first win, a best time or a best frost exactly when it should. That the choosing screen asks for your post's bests, from the whole cabinet, is only tested.
-- **The start.** With `--garden N`, the game starts in garden N, whatever is in the folder. Without it, the rule that picks the start takes the garden and post of the newest medallion, or the near post if there's none. That the rule gets your folder's medallions, with their right times, is only tested.
-- **Reading the folder.** Nothing in it can crash the game as it's read. That reading doesn't hang or use too much memory is only tested.
-- **A clear way.** Each garden has a trail of points, and no twig comes within 13.5 cm of any of them. The bubble needs 8. That the trail leads to the posts, with no long gaps, is only tested.
+The rules are these:
+- **Ice.** A bubble starts with none, and breath freezes nothing. A cell freezes only next to ice, whose crystal it joins, or as a new crystal where a snowflake touched. It stays in that crystal until it melts. A snowflake touches exactly when it's within 8 cm of the bubble's center.
+- **Breath.** Only breath warms a cell, and it leaves the far half exactly as cold as it was.
+- **Cracks.** Only a gust cracks, and only ice, which stays cracked until it melts. A breath shatters the shell exactly when it leaves 75 or more cells cracked.
+- **Survival.** A contact holds exactly when every touching cell is ice, and moves at no more than 50 mm/s, or 30 if it's cracked. On a post's cap, the bubble lands if the contact holds, and otherwise bursts. At a twig or a post's side, it flies on only if the contact holds, and bursts only if it doesn't.
+- **Medallions.** Each landing wins one, with the ice that it landed with, and nothing else does. The game keeps it until its picture is in a file, or until the game ends, when an unsaved one is lost. When it's saved, under what name, and how a retry knows its own file are only tested.
+- **Quitting.** Apart from Ctrl-C, signals and a lost terminal, the game quits with a medallion unsaved only on a y that answers its question. That q tries the save and then asks is only tested.
+- **Your disk.** The game changes it only to save a medallion that you've won. It saves by a call that refuses to replace a file, and has no way to remove one.
+- **The cabinet.** It lists each file that was read or saved once, in order of number, and then each unsaved medallion once. A save keeps its medallion there, and pushes out no file with another number. While the cabinet or the question is open, time doesn't move the flight or win anything. Finding all the files, and hiding one that a failed save left, are only tested.
+- **Bests.** A post has bests exactly when a medallion other than pewter was won there. Each belongs to one of those, and none of them beats it. A landing earns a first win or a best exactly when it should, against all that was in the cabinet before it. That the screen asks for your post's bests, from the whole cabinet, is only tested.
+- **The start.** `--garden N` starts in garden N, whatever is in the folder. Otherwise the game takes the garden and post of the newest medallion, or the near post if there's none. That it goes by your folder's files and their right times is only tested.
+- **Reading.** Nothing in the folder can crash the game as it's read. That reading doesn't hang or use too much memory is only tested.
+- **A clear way.** Each garden has a trail of points with no twig within 13.5 cm, and the bubble needs 8. That the trail leads to the posts with no long gaps is only tested.
+
+Where the compiler couldn't prove a number or an index in range, it's checked as the game runs, and so is that some cell touches in each contact. The proofs say nothing of a step that fails such a check.
 
 ## What's only tested
-- The geometry that's named above. It's compared with plain trigonometry, and a referee with its own geometry watches each tick of two whole flights and of random play.
-- That frost does spread, that breath does melt the near side, that gusts do crack it, and how fast or how far.
-- That the medallion shows the bubble's cells, ferns and cracks, with a color for each crystal.
-- That a medallion is saved at the landing, and outlasts a power cut. A failed save is reported, and is tried again every two seconds, at q and at the end, even after Ctrl-C or a signal, unless the terminal has stopped taking output. Whichever one call to the disk fails, there's then just one copy.
-- That a medallion is read back from its file with the metal, garden, post, caption, ice, colors, ferns and cracks that it was won with, and drawn with them, and that a file from before the cabinet still opens.
-- That it's the same medallion with any mix of line endings, a byte order mark, an XML declaration and white space at the end, and never one if it's cut short before the end of its last tag.
-- That a medallion is in the cabinet once, whichever one call of its save fails. That two failures in a row can give the second copy that's described above.
-- That a file that's cut short, damaged, huge, shut, a folder or a pipe is counted and left out, and that with 500 medallions the first screen and the cabinet each come within two seconds.
-- That the next game starts where you landed, in that folder, and that `n`, the cabinet and a lost flight don't change that.
-- That the drift's arrow is the nearest, that the gap is right, and how much of the close-up its ferns cover.
-- That you're warned exactly when the folder can't take a medallion, and how soon. The warning is compared with the rule and with a save, on generated folders, files, links and rights, and with the working folder moved or removed.
-- That every post can be landed on. A test pilot does it at five keys a second, in nine fixed gardens and in generated ones.
-- That the arc is a green line exactly when a landing would hold, and otherwise red crosses, and that you, the ice, the snow, the twigs and the posts are drawn where they are.
-- That the chosen post, the bubble and you stay in sight on a terminal of any shape, however low or fast the bubble is, except past the garden's top and ends, and that each screen can be seen on a light terminal or a dark one.
-- That with 256 colors the sky is blue and warm film is red, and ice, twigs and snow stand out about as well as in true color. That with 256 a medallion's rim has no blue or green specks, and is the same beside any frost. That with 16 no word is blue, dark red or dark gray, and snow and caps are white. That the @ and the ▼ over your post have a contrast of at least 3 to 1, in true color and with 256.
-- That no twig can reach a bubble on a cap. A landing counts on that, and is judged by the cap alone.
-- The flight itself, the keys and the rest of the screen.
-
-## What's checked at run time
-The ranges of numbers and indexes, where the compiler couldn't prove them, and that some cell touches in each contact. The proofs say nothing of a step that fails one of those checks.
+Nothing else is proved. These are the main things that the tests check:
+- **Flying.** A referee with its own geometry watches two whole flights and random play. Other tests check how frost spreads, melts and cracks. A test pilot lands on every post of nine fixed gardens, and in generated ones, at five keys a second. A landing is judged by the cap alone, and it's only tested that no twig can reach it there.
+- **Saving.** A medallion is saved at the landing, and outlasts a power cut. Whichever one call to the disk fails, it ends up with one copy. It gets a last try even after Ctrl-C or a signal, unless the terminal has stopped taking output. The warning is compared with a real save, on generated folders, links and rights.
+- **Loading.** A medallion is read back as it was won, and an earlier game's file still opens. One that's cut short, damaged, huge or shut, or is a folder or a pipe, is counted and left out. With 500 medallions, the first screen and the cabinet each come within two seconds.
+- **The screen.** The keys do what this page says, the arc and the gauges are right, and things are drawn where they are. You, the bubble and the chosen post stay in sight on a terminal of any shape, except past the garden's top and ends. Each screen can be read on a light or a dark terminal, and keeps the rules on colors in NOTES.md.
