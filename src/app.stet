@@ -95,6 +95,9 @@ fn any_number(edit rng: Rng) -> garden.Number { rng.between(1, 999_999) }
 fn any_weather(edit rng: Rng) -> Int { rng.below(Int.max_value()) }
 
 pub fn App.screen(self) -> Screen {
+  // The view's claim on quitting goes by this screen, so it has to mean that q was pressed.
+  claim if result is :question { @is_quitting }
+
   match (@stage, @flight.outcome) {
     _ if @is_quitting and not @unsaved.is_empty() => :question
     _ if @is_in_cabinet => :cabinet
